@@ -24,6 +24,14 @@ pub fn Motion.nudged(self, change: Vector) -> Motion {
   Motion { position: @position, velocity: @velocity + change }
 }
 
+// Predicts `fallen` for the middle of a disc of beads, whose near side gains more pull than its far
+// side loses. No bead is ever moved by this.
+pub fn Motion.fallen_as_disc(self, radius: F64, seconds: F64) -> Motion {
+  middle = @position + @velocity * (seconds / 2.0)
+  extra = middle * (-0.375 * radius * radius * gravity * seconds / middle.length().powi(5))
+  @nudged(extra / 2.0).fallen(seconds).nudged(extra / 2.0)
+}
+
 // An orbit's size is the mean of its lowest and highest distances from the planet's center.
 pub fn lap_seconds(size: F64) -> F64 { tau * (size.powi(3) / gravity).sqrt() }
 

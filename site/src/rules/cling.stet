@@ -1,0 +1,33 @@
+// How beads that travel together stick. The pulls within a flock add up to nothing, so sticking
+// can hold a flock together, but can't steer it.
+import ./flock { Flock }
+import ./orbit { Motion }
+import ./vector { Vector }
+
+pub const bead_width = 15.0
+pub const cling_reach = 26.0
+
+// Beads that pass each other any faster than this aren't traveling together.
+pub const cling_speed = 42.0
+
+// The planet pulls harder on a flock's near side, so with much less cohesion it would be torn up.
+const cohesion = 3.0
+const drag = 3.5
+const stiffness = 110.0
+
+pub fn are_close(a: Motion, b: Motion) -> Bool { a.position.distance_to(b.position) < cling_reach }
+pub fn keep_pace(a: Motion, b: Motion) -> Bool { a.velocity.distance_to(b.velocity) < cling_speed }
+
+// The acceleration that draws a bead into its flock. The drag leaves the flock free to spin, since
+// one that couldn't would slowly wind down into the planet.
+pub fn huddle(bead: Motion, flock: Flock) -> Vector {
+  inward = flock.motion.position - bead.position
+  inward * cohesion + (flock.velocity_at(bead.position) - bead.velocity) * drag
+}
+
+// The acceleration that keeps a bead from lying on top of another in its flock.
+pub fn jostle(bead: Motion, other: Motion) -> Vector {
+  gap = bead.position - other.position
+  overlap = bead_width - gap.length()
+  if overlap > 0.0 { gap.with_length(overlap * stiffness) } else { Vector {} }
+}
