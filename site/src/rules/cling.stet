@@ -8,12 +8,13 @@ pub const bead_width = 15.0
 pub const cling_reach = 26.0
 
 // Beads that pass each other any faster than this aren't traveling together.
-pub const cling_speed = 42.0
+pub const cling_speed = 38.0
 
 // The planet pulls harder on a flock's near side, so with much less cohesion it would be torn up.
-const cohesion = 3.0
-const drag = 3.5
-const stiffness = 110.0
+const cohesion = 16.0
+const drag = 8.0
+const stiffness = 320.0
+const cushioning = 9.0
 
 pub fn are_close(a: Motion, b: Motion) -> Bool { a.position.distance_to(b.position) < cling_reach }
 pub fn keep_pace(a: Motion, b: Motion) -> Bool { a.velocity.distance_to(b.velocity) < cling_speed }
@@ -29,5 +30,9 @@ pub fn huddle(bead: Motion, flock: Flock) -> Vector {
 pub fn jostle(bead: Motion, other: Motion) -> Vector {
   gap = bead.position - other.position
   overlap = bead_width - gap.length()
-  if overlap > 0.0 { gap.with_length(overlap * stiffness) } else { Vector {} }
+  if overlap <= 0.0 { return Vector {} }
+
+  // Without the cushion, two beads that stuck while they overlapped would shoot each other away.
+  away = gap.with_length(1.0)
+  away * (overlap * stiffness - away.dot(bead.velocity - other.velocity) * cushioning)
 }

@@ -1,0 +1,34 @@
+fn left_alone(mission: Mission, seconds: Int) -> Flight {
+  var flight = Flight(mission)
+  for _ in 0..seconds * ticks_per_second { flight.advance(Brush {}) }
+  flight
+}
+
+test "no mission comes home by itself" {
+  mission = each(Mission.all)
+  flight = left_alone(mission, mission.seconds + 1)
+  expect flight.outcome() == :too_late and flight.seconds_left() == 0
+}
+
+test "no bead strays in a mission's first lap, if it's left alone" {
+  var flight = Flight(each(Mission.all))
+  for _ in 0..14 * ticks_per_second {
+    flight.advance(Brush {})
+    expect flight.sky.beads.all(bead => bead is :flying(_))
+  }
+}
+
+fn wet_count(flight: Flight) -> Int {
+  List.filled_by(headcount, woman => flight.sky.is_wet(woman)).count(is_wet => is_wet)
+}
+
+test "the first mission has a rounding slip every fourteen seconds" {
+  expect [13, 14, 27, 28].map(seconds => wet_count(left_alone(:earth, seconds))) == [0, 1, 0, 1]
+}
+
+test "the countdown shows a second until all of it has gone" {
+  var flight = left_alone(:earth, 10)
+  expect flight.seconds_left() == 90
+  flight.advance(Brush {})
+  expect flight.seconds_left() == 90 and flight.outcome() == :in_flight
+}

@@ -1,0 +1,83 @@
+// The missions, and where their answers begin. Each one starts the same way every time.
+import random { Rng }
+import ./orbit { Motion, lap_seconds, level_flight, speed_at }
+
+// `goal` answers have to agree within `seconds`, and someone slips every `slip_seconds`.
+pub table Mission | title: Str               | goal: Int | seconds: Int | slip_seconds: Int | planet_radius: F64 {
+  earth           | "The Stragglers"         | 45        | 100          | 14                | 105.0
+  moon            | "Jumping the Gun"        | 48        | 100          | 12                | 90.0
+  mars            | "Two Schools of Thought" | 50        | 110          | 12                | 100.0
+  venus           | "The Long Ellipse"       | 50        | 120          | 12                | 95.0
+  jupiter         | "Friday Afternoon"       | 50        | 130          | 7                 | 140.0
+  neptune         | "All the Answers"        | 60        | 180          | 30                | 110.0
+}
+
+pub fn Mission.number(self) -> Int { Int(self) + 1 }
+pub fn Mission.next(self) -> Mission? { Mission.all.get(Int(self) + 1) }
+
+// Some beads that begin near each other, `lead` laps along an orbit from its lowest point.
+data Knot { count: Int, lead: F64, low: F64, high: F64 }
+
+fn knot(count: Int, lead: F64, low: F64 = 265.0, high: F64 = 265.0) -> Knot {
+  Knot { count, lead, low, high }
+}
+
+fn Mission.knots(self) -> List<Knot> {
+  match self {
+    :earth => [knot(6, 0.08), knot(8, 0.21), knot(9, 0.35), knot(11, 0.5), knot(26, 0.7)]
+    :moon => [knot(22, 0.15), knot(11, 0.35), knot(10, 0.5), knot(9, 0.64), knot(8, 0.78)]
+    :mars => [
+      knot(18, 0.1, low: 205.0, high: 205.0),
+      knot(12, 0.4, low: 205.0, high: 205.0),
+      knot(10, 0.55, low: 335.0, high: 335.0),
+      knot(10, 0.72, low: 335.0, high: 335.0),
+      knot(10, 0.9, low: 335.0, high: 335.0),
+    ]
+    :venus => [(16, 0.12), (9, 0.32), (9, 0.52), (9, 0.7), (9, 0.85), (8, 0.98)].map(
+      ((count, lead)) => knot(count, lead, low: 190.0, high: 335.0)
+    )
+    :jupiter => [(14, 0.1), (8, 0.26), (8, 0.4), (8, 0.54), (8, 0.68), (7, 0.81), (7, 0.94)].map(
+      ((count, lead)) => knot(count, lead, low: 280.0, high: 280.0)
+    )
+    :neptune => [
+      knot(12, 0.08),
+      knot(8, 0.25, low: 215.0, high: 215.0),
+      knot(8, 0.38, low: 330.0, high: 330.0),
+      knot(8, 0.52),
+      knot(8, 0.66, low: 220.0, high: 310.0),
+      knot(8, 0.8, low: 330.0, high: 330.0),
+      knot(8, 0.9, low: 215.0, high: 215.0),
+    ]
+  }
+}
+
+pub fn Mission.starts(self, edit rng: Rng) -> List<Motion> {
+  var starts = List<Motion>()
+  for group in @knots() {
+    for _ in 0..group.count { starts.push(group.scattered(edit rng)) }
+  }
+
+  starts
+}
+
+// The beads of a knot all take the same time over a lap, so they swarm about without drifting off.
+fn Knot.scattered(self, edit rng: Rng) -> Motion {
+  guide = @along(@lead + (rng.float() - 0.5) * 0.016 * F64(@count).sqrt())
+  height = guide.position.length() + (rng.float() - 0.5) * 34.0
+  Motion {
+    position: guide.position.with_length(height),
+    velocity: guide.velocity.with_length(speed_at(height, @size())),
+  }
+}
+
+fn Knot.size(self) -> F64 { (@low + @high) / 2.0 }
+
+fn Knot.along(self, laps: F64) -> Motion {
+  steps = 400
+  var motion = level_flight(0.0, @low, @size())
+  for _ in 0..steps {
+    motion = motion.fallen(laps * lap_seconds(@size()) / F64(steps))
+  }
+
+  motion
+}
