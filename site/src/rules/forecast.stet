@@ -1,0 +1,88 @@
+// Where a flock will go if it's left alone. This is only ever shown, and moves no bead.
+import ./bead { page_radius }
+import ./cling { bead_width, keep_pace }
+import ./flock { Flock }
+import ./orbit { Motion }
+
+pub const step_seconds = 0.125
+
+// It looks 25 seconds ahead, which is nearly two laps.
+const step_count = 200
+
+// `path` has a motion for each step, and stops short if the flock strays.
+pub data Course { path: List<Motion>, radius: F64 }
+
+pub fn course_of(flock: Flock, planet_radius: F64) -> Course {
+  var path: List<Motion> = [flock.motion], motion = flock.motion
+  while path.size < step_count {
+    motion = motion.fallen_as_disc(flock.radius, step_seconds)
+    height = motion.position.length()
+    if height - flock.radius <= planet_radius or height + flock.radius >= page_radius { break }
+    path.push(motion)
+  }
+
+  Course { path, radius: flock.radius }
+}
+
+pub fn Course.strays(self) -> Bool { @path.size < step_count }
+
+// The clear space between two flocks at a step.
+pub fn Course.gap_at(self, other: Course, step: Int) -> F64 {
+  @path[step].position.distance_to(other.path[step].position) - @radius - other.radius
+}
+
+// The first step at which two flocks will stick. Beads stick from a little further off than this
+// asks for, which allows for the forecast's error.
+pub fn Course.meeting(self, other: Course) -> Int? {
+  for step in 0..min(@path.size, other.path.size) {
+    if @gap_at(other, step) < bead_width and keep_pace(@path[step], other.path[step]) {
+      return step
+    }
+  }
+
+  none
+}
+
+// How a stray is doing against the largest flock.
+pub type Prospect =
+  | joins(step: Int)
+  | strays
+  | behind
+  | catching_up
+  | falling_behind
+  | ahead
+  | dropping_back
+  | pulling_ahead
+
+// A drift of less than this many laps a second would get nowhere in the length of a mission.
+const least_drift = 0.003
+
+pub fn Course.prospect(self, flock: Course) -> Prospect {
+  if @meeting(flock) is some(step) { return :joins(step) }
+  if @strays() { return :strays }
+  is_ahead = flock.path[0].position.angle_to(@path[0].position) > 0.0
+  gain = @path[0].laps_per_second() - flock.path[0].laps_per_second()
+  drift(is_ahead, gain > least_drift, gain < -least_drift)
+}
+
+table drift(is_ahead: Bool, is_quicker: Bool, is_slower: Bool) -> Prospect {
+  false | true | _    => :catching_up
+  false | _    | true => :falling_behind
+  false | _    | _    => :behind
+  true  | true | _    => :pulling_ahead
+  true  | _    | true => :dropping_back
+  true  | _    | _    => :ahead
+}
+
+pub fn Prospect.words(self) -> Text {
+  match self {
+    :joins(step) => "joins the flock in {max((F64(step) * step_seconds).ceil(), 1.0)} s"
+    :strays => "about to be lost!"
+    :behind => "behind: head it off"
+    :catching_up => "catching up"
+    :falling_behind => "falling further behind"
+    :ahead => "ahead: chase it"
+    :dropping_back => "dropping back"
+    :pulling_ahead => "pulling further ahead"
+  }
+}

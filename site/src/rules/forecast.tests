@@ -1,0 +1,55 @@
+import ./brush { Brush }
+import ./orbit { circling }
+import ./roster { headcount }
+import ./sky { Sky }
+import ./vector { polar }
+
+// A bead that's `lead` radians ahead of angle 0, and has been pushed forward by `push`.
+fn pushed(lead: F64, push: F64) -> Motion {
+  motion = circling(lead, 260.0)
+  motion.nudged(motion.velocity.with_length(push))
+}
+
+fn course_from(motion: Motion, radius: F64 = 0.0) -> Course {
+  course_of(Flock { members: [0], motion, radius, spin: 0.0 }, 100.0)
+}
+
+fn words_for(lead: F64, push: F64) -> Text {
+  course_from(pushed(lead, push)).prospect(course_from(pushed(0.0, 0.0))).words()
+}
+
+expect words_for(-2.0, 0.0) == "behind: head it off"
+expect words_for(-2.0, -3.0) == "catching up"
+expect words_for(-2.0, 3.0) == "falling further behind"
+expect words_for(2.0, 0.0) == "ahead: chase it"
+expect words_for(2.0, 3.0) == "dropping back"
+expect words_for(2.0, -3.0) == "pulling further ahead"
+expect words_for(-2.0, 30.0) == "about to be lost!"
+expect words_for(-2.0, -40.0) == "about to be lost!"
+
+// It starts 182 behind. By Hill's equations it gains about 15t - 45 sin(t / 2), which is 193 at 10
+// s.
+expect words_for(-0.7, -5.0) == "joins the flock in 10 s"
+
+test "when the forecast says that a stray will join, it has by then" {
+  lead = each(-1.2, -0.8, 0.8, 1.2)
+  var promises = 0
+  for push in -10..=10 {
+    crowd = List.filled_by(headcount - 1, woman => {
+      offset = polar(F64(woman) * 2.4, F64(woman).sqrt() * 2.0)
+      circling(offset.y / 260.0, 260.0 + offset.x)
+    })
+
+    var sky = Sky(100.0, crowd + [pushed(lead, 0.0)])
+    for _ in 0..480 { sky.advance(Brush {}) }
+    sky.slip(59, sky.flocks[1].motion.velocity.with_length(F64(push)))
+    step = course_of(sky.flocks[1], 100.0).meeting(course_of(sky.flocks[0], 100.0)) else continue
+    promises += 1
+
+    // The slip's ink takes 420 ticks to dry.
+    for _ in 0..max(step * 15 / 2, 420) + 30 { sky.advance(Brush {}) }
+    expect sky.flocks.size == 1
+  }
+
+  expect promises >= 2
+}
