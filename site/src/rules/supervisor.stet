@@ -1,0 +1,97 @@
+// The supervisor, who can fly any mission to show how it's done. She has only what a player has:
+// the pencil forecast, and a brush that moves no faster than a hand.
+import ./brush { Brush }
+import ./flock { Flock }
+import ./forecast { Course, course_of, step_seconds }
+import ./orbit { tick_seconds }
+import ./roster { Woman }
+import ./sky { Sky }
+import ./vector { Vector, polar }
+
+const hand_speed = 550.0
+
+// She thinks for half a second between strokes.
+const thinking_ticks = 30
+
+// What's left of the change in velocity that she means to give this woman's flock.
+data Stroke { woman: Woman, change: Vector }
+
+pub type Supervisor { pub readonly brush: Brush, stroke: Stroke?, idle_ticks: Int }
+
+pub fn Supervisor.new() -> Supervisor {
+  Supervisor { brush: Brush {}, stroke: none, idle_ticks: 0 }
+}
+
+// Moves her brush for the next tick.
+pub fn Supervisor.guide(edit self, sky: Sky) {
+  @brush.is_down = false
+  if @stroke is some(stroke) {
+    @stroke = carry_on(edit @brush, stroke, sky)
+  } else if @idle_ticks < thinking_ticks {
+    @idle_ticks += 1
+  } else {
+    @idle_ticks = 0
+    @stroke = next_stroke(sky)
+  }
+}
+
+// Follows the flock on the side that it should shy from. Returns none when the stroke is done.
+fn carry_on(edit brush: Brush, stroke: Stroke, sky: Sky) -> Stroke? {
+  flock = try sky.flock_of(stroke.woman)
+  direction = stroke.change.with_length(1.0)
+  place = flock.motion.position - direction * (flock.radius + 28.0)
+  brush.tip += (place - brush.tip).limited_to(hand_speed * tick_seconds)
+  brush.is_down = brush.tip.distance_to(place) < 5.0
+
+  motions = flock.members.filter_map(woman => sky.motion_of(woman))
+  push = motions.sum(motion => brush.push_at(motion.position).dot(direction)) / F64(motions.size)
+  left = stroke.change.length() - push * tick_seconds
+  if left > 0.0 { Stroke { ..stroke, change: direction * left } } else { none }
+}
+
+// She first keeps the largest flock safe, and then helps the largest stray that she can.
+fn next_stroke(sky: Sky) -> Stroke? {
+  largest = try sky.flocks.first()
+  home = course_of(largest, sky.planet_radius)
+  if home.strays() { return best_stroke(largest, sky, course => risk(course)) }
+  for stray in sky.flocks[1..] {
+    if sky.is_wet(stray.members[0]) { continue }
+    if course_of(stray, sky.planet_radius).meeting(home) is not none { continue }
+    if best_stroke(stray, sky, course => cost(course, home)) is some(stroke) { return stroke }
+  }
+
+  none
+}
+
+// Tries pushes along the orbit and across it. Gentle ones are better, and none may be best.
+fn best_stroke(flock: Flock, sky: Sky, cost_of: fn(Course) -> F64) -> Stroke? {
+  heading = flock.motion.velocity.angle()
+  var best: Stroke? = none, least = cost_of(course_of(flock, sky.planet_radius)) - 5.0
+  for along in -12..=12 {
+    for across in -3..=3 {
+      change =
+        polar(heading, F64(along) * 1.5) + flock.motion.position.with_length(F64(across) * 5.0)
+      course = course_of(Flock { ..flock, motion: flock.motion.nudged(change) }, sky.planet_radius)
+      total = cost_of(course) + change.length()
+      if total < least {
+        least = total
+        best = Stroke { woman: flock.members[0], change }
+      }
+    }
+  }
+
+  best
+}
+
+fn risk(course: Course) -> F64 {
+  if course.strays() { 2000.0 - F64(course.path.size) } else { 0.0 }
+}
+
+// Any meeting is better than any miss, and a near miss is better than a wide one.
+fn cost(course: Course, home: Course) -> F64 {
+  if course.meeting(home) is some(step) { return F64(step) * step_seconds }
+  if course.strays() { return risk(course) }
+  var nearest = F64.infinity()
+  for step in 0..course.path.size by 2 { nearest = min(nearest, course.gap_at(home, step)) }
+  150.0 + max(nearest, 0.0)
+}
