@@ -4,7 +4,7 @@ import ./vector { Vector }
 pub const reach = 100.0
 
 // The acceleration of a bead that's right at the tip. It fades to nothing at the edge of the reach.
-const strength = 24.0
+const strength = 14.0
 
 pub data Brush { tip: Vector = Vector {}, is_down: Bool = false }
 
@@ -18,6 +18,6 @@ pub fn Brush.push_at(self, position: Vector) -> Vector {
 
 const pressed = Brush { tip: Vector { x: 200.0 }, is_down: true }
 
-expect pressed.push_at(Vector { x: 250.0 }) == Vector { x: 12.0 }
-expect pressed.push_at(Vector { x: 200.0, y: -25.0 }) == Vector { y: -18.0 }
+expect pressed.push_at(Vector { x: 250.0 }) == Vector { x: 7.0 }
+expect pressed.push_at(Vector { x: 200.0, y: -25.0 }) == Vector { y: -10.5 }
 expect pressed.push_at(pressed.tip) == Vector {}

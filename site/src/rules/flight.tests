@@ -28,7 +28,7 @@ test "the first mission has a rounding slip every fourteen seconds" {
 
 test "the countdown shows a second until all of it has gone" {
   var flight = left_alone(:earth, 10)
-  expect flight.seconds_left() == 90
+  expect flight.seconds_left() == 70
   flight.advance(Brush {})
-  expect flight.seconds_left() == 90 and flight.outcome() == :in_flight
+  expect flight.seconds_left() == 70 and flight.outcome() == :in_flight
 }

@@ -4,12 +4,12 @@ import ./orbit { Motion, lap_seconds, level_flight, speed_at }
 
 // `goal` answers have to agree within `seconds`, and someone slips every `slip_seconds`.
 pub table Mission | title: Str               | goal: Int | seconds: Int | slip_seconds: Int | planet_radius: F64 {
-  earth           | "The Stragglers"         | 45        | 100          | 14                | 105.0
-  moon            | "Jumping the Gun"        | 48        | 100          | 12                | 90.0
-  mars            | "Two Schools of Thought" | 50        | 110          | 12                | 100.0
-  venus           | "The Long Ellipse"       | 50        | 120          | 12                | 95.0
-  jupiter         | "Friday Afternoon"       | 50        | 130          | 7                 | 140.0
-  neptune         | "All the Answers"        | 60        | 180          | 30                | 110.0
+  earth           | "The Stragglers"         | 48        | 80           | 14                | 105.0
+  moon            | "Jumping the Gun"        | 50        | 80           | 12                | 90.0
+  mars            | "Two Schools of Thought" | 50        | 120          | 12                | 100.0
+  venus           | "The Long Ellipse"       | 52        | 100          | 12                | 95.0
+  jupiter         | "Friday Afternoon"       | 50        | 110          | 7                 | 140.0
+  neptune         | "All the Answers"        | 60        | 150          | 30                | 110.0
 }
 
 pub fn Mission.number(self) -> Int { Int(self) + 1 }
@@ -24,8 +24,14 @@ fn knot(count: Int, lead: F64, low: F64 = 265.0, high: F64 = 265.0) -> Knot {
 
 fn Mission.knots(self) -> List<Knot> {
   match self {
-    :earth => [knot(6, 0.08), knot(8, 0.21), knot(9, 0.35), knot(11, 0.5), knot(26, 0.7)]
-    :moon => [knot(22, 0.15), knot(11, 0.35), knot(10, 0.5), knot(9, 0.64), knot(8, 0.78)]
+    :earth => [knot(8, 0.41), knot(11, 0.51), knot(13, 0.61), knot(28, 0.75)]
+    :moon => [
+      knot(22, 0.2, low: 272.0, high: 272.0),
+      knot(11, 0.33),
+      knot(10, 0.42),
+      knot(9, 0.51),
+      knot(8, 0.6),
+    ]
     :mars => [
       knot(18, 0.1, low: 205.0, high: 205.0),
       knot(12, 0.4, low: 205.0, high: 205.0),
@@ -41,12 +47,12 @@ fn Mission.knots(self) -> List<Knot> {
     )
     :neptune => [
       knot(12, 0.08),
-      knot(8, 0.25, low: 215.0, high: 215.0),
-      knot(8, 0.38, low: 330.0, high: 330.0),
+      knot(8, 0.25, low: 195.0, high: 195.0),
+      knot(8, 0.38, low: 345.0, high: 345.0),
       knot(8, 0.52),
-      knot(8, 0.66, low: 220.0, high: 310.0),
-      knot(8, 0.8, low: 330.0, high: 330.0),
-      knot(8, 0.9, low: 215.0, high: 215.0),
+      knot(8, 0.66, low: 345.0, high: 345.0),
+      knot(8, 0.8, low: 345.0, high: 345.0),
+      knot(8, 0.9, low: 195.0, high: 195.0),
     ]
   }
 }
