@@ -1,0 +1,50 @@
+// The great round sheet. It has a canvas of its own, on which paint builds up and is never erased.
+import browser
+import math { tau }
+import random { Rng }
+import ../rules/bead { page_radius }
+import ../rules/mission { Mission }
+import ../rules/vector { Vector, polar }
+import ./planet
+import ./shapes { Pen, line, paper, polygon, xy }
+import ./watercolor { anywhere_within, blob, bloom, grain }
+
+// The canvas is this many pixels across, which cover this much of the room.
+pub const pixels = 1700
+pub const width = 2.0 * page_radius + 10.0
+
+pub fn lay_fresh(pen: Pen, mission: Mission) {
+  var rng = random.stream(7, Int(mission))
+
+  // Setting its size wipes the canvas, and undoes the last sheet's clipping.
+  pen.canvas.width = pixels
+  pen.canvas.height = pixels
+  pen.translate(pixels / 2, pixels / 2)
+  pen.scale(F64(pixels) / width, F64(pixels) / width)
+  pen.line_join = :round
+
+  polygon(pen, blob(edit rng, Vector {}, page_radius + 2.0, 0.007, corners: 320), paper)
+  pen.clip()
+  paint_night(pen, edit rng)
+  grain(pen, edit rng, page_radius, "#7a624014", 7000)
+  for _ in 0..46 {
+    paint_star(pen, anywhere_within(edit rng, page_radius), 1.5 + 3.0 * rng.float())
+  }
+
+  planet.paint(pen, edit rng, mission)
+}
+
+// The night is kept to the rim, which leaves clean paper for the orbits.
+fn paint_night(pen: Pen, edit rng: Rng) {
+  for index in 0..54 {
+    center = polar(tau * F64(index) / 54.0, page_radius + 22.0)
+    color = ["#4a63b8", "#4a63b8", "#7d62b5", "#3f93b5"][rng.below(4)]
+    bloom(pen, edit rng, blob(edit rng, center, 52.0 + 30.0 * rng.float(), 0.5), color, 3)
+  }
+}
+
+fn paint_star(pen: Pen, center: Vector, size: F64) {
+  for arm in [xy(size, 0.0), xy(0.0, size)] {
+    line(pen, [center - arm, center + arm], "#c9992e99", 0.9)
+  }
+}
