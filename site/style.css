@@ -1,19 +1,129 @@
 @import "stet/look";
 
-@palette { color: #27493f }
+@palette { color: #f3d27a }
 
-body { margin: 0; }
-main { display: grid; height: 100dvh; }
-
-/* The floor is checkered linoleum, under a lamp. */
-.stage {
-  position: relative;
-  overflow: hidden;
-  background:
-    radial-gradient(closest-corner, #fff6dc80 40%, #7a4d2440),
-    repeating-conic-gradient(from 45deg, #e2cba4 0 25%, #dac097 0 50%) center / 84px 84px;
+:root {
+  --slate: #24403a;
+  --chalk: #f4f0e2;
+  --dusty-chalk: #bccdc2;
+  --yellow-chalk: #f6dc8e;
+  --pink-chalk: #ffab9e;
+  --faint-chalk: #f4f0e238;
+  --oak: #8a5a31;
+  --font-sans: "Iowan Old Style", "Palatino Linotype", Palatino, Georgia, "Liberation Serif", serif;
+  --font-heading: var(--font-sans);
 }
 
-#painting, #room { position: absolute; max-width: none; }
-#painting { top: 50%; left: 50%; translate: -50% -50%; border-radius: 50%; background: #b79b7080; box-shadow: 0 3px 12px #4d301455; }
+/* The page is a chalkboard, with the room beside it. */
+main {
+  display: grid;
+  grid-template:
+    "title  stage" auto
+    "score  stage" auto
+    "notice stage" 1fr
+    "footer stage" auto / clamp(18.5rem, 22vw, 24rem) minmax(0, 1fr);
+  min-height: 100dvh;
+  background: radial-gradient(30rem 18rem at 4rem 30%, #ffffff10, transparent) var(--slate);
+  color: var(--chalk);
+  font-size: 1.0625rem;
+  line-height: 1.35;
+}
+
+h1, .score, .notice-board, main > footer { padding: 0.9rem 1.35rem; }
+
+h1 {
+  grid-area: title;
+  padding-top: 1.5rem;
+  font-size: 2.15rem;
+  font-style: italic;
+  font-weight: 400;
+  line-height: 1.05;
+}
+
+h2 { font-size: 1.4rem; }
+h3 { color: var(--yellow-chalk); font-size: 1.3rem; line-height: 1.2; }
+
+button {
+  min-height: 2.6rem;
+  border: 1px solid var(--faint-chalk);
+  background: transparent;
+  color: var(--chalk);
+  font-size: 1rem;
+}
+
+button:hover { background: #ffffff18; }
+button.primary { background: var(--yellow-chalk); color: var(--slate); font-weight: 700; }
+button.primary:hover { background: #ffeab0; }
+
+.score { grid-area: score; display: grid; gap: 0.7rem; }
+.score hgroup { display: block; }
+.score hgroup p, .score dt { color: var(--dusty-chalk); font-size: 0.95rem; }
+.score dl { display: flex; justify-content: space-between; gap: 1rem; margin: 0; }
+.score dl > div { display: block; }
+.score dl > :last-child { text-align: right; }
+.score dd { margin: 0; font-size: 2.6rem; font-variant-numeric: lining-nums tabular-nums; line-height: 1; white-space: nowrap; }
+.score small { color: var(--dusty-chalk); font-size: 1rem; }
+.score .urgent { color: var(--pink-chalk); }
+.score progress { width: 100%; background: var(--faint-chalk); }
+
+.notice-board { grid-area: notice; display: grid; align-content: start; gap: 1.1rem; }
+.notice-board [role="status"] { display: grid; gap: 0.6rem; }
+.advice { color: var(--yellow-chalk); }
+.buttons { display: flex; flex-wrap: wrap; gap: 0.5rem; }
+.buttons button { flex: 1 1 auto; }
+
+main > footer { grid-area: footer; display: grid; gap: 0.6rem; }
+.missions { display: grid; grid-template-columns: repeat(6, minmax(0, 1fr)); gap: 0.3rem; }
+.missions button { min-width: 0; padding: 0; }
+.missions [aria-current="true"] { border-color: var(--yellow-chalk); background: #ffffff18; }
+
+/* The floor is checkered linoleum, under a lamp. */
+#stage {
+  grid-area: stage;
+  position: sticky;
+  top: 0;
+  height: 100dvh;
+  overflow: hidden;
+  outline: none;
+  background:
+    radial-gradient(closest-corner, #fff8e299 45%, #7a4d2430),
+    repeating-conic-gradient(from 45deg, #e6d2ae 0 25%, #dfc8a1 0 50%) center / 84px 84px;
+  box-shadow: 0 0 0 5px var(--oak);
+  touch-action: none;
+  user-select: none;
+}
+
+#stage:focus-visible { box-shadow: 0 0 0 5px var(--yellow-chalk); }
+#stage.playing { cursor: none; }
+#stage canvas { position: absolute; max-width: none; }
 #room { inset: 0; width: 100%; height: 100%; }
+
+#painting {
+  top: 50%;
+  left: 50%;
+  translate: -50% -50%;
+  border-radius: 50%;
+  background: #b79b7080;
+  box-shadow: 0 3px 12px #4d301455;
+}
+
+/* On a tall screen, the chalkboard goes above and below the room. */
+@media (max-aspect-ratio: 1 / 1) {
+  main {
+    grid-template: "title" auto "score" auto "stage" minmax(24rem, 1fr) "notice" minmax(9.8rem, auto) "footer" auto / minmax(0, 1fr);
+    font-size: 0.95rem;
+    line-height: 1.25;
+  }
+
+  h1, .score, .notice-board, main > footer { padding: 0.4rem 0.8rem; }
+  h1 { padding-bottom: 0; font-size: 1.2rem; }
+  h2, h3 { font-size: 1.05rem; }
+  .score { grid-template-columns: 1fr auto; gap: 0.3rem; padding-bottom: 0.8rem; }
+  .score hgroup p, .score dt, .score small { font-size: 0.8rem; }
+  .score dd { font-size: 1.5rem; }
+  .score progress { grid-column: 1 / -1; }
+  .notice-board { align-content: space-between; gap: 0.4rem; padding-block: 0.9rem 0; }
+  .notice-board [role="status"] { gap: 0.25rem; }
+  main > footer { grid-template-columns: 1fr auto; }
+  #stage { position: relative; height: auto; }
+}

@@ -1,7 +1,76 @@
-// The mission that's on the page.
+// The mission that's on the page, and who is flying it.
+import ./hand
 import ./rules/brush { Brush }
 import ./rules/flight { Flight }
+import ./rules/mission { Mission }
+import ./rules/supervisor { Supervisor }
+
+// During a briefing the beads circle by themselves, and nothing counts.
+pub type Phase = briefing | flying | paused | landed
+
+pub type Pilot = player | supervisor
 
 pub var flight = Flight(:earth)
+pub var phase = Phase.briefing
+pub var pilot = Pilot.player
 
-pub fn tick() { @flight.advance(Brush {}) }
+// This goes up whenever a flight begins, which tells the stage to lay a fresh sheet.
+pub var sheet_number = 1
+
+var supervisor = Supervisor()
+
+pub live mission = @flight.mission
+pub live is_playing = @phase == :flying and @pilot == :player
+pub live brush = if @pilot == :supervisor { @supervisor.brush } else { hand.brush }
+
+pub fn brief(next: Mission) {
+  @flight = Flight(next)
+  @sheet_number += 1
+  @phase = :briefing
+  @pilot = :player
+}
+
+pub fn launch(who: Pilot) {
+  brief(@flight.mission)
+  @supervisor = Supervisor()
+  @pilot = who
+  @phase = :flying
+  Window.focus("stage")
+}
+
+pub fn pause() {
+  if @phase == :flying { @phase = :paused }
+}
+
+pub fn resume() {
+  if @phase != :paused { return }
+  @phase = :flying
+  Window.focus("stage")
+}
+
+// Returns whether the beads moved.
+pub fn tick() -> Bool {
+  match @phase {
+    :paused | :landed => return false
+    :briefing => {
+      @flight.advance(Brush {})
+      if @flight.outcome() != :in_flight { brief(@flight.mission) }
+    }
+    :flying => {
+      if @pilot == :supervisor { @supervisor.guide(@flight.sky) } else { hand.follow_keys() }
+      @flight.advance(@brush)
+      if @flight.outcome() != :in_flight { @phase = :landed }
+    }
+  }
+
+  true
+}
+
+// A key or a button that's let go in another window is never reported.
+task pause_when_away {
+  loop {
+    await Window.wait_for(["blur"])
+    hand.let_go()
+    pause()
+  }
+}

@@ -1,11 +1,13 @@
 // The two canvases, and the loop that moves everything on them.
 import browser
 import ./game
-import ./paint/beads
+import ./hand
 import ./paint/shapes { Pen }
 import ./paint/sheet
-import ./paint/wash { Washes }
+import ./rules/bead { page_radius }
 import ./rules/orbit { tick_seconds }
+import ./rules/vector { Vector }
+import ./scene { Scene }
 
 // After a longer gap between frames than this, the game slows down and doesn't jump.
 const longest_frame_seconds = 0.25
@@ -13,25 +15,28 @@ const longest_frame_seconds = 0.25
 // How many of the screen's pixels there are to each unit of the room.
 var scale = 1.0
 
-fn animate(canvas: HTMLCanvasElement) {
-  pen = canvas.get_context("2d") else return
+task animate {
+  restart on game.sheet_number
+
+  await next_draw()
+  pen = document.element("canvas#room").get_context("2d") else return
   painting = document.element("canvas#painting").get_context("2d") else return
-  sheet.lay_fresh(painting, game.flight.mission)
-  var washes = Washes(), unspent_seconds = 0.0
+  var scene = Scene(painting, game.flight)
+
+  // Starting half a tick in keeps a 60 Hz screen's jitter from giving some frames two ticks.
+  var unspent_seconds = tick_seconds / 2.0
   var last_frame = await Window.next_frame()
   loop {
+    wipe(pen)
+    scene.draw(pen, game.flight, if game.phase is :flying | :paused { game.brush } else { none })
+
     now = await Window.next_frame()
     unspent_seconds += min((now - last_frame) / 1000.0, longest_frame_seconds)
     last_frame = now
     while unspent_seconds >= tick_seconds {
       unspent_seconds -= tick_seconds
-      game.tick()
-      washes.follow(game.flight.sky, painting)
+      if game.tick() { scene.follow(game.flight) }
     }
-
-    wipe(pen)
-    washes.draw_tails(pen)
-    beads.draw(pen, game.flight.sky)
   }
 }
 
@@ -47,14 +52,40 @@ fn wipe(pen: Pen) {
   pen.line_cap = :round
 }
 
+fn place_of(event: PointerEvent) -> Vector {
+  Vector { x: event.x - event.width / 2.0, y: event.y - event.height / 2.0 } / @scale
+}
+
+// Putting the brush to the paper also starts a mission, or carries on with one.
+fn press(event: PointerEvent) {
+  if event.button != 0 { return }
+  hand.press(event.id, place_of(event))
+  if place_of(event).length() > page_radius { return }
+  if game.phase == :briefing { game.launch(:player) } else { game.resume() }
+}
+
 pub view Stage() {
-  <div class="stage">
+  <div
+    id="stage"
+    role="application"
+    aria-label="The brush. The arrow keys move it, and Space presses it down."
+    tabindex="0"
+    class.playing={game.is_playing}
+    on.pointerdown={press(event)}
+    on.pointermove={hand.move_to(event.id, place_of(event))}
+    on.pointerup={hand.lift(event.id)}
+    on.pointercancel={hand.lift(event.id)}
+    on.contextmenu={if game.is_playing { event.prevent_default() }}
+    on.keydown={hand.hold_key(event)}
+    on.keyup={hand.release_key(event.key)}
+    on.blur={hand.release_keys()}
+  >
     <canvas
       id="painting"
       role="img"
-      aria-label="The painting"
+      aria-label="A watercolor of a planet, ringed by the beads' washes"
       style.width="{@scale * sheet.width}px"
     ></canvas>
-    <canvas id="room" role="img" aria-label="The room" on.mount={await animate(element)}></canvas>
+    <canvas id="room" role="img" aria-label="Sixty women at their desks, and their beads"></canvas>
   </div>
 }

@@ -1,0 +1,143 @@
+// The chalkboard, which has the mission, the score and the buttons.
+import icons { Icon }
+import ./game
+import ./rules/mission { Mission }
+import ./rules/roster { headcount }
+import ./stories { clock_time }
+
+// The countdown turns red with this many seconds left.
+const last_seconds = 15
+
+live agreed = game.flight.agreed()
+live seconds_left = game.flight.seconds_left()
+
+pub view Score() {
+  live is_briefing = game.phase == :briefing
+
+  <section class="score" aria-label="Score">
+    <hgroup>
+      <p>"Mission {game.mission.number()}, around {stories.world(game.mission)}"</p>
+      <h2>{game.mission.title}</h2>
+    </hgroup>
+    <dl>
+      <div>
+        if @is_briefing {
+          <dt>"Gather"</dt>
+          <dd>"{game.mission.goal} " <small>"of {headcount}"</small></dd>
+        } else {
+          <dt>"Agreed"</dt>
+          <dd>"{@agreed} " <small>"need {game.mission.goal}"</small></dd>
+        }
+      </div>
+      <div>
+        <dt>"Splashdown in"</dt>
+        <dd class.urgent={game.phase == :flying and @seconds_left <= last_seconds}>
+          {clock_time(if @is_briefing { game.mission.seconds } else { @seconds_left })}
+        </dd>
+      </div>
+    </dl>
+    <progress
+      aria-label="Answers that agree"
+      max={game.mission.goal}
+      value={if @is_briefing { 0 } else { @agreed }}
+    ></progress>
+  </section>
+}
+
+pub view Notice() {
+  <section class="notice-board">
+    <div role="status">
+      match game.phase {
+        :briefing => <Briefing/>
+        :flying => <Advice/>
+        :paused => <h3>"Pencils down. The clock is stopped."</h3>
+        :landed => <Verdict/>
+      }
+    </div>
+    <div class="buttons"><Buttons/></div>
+  </section>
+}
+
+view Briefing() {
+  <p>{stories.story(game.mission)}</p>
+  <p>"The beads shy away from your brush. Herd them into one flock before splashdown."</p>
+}
+
+view Advice() {
+  <p class="advice">{stories.advice(game.mission)}</p>
+  match game.pilot {
+    :player => <p>"Hold to press the brush down. A second is plenty."</p>
+    :supervisor => <p>"The supervisor has the brush. Watch where she puts it."</p>
+  }
+}
+
+view Verdict() {
+  if game.flight.outcome() == :home {
+    <h3>
+      if game.pilot == :player { "Splashdown! It's home." } else { "That's how it's done." }
+    </h3>
+    <p>"{@agreed} answers agreed, with {clock_time(@seconds_left)} to spare."</p>
+  } else {
+    <h3>"Too late. The capsule is waved off."</h3>
+    <p>"The largest flock had {@agreed}, and it needed {game.mission.goal}."</p>
+  }
+}
+
+view Buttons() {
+  match game.phase {
+    :briefing => {
+      <button class="primary" on.click={game.launch(:player)}>
+        <Icon name={icons.paintbrush}/>"Launch"
+      </button>
+      <ShowMe/>
+    }
+    :flying => {
+      <button on.click={game.pause()}><Icon name={icons.pause}/>"Pause"</button>
+      <StartOver/>
+    }
+    :paused => {
+      <button class="primary" on.click={game.resume()}><Icon name={icons.play}/>"Carry on"</button>
+      <StartOver/>
+    }
+    :landed => <AfterLanding/>
+  }
+}
+
+view AfterLanding() {
+  if game.pilot == :supervisor {
+    <button class="primary" on.click={game.launch(:player)}>"My turn"</button>
+  } else if game.flight.outcome() == :too_late {
+    <button class="primary" on.click={game.launch(:player)}>"Try again"</button>
+    <ShowMe/>
+  } else {
+    if game.mission.next() is some(next) {
+      <button class="primary" on.click={game.brief(next)}>"Next mission"</button>
+    }
+    <button on.click={game.launch(:player)}>"Fly it again"</button>
+  }
+}
+
+view ShowMe() {
+  <button on.click={game.launch(:supervisor)}><Icon name={icons.glasses}/>"Show me"</button>
+}
+
+view StartOver() {
+  <button on.click={game.launch(:player)}>
+    <Icon name={icons.rotate_ccw}/>
+    if game.pilot == :player { "Start over" } else { "My turn" }
+  </button>
+}
+
+pub view Missions() {
+  <nav class="missions" aria-label="Missions">
+    for mission in Mission.all {
+      <button
+        aria-label="Mission {mission.number()}: {mission.title}"
+        aria-current={mission == game.mission}
+        on.click={game.brief(mission)}
+      >
+        "{mission.number()}"
+      </button>
+    }
+  </nav>
+}
