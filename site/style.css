@@ -29,6 +29,7 @@ main {
   line-height: 1.35;
 }
 
+main :is(h1, h2, h3, p) { margin: 0; }
 h1, .score, .notice-board, main > footer { padding: 0.9rem 1.35rem; }
 
 h1 {
@@ -71,6 +72,8 @@ button.primary:hover { background: #ffeab0; }
 .advice { color: var(--yellow-chalk); }
 .buttons { display: flex; flex-wrap: wrap; gap: 0.5rem; }
 .buttons button { flex: 1 1 auto; }
+.nearest { display: grid; }
+.nearest small { color: var(--dusty-chalk); font-size: 0.95rem; }
 
 main > footer { grid-area: footer; display: grid; gap: 0.6rem; }
 .missions { display: grid; grid-template-columns: repeat(6, minmax(0, 1fr)); gap: 0.3rem; }
@@ -124,6 +127,7 @@ main > footer { grid-area: footer; display: grid; gap: 0.6rem; }
   .score progress { grid-column: 1 / -1; }
   .notice-board { align-content: space-between; gap: 0.4rem; padding-block: 0.9rem 0; }
   .notice-board [role="status"] { gap: 0.25rem; }
+  .nearest { display: none; }
   main > footer { grid-template-columns: 1fr auto; }
   #stage { position: relative; height: auto; }
 }

@@ -1,5 +1,7 @@
-import test_tabs { css, wait }
-import ./player { color_at, notice, open_room, point_at, score }
+import test_tabs { TestColor, css, wait }
+import ./player { color_at, fly_along, launch, notice, open_room, point_at, score }
+import ./rules/brush { Brush }
+import ./rules/flight { Flight }
 import ./rules/vector { Vector }
 
 with test_tabs
@@ -50,4 +52,48 @@ test "choosing another mission in mid-flight gives its briefing" {
   expect score(tab) == ["60 of 60", "2:30"]
   tab.click("Launch")
   expect tab.is_visible("Start over")
+}
+
+// Holds the brush `lead` in front of Ada's knot for a second. A second flight is flown in step with
+// the page's, to know where the knot is.
+fn brush_adas_knot(lead: F64) -> List<Text> {
+  tab = open_room()
+  var flight = launch(tab)
+  fly_along(edit flight, 28, Brush {})
+  point_at(tab, beside_ada(flight, 0.0))
+  expect tab.texts(css(".nearest :is(b, i)")) == ["Ada and 7 others", "behind: head it off"]
+  tab.pointer_down()
+  for _ in 0..4 {
+    tip = beside_ada(flight, lead)
+    point_at(tab, tip)
+    fly_along(edit flight, 1, Brush { tip, is_down: true })
+  }
+
+  tab.pointer_up()
+  tab.texts(css(".nearest :is(b, i)"))
+}
+
+fn beside_ada(flight: Flight, lead: F64) -> Vector {
+  motion = flight.sky.flock_of(0)?.motion else panic("her bead has strayed")
+  motion.position + motion.velocity.with_length(lead)
+}
+
+test "a straggler that's chased falls further behind" {
+  expect brush_adas_knot(-30.0) == ["Ada and 7 others", "falling further behind"]
+}
+
+test "a straggler that's headed off catches up" {
+  expect brush_adas_knot(60.0) == ["Ada and 7 others", "catching up"]
+}
+
+test "each bead is drawn where the rules put it, in its owner's pigment, and the flock is counted" {
+  tab = open_room()
+  var flight = launch(tab)
+  fly_along(edit flight, 28, Brush {})
+  expect flight.agreed() == 25 and score(tab) == ["25 need 48", "1:13"]
+  for (woman, r, g, b) in [(4, 240, 78, 42), (25, 34, 173, 92), (40, 47, 72, 200)] {
+    motion = flight.sky.motion_of(woman) else panic("her bead has strayed")
+    expect color_at(tab, "#room", motion.position + Vector { x: 1.5, y: 1.5 })
+      == TestColor { r, g, b, a: 255 }
+  }
 }

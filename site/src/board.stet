@@ -2,6 +2,7 @@
 import icons { Icon }
 import ./game
 import ./rules/mission { Mission }
+import ./rules/notes { nearest_note }
 import ./rules/roster { headcount }
 import ./stories { clock_time }
 
@@ -10,6 +11,9 @@ const last_seconds = 15
 
 live agreed = game.flight.agreed()
 live seconds_left = game.flight.seconds_left()
+
+live nearest =
+  nearest_note(game.flight.sky, game.brush.tip).map(note => (note.owners(), note.words()))
 
 pub view Score() {
   live is_briefing = game.phase == :briefing
@@ -55,6 +59,9 @@ pub view Notice() {
       }
     </div>
     <div class="buttons"><Buttons/></div>
+    if game.phase is :flying | :paused and @nearest is some((owners, words)) {
+      <div class="nearest"><small>"Nearest the brush"</small><b>{owners}</b><i>{words}</i></div>
+    }
   </section>
 }
 

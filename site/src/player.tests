@@ -1,6 +1,8 @@
 // What the page tests share.
 import test_tabs { BrowserTab, TestColor, css, open_tab, wait }
 import ./paint/sheet
+import ./rules/brush { Brush }
+import ./rules/flight { Flight }
 import ./rules/vector { Vector }
 
 // The page at four frames a second, each of which is then fifteen ticks.
@@ -37,4 +39,16 @@ pub fn color_at(tab: BrowserTab, canvas: Str, place: Vector) -> TestColor {
 pub fn is_brush_down_at(tab: BrowserTab, tip: Vector) -> Bool {
   wait(250ms)
   color_at(tab, "#room", tip + Vector { x: -30.0, y: 30.0 }).a > 0
+}
+
+// Launches the first mission, and returns a copy of the page's flight.
+pub fn launch(tab: BrowserTab) -> Flight {
+  tab.click("Launch")
+  Flight(:earth)
+}
+
+// Lets some frames pass, and keeps the copy in step.
+pub fn fly_along(edit flight: Flight, frames: Int, brush: Brush) {
+  wait(250ms * frames)
+  for _ in 0..frames * 15 { flight.advance(brush) }
 }

@@ -1,11 +1,13 @@
 // All that's drawn for one flight. It watches the flight, and never changes it.
 import ./paint/beads
 import ./paint/paintbrush
+import ./paint/pencil
 import ./paint/shapes { Pen }
 import ./paint/sheet
 import ./paint/wash { Washes }
 import ./rules/brush { Brush }
 import ./rules/flight { Flight }
+import ./rules/notes { notes_on }
 import ./rules/orbit { tick_seconds }
 
 pub type Scene { painting: Pen, washes: Washes, seconds: F64 = 0.0 }
@@ -21,8 +23,13 @@ pub fn Scene.follow(edit self, flight: Flight) {
   @washes.follow(flight.sky, @painting)
 }
 
-pub fn Scene.draw(self, pen: Pen, flight: Flight, brush: Brush?) {
+pub fn Scene.draw(self, pen: Pen, flight: Flight, brush: Brush?, text_size: F64) {
   @washes.draw_tails(pen)
-  beads.draw(pen, flight.sky)
-  if brush is some(held) { paintbrush.draw(pen, held, @seconds) }
+  held = brush else return beads.draw(pen, flight.sky, Brush {})
+  remarks = notes_on(flight.sky, held.tip)
+  paintbrush.draw_reach(pen, held, @seconds)
+  pencil.draw_courses(pen, remarks)
+  beads.draw(pen, flight.sky, held)
+  paintbrush.draw(pen, held)
+  pencil.draw_labels(pen, remarks, text_size)
 }

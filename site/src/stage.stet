@@ -15,6 +15,9 @@ const longest_frame_seconds = 0.25
 // How many of the screen's pixels there are to each unit of the room.
 var scale = 1.0
 
+// Labels stay large enough to read when the room is small.
+live text_size = max(20.0, 13.0 / @scale)
+
 task animate {
   restart on game.sheet_number
 
@@ -28,7 +31,8 @@ task animate {
   var last_frame = await Window.next_frame()
   loop {
     wipe(pen)
-    scene.draw(pen, game.flight, if game.phase is :flying | :paused { game.brush } else { none })
+    brush = if game.phase is :flying | :paused { some(game.brush) } else { none }
+    scene.draw(pen, game.flight, brush, @text_size)
 
     now = await Window.next_frame()
     unspent_seconds += min((now - last_frame) / 1000.0, longest_frame_seconds)

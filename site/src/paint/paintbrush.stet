@@ -3,10 +3,12 @@ import browser
 import ../rules/brush { Brush, reach }
 import ./shapes { Pen, disc, fill, line, placed, polygon, ring, xy }
 
-pub fn draw(pen: Pen, brush: Brush, seconds: F64) {
+pub fn draw_reach(pen: Pen, brush: Brush, seconds: F64) {
   if brush.is_down { draw_ripples(pen, brush, seconds) }
   ring(pen, brush.tip, reach, "#27498f38", 1.2)
+}
 
+pub fn draw(pen: Pen, brush: Brush) {
   lift = if brush.is_down { 0.0 } else { 1.0 }
   line(pen, [brush.tip + xy(12.0, 9.0) * lift, brush.tip + xy(118.0, -52.0)], "#3a2e2a1c", 7.0)
   placed(pen, brush.tip, 0.72 - 0.1 * lift, () => {

@@ -16,7 +16,7 @@ pub const width = 2.0 * page_radius + 10.0
 pub fn lay_fresh(pen: Pen, mission: Mission) {
   var rng = random.stream(7, Int(mission))
 
-  // Setting its size wipes the canvas, and undoes the last sheet's clipping.
+  // Setting its size wipes the canvas.
   pen.canvas.width = pixels
   pen.canvas.height = pixels
   pen.translate(pixels / 2, pixels / 2)
@@ -24,9 +24,11 @@ pub fn lay_fresh(pen: Pen, mission: Mission) {
   pen.line_join = :round
 
   polygon(pen, blob(edit rng, Vector {}, page_radius + 2.0, 0.007, corners: 320), paper)
+  pen.save()
   pen.clip()
   paint_night(pen, edit rng)
-  grain(pen, edit rng, page_radius, "#7a624014", 7000)
+  pen.restore()
+  grain(pen, edit rng, page_radius, "#7a624014", 4000)
   for _ in 0..46 {
     paint_star(pen, anywhere_within(edit rng, page_radius), 1.5 + 3.0 * rng.float())
   }

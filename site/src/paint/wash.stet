@@ -30,7 +30,11 @@ pub fn Washes.follow(edit self, sky: Sky, sheet: Pen) {
 
     if @tails[woman].last() is some(last) {
       company = sky.flock_of(woman)?.members.size else 1
+
+      // A new wash starts gently, so that it has no square end.
+      sheet.global_alpha = (F64(@tails[woman].size) / F64(tail_dabs)).powi(2)
       dab(sheet, edit @rng, woman, last, motion.position, company)
+      sheet.global_alpha = 1
     }
 
     @tails[woman].push(motion.position)

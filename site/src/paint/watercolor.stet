@@ -2,7 +2,7 @@
 import math { tau }
 import random { Rng }
 import ../rules/vector { Vector, polar }
-import ./shapes { Pen, disc, faded, polygon, stroke, xy }
+import ./shapes { Pen, box, faded, polygon, stroke, xy }
 
 // A roughly round shape. At a `roughness` of 0 it's regular.
 pub fn blob(
@@ -57,6 +57,7 @@ pub fn anywhere_within(edit rng: Rng, radius: F64) -> Vector {
 // Specks of pigment or of bare paper, all over a disc round the origin.
 pub fn grain(pen: Pen, edit rng: Rng, radius: F64, color: Str, count: Int) {
   for _ in 0..count {
-    disc(pen, anywhere_within(edit rng, radius), 0.3 + rng.float() * 0.7, color)
+    speck = anywhere_within(edit rng, radius)
+    box(pen, speck.x, speck.y, 0.5 + 1.4 * rng.float(), 0.5 + rng.float(), color)
   }
 }

@@ -10,8 +10,7 @@ import ./roster { Woman }
 const reaction_ticks = 20
 
 fn prospect_of(stray: Flock, flight: Flight) -> Prospect {
-  radius = flight.sky.planet_radius
-  course_of(stray, radius).prospect(course_of(flight.sky.flocks[0], radius))
+  course_of(stray, flight.sky).prospect(course_of(flight.sky.flocks[0], flight.sky))
 }
 
 // How far in front of a stray the notes say to put the brush. They push until it's due to join.

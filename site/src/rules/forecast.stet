@@ -2,26 +2,33 @@
 import ./bead { page_radius }
 import ./cling { bead_width, keep_pace }
 import ./flock { Flock }
-import ./orbit { Motion }
+import ./orbit { Motion, tick_seconds }
+import ./sky { Sky }
 
 pub const step_seconds = 0.125
 
 // It looks 25 seconds ahead, which is nearly two laps.
 const step_count = 200
 
-// `path` has a motion for each step, and stops short if the flock strays.
-pub data Course { path: List<Motion>, radius: F64 }
+// `path` has a motion for each step, and stops short if the flock strays. It can't stick to
+// anything for its first `wet_steps`.
+pub data Course { path: List<Motion>, radius: F64, wet_steps: Int }
 
-pub fn course_of(flock: Flock, planet_radius: F64) -> Course {
+pub fn course_of(flock: Flock, sky: Sky) -> Course {
   var path: List<Motion> = [flock.motion], motion = flock.motion
   while path.size < step_count {
     motion = motion.fallen_as_disc(flock.radius, step_seconds)
     height = motion.position.length()
-    if height - flock.radius <= planet_radius or height + flock.radius >= page_radius { break }
+    if height - flock.radius <= sky.planet_radius or height + flock.radius >= page_radius { break }
     path.push(motion)
   }
 
-  Course { path, radius: flock.radius }
+  wet_seconds = F64(sky.wet_ticks[flock.members[0]]) * tick_seconds
+  Course {
+    path,
+    radius: flock.radius,
+    wet_steps: (wet_seconds / step_seconds).ceil().to_int_clamped(),
+  }
 }
 
 pub fn Course.strays(self) -> Bool { @path.size < step_count }
@@ -34,7 +41,7 @@ pub fn Course.gap_at(self, other: Course, step: Int) -> F64 {
 // The first step at which two flocks will stick. Beads stick from a little further off than this
 // asks for, which allows for the forecast's error.
 pub fn Course.meeting(self, other: Course) -> Int? {
-  for step in 0..min(@path.size, other.path.size) {
+  for step in max(@wet_steps, other.wet_steps)..min(@path.size, other.path.size) {
     if @gap_at(other, step) < bead_width and keep_pace(@path[step], other.path[step]) {
       return step
     }

@@ -10,8 +10,15 @@ fn pushed(lead: F64, push: F64) -> Motion {
   motion.nudged(motion.velocity.with_length(push))
 }
 
-fn course_from(motion: Motion, radius: F64 = 0.0) -> Course {
-  course_of(Flock { members: [0], motion, radius, spin: 0.0 }, 100.0)
+// Every bead of this sky is dry.
+fn settled_sky() -> Sky {
+  var sky = Sky(100.0, List.filled_by(headcount, woman => circling(F64(woman) * 0.1, 375.0)))
+  for _ in 0..360 { sky.advance(Brush {}) }
+  sky
+}
+
+fn course_from(motion: Motion) -> Course {
+  course_of(Flock { members: [0], motion, radius: 0.0, spin: 0.0 }, settled_sky())
 }
 
 fn words_for(lead: F64, push: F64) -> Text {
@@ -32,24 +39,30 @@ expect words_for(-2.0, -40.0) == "about to be lost!"
 expect words_for(-0.7, -5.0) == "joins the flock in 10 s"
 
 test "when the forecast says that a stray will join, it has by then" {
-  lead = each(-1.2, -0.8, 0.8, 1.2)
-  var promises = 0
+  lead = each(-1.2, -0.8, -0.4, 0.5, 0.8, 1.2)
+  crowd = List.filled_by(headcount - 1, woman => {
+    offset = polar(F64(woman) * 2.4, F64(woman).sqrt() * 2.0)
+    circling(offset.y / 260.0, 260.0 + offset.x)
+  })
+
+  var settled = Sky(100.0, crowd + [pushed(lead, 0.0)]), promises = 0
+  for _ in 0..480 { settled.advance(Brush {}) }
   for push in -10..=10 {
-    crowd = List.filled_by(headcount - 1, woman => {
-      offset = polar(F64(woman) * 2.4, F64(woman).sqrt() * 2.0)
-      circling(offset.y / 260.0, 260.0 + offset.x)
-    })
-
-    var sky = Sky(100.0, crowd + [pushed(lead, 0.0)])
-    for _ in 0..480 { sky.advance(Brush {}) }
+    var sky = copy settled
     sky.slip(59, sky.flocks[1].motion.velocity.with_length(F64(push)))
-    step = course_of(sky.flocks[1], 100.0).meeting(course_of(sky.flocks[0], 100.0)) else continue
+    step = course_of(sky.flocks[1], sky).meeting(course_of(sky.flocks[0], sky)) else continue
     promises += 1
-
-    // The slip's ink takes 420 ticks to dry.
-    for _ in 0..max(step * 15 / 2, 420) + 30 { sky.advance(Brush {}) }
+    for _ in 0..step * 15 / 2 + 30 { sky.advance(Brush {}) }
     expect sky.flocks.size == 1
   }
 
   expect promises >= 2
+}
+
+test "a slip that's still among its flock isn't said to be joining it" {
+  var sky = Sky(100.0, List.filled_by(headcount, woman => circling(F64(woman) * 0.005, 260.0)))
+  for _ in 0..480 { sky.advance(Brush {}) }
+  sky.slip(3, sky.flocks[0].motion.velocity.with_length(7.0))
+  stray = sky.flock_of(3) else panic("it has strayed")
+  expect course_of(stray, sky).meeting(course_of(sky.flocks[0], sky)) is none
 }

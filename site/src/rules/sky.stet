@@ -13,7 +13,7 @@ pub type Sky {
   pub readonly planet_radius: F64,
   pub readonly beads: List<Bead>,
   // A new answer can't stick until its ink has dried, which gives a slip time to leave its flock.
-  wet_ticks: List<Size>,
+  pub readonly wet_ticks: List<Size>,
   // The largest comes first, and that one is "the flock" to the player.
   pub readonly flocks: List<Flock>,
 }

@@ -52,11 +52,11 @@ fn carry_on(edit brush: Brush, stroke: Stroke, sky: Sky) -> Stroke? {
 // She first keeps the largest flock safe, and then helps the largest stray that she can.
 fn next_stroke(sky: Sky) -> Stroke? {
   largest = try sky.flocks.first()
-  home = course_of(largest, sky.planet_radius)
+  home = course_of(largest, sky)
   if home.strays() { return best_stroke(largest, sky, course => risk(course)) }
   for stray in sky.flocks[1..] {
     if sky.is_wet(stray.members[0]) { continue }
-    if course_of(stray, sky.planet_radius).meeting(home) is not none { continue }
+    if course_of(stray, sky).meeting(home) is not none { continue }
     if best_stroke(stray, sky, course => cost(course, home)) is some(stroke) { return stroke }
   }
 
@@ -66,13 +66,14 @@ fn next_stroke(sky: Sky) -> Stroke? {
 // Tries pushes along the orbit and across it. Gentle ones are better, and none may be best.
 fn best_stroke(flock: Flock, sky: Sky, cost_of: fn(Course) -> F64) -> Stroke? {
   heading = flock.motion.velocity.angle()
-  var best: Stroke? = none, least = cost_of(course_of(flock, sky.planet_radius)) - 5.0
+  var best: Stroke? = none, least = cost_of(course_of(flock, sky)) - 5.0
+  var trial = copy flock
   for along in -12..=12 {
     for across in -3..=3 {
       change =
         polar(heading, F64(along) * 1.5) + flock.motion.position.with_length(F64(across) * 5.0)
-      course = course_of(Flock { ..flock, motion: flock.motion.nudged(change) }, sky.planet_radius)
-      total = cost_of(course) + change.length()
+      trial.motion = flock.motion.nudged(change)
+      total = cost_of(course_of(trial, sky)) + change.length()
       if total < least {
         least = total
         best = Stroke { woman: flock.members[0], change }

@@ -1,0 +1,62 @@
+// What's pencilled beside each flock.
+import ./flock { Flock }
+import ./forecast { Course, Prospect, course_of }
+import ./roster { profile }
+import ./sky { Sky }
+import ./vector { Vector }
+
+// The largest flock has no `prospect` unless it's straying, since the rest are measured against it.
+pub data Note { flock: Flock, course: Course, prospect: Prospect?, is_nearest: Bool }
+
+// A note for each flock, beginning with the largest.
+pub fn notes_on(sky: Sky, tip: Vector) -> List<Note> {
+  nearest = nearest_index(sky, tip) else return []
+  home = course_of(sky.flocks[0], sky)
+  List.filled_by(sky.flocks.size, index => note_at(sky, index, home, index == nearest))
+}
+
+pub fn nearest_note(sky: Sky, tip: Vector) -> Note? {
+  nearest = try nearest_index(sky, tip)
+  note_at(sky, nearest, course_of(sky.flocks[0], sky), true)
+}
+
+fn nearest_index(sky: Sky, tip: Vector) -> Int? {
+  gaps = sky.flocks.map(flock => flock.motion.position.distance_to(tip) - flock.radius)
+  gaps.find(try gaps.min())
+}
+
+fn note_at(sky: Sky, index: Int, home: Course, is_nearest: Bool) -> Note {
+  flock = sky.flocks[index]
+  if index == 0 {
+    return Note {
+      flock,
+      course: home,
+      prospect: if home.strays() { :strays } else { none },
+      is_nearest,
+    }
+  }
+
+  course = course_of(flock, sky)
+  Note { flock, prospect: course.prospect(home), course, is_nearest }
+}
+
+pub fn Note.words(self) -> Text { @prospect?.words() else "the flock" }
+
+pub fn Note.owners(self) -> Text {
+  first = profile(@flock.members[0])
+  match @flock.members {
+    [_] => "{first.name}, in {first.pigment}"
+    [_, second] => "{first.name} and {profile(second).name}"
+    else => "{first.name} and {@flock.members.size - 1} others"
+  }
+}
+
+// Where the brush would do a stray some good.
+pub fn Note.place_to_press(self) -> Vector? {
+  in_front = @flock.motion.velocity.with_length(@flock.radius + 34.0)
+  match try @prospect {
+    :behind | :falling_behind | :catching_up => @flock.motion.position + in_front
+    :ahead | :pulling_ahead | :dropping_back => @flock.motion.position - in_front
+    :joins(_) | :strays => none
+  }
+}
