@@ -5,15 +5,21 @@ import ./hand
 import ./paint/shapes { Pen }
 import ./paint/sheet
 import ./rules/bead { page_radius }
+import ./rules/floor { plan_for }
 import ./rules/orbit { tick_seconds }
 import ./rules/vector { Vector }
-import ./scene { Scene }
+import ./scene { Scene, Viewer }
 
 // After a longer gap between frames than this, the game slows down and doesn't jump.
 const longest_frame_seconds = 0.25
 
-// How many of the screen's pixels there are to each unit of the room.
-var scale = 1.0
+// The stage's width and height, in the screen's pixels.
+var size = (1000.0, 800.0)
+
+live plan = plan_for(@size.0, @size.1)
+
+// How many of those pixels there are to each unit of the room.
+live scale = @plan.scale_to_fit(@size.0, @size.1)
 
 // Labels stay large enough to read when the room is small.
 live text_size = max(20.0, 13.0 / @scale)
@@ -24,7 +30,8 @@ task animate {
   await next_draw()
   pen = document.element("canvas#room").get_context("2d") else return
   painting = document.element("canvas#painting").get_context("2d") else return
-  var scene = Scene(painting, game.flight)
+  wipe(pen)
+  var scene = Scene(painting, game.flight, @plan)
 
   // Starting half a tick in keeps a 60 Hz screen's jitter from giving some frames two ticks.
   var unspent_seconds = tick_seconds / 2.0
@@ -32,7 +39,7 @@ task animate {
   loop {
     wipe(pen)
     brush = if game.phase is :flying | :paused { some(game.brush) } else { none }
-    scene.draw(pen, game.flight, brush, @text_size)
+    scene.draw(pen, game.flight, Viewer { brush, pointer: hand.brush.tip, text_size: @text_size })
 
     now = await Window.next_frame()
     unspent_seconds += min((now - last_frame) / 1000.0, longest_frame_seconds)
@@ -40,6 +47,7 @@ task animate {
     while unspent_seconds >= tick_seconds {
       unspent_seconds -= tick_seconds
       if game.tick() { scene.follow(game.flight) }
+      scene.tick(game.flight, @plan)
     }
   }
 }
@@ -48,12 +56,13 @@ task animate {
 fn wipe(pen: Pen) {
   canvas = pen.canvas
   density = min(window.device_pixel_ratio, 2.0)
-  @scale = F64(min(canvas.client_width, canvas.client_height)) / sheet.width
-  canvas.width = F64(canvas.client_width) * density
-  canvas.height = F64(canvas.client_height) * density
+  @size = (F64(max(canvas.client_width, 1)), F64(max(canvas.client_height, 1)))
+  canvas.width = @size.0 * density
+  canvas.height = @size.1 * density
   pen.translate(canvas.width / 2, canvas.height / 2)
   pen.scale(@scale * density, @scale * density)
   pen.line_cap = :round
+  pen.line_join = :round
 }
 
 fn place_of(event: PointerEvent) -> Vector {
