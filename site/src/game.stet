@@ -52,10 +52,11 @@ pub fn resume() {
 pub fn tick() -> Bool {
   match @phase {
     :paused | :landed => return false
-    :briefing => {
-      @flight.advance(Brush {})
-      if @flight.outcome() != :in_flight { brief(@flight.mission) }
+    :briefing if @flight.outcome() != :in_flight => {
+      brief(@flight.mission)
+      return false
     }
+    :briefing => @flight.advance(Brush {})
     :flying => {
       if @pilot == :supervisor { @supervisor.guide(@flight.sky) } else { hand.follow_keys() }
       @flight.advance(@brush)

@@ -1,5 +1,6 @@
 // All that's drawn for one flight. It watches the flight, and never changes it.
 import ./paint/beads
+import ./paint/chatter { Chatter }
 import ./paint/paintbrush
 import ./paint/pencil
 import ./paint/portrait { Mood }
@@ -10,9 +11,11 @@ import ./paint/wash { Washes }
 import ./rules/brush { Brush }
 import ./rules/flight { Flight }
 import ./rules/floor { Plan }
+import ./rules/news { news_between }
 import ./rules/notes { notes_on }
 import ./rules/orbit { tick_seconds }
 import ./rules/roster { Woman }
+import ./rules/sky { Sky }
 import ./rules/vector { Vector }
 
 // Nobody moves her desk more often than this.
@@ -21,26 +24,42 @@ const reseating_ticks = 30
 // The pencil marks are only drawn while there's a `brush`.
 pub data Viewer { brush: Brush?, pointer: Vector, text_size: F64 }
 
-pub type Scene { painting: Pen, washes: Washes, room: Room, ticks: Int = 0 }
+pub type Scene { painting: Pen, washes: Washes, room: Room, chatter: Chatter, ticks: Int = 0 }
 
 pub fn Scene.new(painting: Pen, flight: Flight, plan: Plan) -> Scene {
   sheet.lay_fresh(painting, flight.mission)
-  Scene { painting, washes: Washes(), room: Room(plan) }
+  Scene { painting, washes: Washes(), room: Room(plan), chatter: Chatter() }
 }
 
-// Call this after each tick in which the beads moved.
-pub fn Scene.follow(edit self, flight: Flight) { @washes.follow(flight.sky, @painting) }
+// Call this after each tick in which the beads moved, with the sky as it was `before`.
+pub fn Scene.follow(edit self, before: Sky, flight: Flight) {
+  @washes.follow(flight.sky, @painting)
+  for item in news_between(before, flight.sky) {
+    @chatter.hear(item)
+    (woman, size) = match item {
+      :slipped(her) => (her, 9.0)
+      :strayed(her) => (her, 12.0)
+      :joined(her, company) => (her, 5.0 + F64(company))
+    }
+
+    if before.motion_of(woman) is some(motion) {
+      @washes.blot(@painting, woman, motion.position, size)
+    }
+  }
+}
 
 // Call this at every tick, since the room stays alive while the beads are still.
 pub fn Scene.tick(edit self, flight: Flight, plan: Plan) {
   @ticks += 1
   if @ticks % reseating_ticks == 0 { @room.reseat(flight.sky, plan) }
   @room.shove()
+  @chatter.tick()
 }
 
 pub fn Scene.draw(self, pen: Pen, flight: Flight, viewer: Viewer) {
   seconds = F64(@ticks) * tick_seconds
-  @room.draw(pen, seconds, woman => mood_of(woman, flight))
+  @room.draw(pen, seconds, woman => @mood_of(woman, flight))
+  @chatter.draw(pen, @room, viewer.text_size * 0.9)
   @washes.draw_tails(pen)
   if viewer.brush is some(held) {
     remarks = notes_on(flight.sky, held.tip)
@@ -56,12 +75,13 @@ pub fn Scene.draw(self, pen: Pen, flight: Flight, viewer: Viewer) {
   @room.introduce(pen, flight.sky, viewer.pointer, viewer.text_size)
 }
 
-fn mood_of(woman: Woman, flight: Flight) -> Mood {
+fn Scene.mood_of(self, woman: Woman, flight: Flight) -> Mood {
   match flight.outcome() {
     :home => :cheering
     :too_late => :glum
     :in_flight => {
       flock = flight.sky.flock_of(woman) else return :sharpening
+      if @chatter.is_owning_up(woman) { return :flustered }
       if flock.members.size > 1 { :content } else { :working }
     }
   }

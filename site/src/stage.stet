@@ -46,10 +46,15 @@ task animate {
     last_frame = now
     while unspent_seconds >= tick_seconds {
       unspent_seconds -= tick_seconds
-      if game.tick() { scene.follow(game.flight) }
-      scene.tick(game.flight, @plan)
+      tick(edit scene)
     }
   }
+}
+
+fn tick(edit scene: Scene) {
+  before = copy game.flight.sky
+  if game.tick() { scene.follow(before, game.flight) }
+  scene.tick(game.flight, @plan)
 }
 
 // Sizes the canvas to its box, and puts the planet at its middle.

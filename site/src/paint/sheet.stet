@@ -2,12 +2,13 @@
 import browser
 import math { tau }
 import random { Rng }
-import ../rules/bead { page_radius }
+import ../rules/bead { fresh_start, page_radius }
 import ../rules/mission { Mission }
+import ../rules/roster { headcount, profile }
 import ../rules/vector { Vector, polar }
 import ./planet
 import ./shapes { Pen, line, paper, polygon, xy }
-import ./watercolor { anywhere_within, blob, bloom, grain }
+import ./watercolor { anywhere_within, blob, bloom, glaze, grain }
 
 // The canvas is this many pixels across, which cover this much of the room.
 pub const pixels = 1700
@@ -33,6 +34,7 @@ pub fn lay_fresh(pen: Pen, mission: Mission) {
     paint_star(pen, anywhere_within(edit rng, page_radius), 1.5 + 3.0 * rng.float())
   }
 
+  paint_swatches(pen, edit rng)
   planet.paint(pen, edit rng, mission)
 }
 
@@ -42,6 +44,14 @@ fn paint_night(pen: Pen, edit rng: Rng) {
     center = polar(tau * F64(index) / 54.0, page_radius + 22.0)
     color = ["#4a63b8", "#4a63b8", "#7d62b5", "#3f93b5"][rng.below(4)]
     bloom(pen, edit rng, blob(edit rng, center, 52.0 + 30.0 * rng.float(), 0.5), color, 3)
+  }
+}
+
+// Each woman has tried her pigment on her own side of the sheet.
+fn paint_swatches(pen: Pen, edit rng: Rng) {
+  for woman in 0..headcount {
+    center = fresh_start(woman).position.with_length(page_radius - 13.0)
+    glaze(pen, edit rng, blob(edit rng, center, 5.5, 0.5), profile(woman).color, 0.55)
   }
 }
 

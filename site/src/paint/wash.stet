@@ -5,8 +5,8 @@ import random { Rng }
 import ../rules/roster { Woman, headcount, profile }
 import ../rules/sky { Sky }
 import ../rules/vector { Vector }
-import ./shapes { Pen, faded, line, polygon }
-import ./watercolor { anywhere_within, blob, glaze }
+import ./shapes { Pen, disc, faded, line, polygon }
+import ./watercolor { anywhere_within, blob, bloom, glaze }
 
 const ticks_per_dab = 4
 const tail_dabs = 11
@@ -80,5 +80,20 @@ pub fn Washes.draw_tails(self, pen: Pen) {
         line(pen, tail[tail.size * part / 3..], color, 3.0 + 3.5 * F64(part))
       }
     })
+  }
+}
+
+// A puddle of her pigment, which marks where something happened to her bead.
+pub fn Washes.blot(edit self, sheet: Pen, woman: Woman, place: Vector, size: F64) {
+  color = profile(woman).color
+  bloom(sheet, edit @rng, blob(edit @rng, place, size * 1.3, 0.6), color, 3)
+  glaze(sheet, edit @rng, blob(edit @rng, place, size, 0.5), color, 0.2)
+  for _ in 0..5 {
+    disc(
+      sheet,
+      place + anywhere_within(edit @rng, size * 2.6),
+      0.7 + 2.0 * @rng.float(),
+      "{color}99",
+    )
   }
 }
