@@ -2,6 +2,7 @@
 import ./paint/beads
 import ./paint/chatter { Chatter }
 import ./paint/paintbrush
+import ./paint/party { Party }
 import ./paint/pencil
 import ./paint/portrait { Mood }
 import ./paint/room { Room }
@@ -14,7 +15,7 @@ import ./rules/floor { Plan }
 import ./rules/news { news_between }
 import ./rules/notes { notes_on }
 import ./rules/orbit { tick_seconds }
-import ./rules/roster { Woman }
+import ./rules/roster { Woman, headcount }
 import ./rules/sky { Sky }
 import ./rules/vector { Vector }
 
@@ -24,7 +25,14 @@ const reseating_ticks = 30
 // The pencil marks are only drawn while there's a `brush`.
 pub data Viewer { brush: Brush?, pointer: Vector, text_size: F64 }
 
-pub type Scene { painting: Pen, washes: Washes, room: Room, chatter: Chatter, ticks: Int = 0 }
+pub type Scene {
+  painting: Pen,
+  washes: Washes,
+  room: Room,
+  chatter: Chatter,
+  party: Party? = none,
+  ticks: Int = 0,
+}
 
 pub fn Scene.new(painting: Pen, flight: Flight, plan: Plan) -> Scene {
   sheet.lay_fresh(painting, flight.mission)
@@ -46,6 +54,8 @@ pub fn Scene.follow(edit self, before: Sky, flight: Flight) {
       @washes.blot(@painting, woman, motion.position, size)
     }
   }
+
+  if flight.outcome() != :in_flight { @finish(flight) }
 }
 
 // Call this at every tick, since the room stays alive while the beads are still.
@@ -56,23 +66,44 @@ pub fn Scene.tick(edit self, flight: Flight, plan: Plan) {
   @chatter.tick()
 }
 
-pub fn Scene.draw(self, pen: Pen, flight: Flight, viewer: Viewer) {
-  seconds = F64(@ticks) * tick_seconds
-  @room.draw(pen, seconds, woman => @mood_of(woman, flight))
-  @chatter.draw(pen, @room, viewer.text_size * 0.9)
-  @washes.draw_tails(pen)
-  if viewer.brush is some(held) {
-    remarks = notes_on(flight.sky, held.tip)
-    paintbrush.draw_reach(pen, held, seconds)
-    pencil.draw_courses(pen, remarks)
-    beads.draw(pen, flight.sky, held)
-    paintbrush.draw(pen, held)
-    pencil.draw_labels(pen, remarks, viewer.text_size)
-  } else {
-    beads.draw(pen, flight.sky, Brush {})
+// The beads dry where they are, and the sheet is left as a painting.
+fn Scene.finish(edit self, flight: Flight) {
+  for woman in 0..headcount {
+    if flight.sky.motion_of(woman) is some(motion) {
+      @washes.blot(@painting, woman, motion.position, 10.0)
+    }
   }
 
-  @room.introduce(pen, flight.sky, viewer.pointer, viewer.text_size)
+  sheet.inscribe(
+    @painting,
+    "{flight.mission.title}, in which {flight.agreed()} of {headcount} agreed",
+  )
+  if flight.outcome() == :home {
+    @party =
+      Party(@room.places, @seconds(), Window.matches_media("(prefers-reduced-motion: reduce)"))
+  }
+}
+
+fn Scene.seconds(self) -> F64 { F64(@ticks) * tick_seconds }
+
+pub fn Scene.draw(self, pen: Pen, flight: Flight, viewer: Viewer) {
+  if @party is some(celebration) { celebration.draw_floor(pen, @seconds()) }
+  @room.draw(pen, @seconds(), woman => @mood_of(woman, flight))
+  @chatter.draw(pen, @room, viewer.text_size * 0.9)
+  if flight.outcome() == :in_flight { @draw_sky(pen, flight.sky, viewer) }
+  if @party is some(celebration) { celebration.draw_air(pen, flight.sky, @seconds()) }
+}
+
+fn Scene.draw_sky(self, pen: Pen, sky: Sky, viewer: Viewer) {
+  @washes.draw_tails(pen)
+  @room.introduce(pen, sky, viewer.pointer, viewer.text_size)
+  held = viewer.brush else return beads.draw(pen, sky, Brush {})
+  remarks = notes_on(sky, held.tip)
+  paintbrush.draw_reach(pen, held, @seconds())
+  pencil.draw_courses(pen, remarks)
+  beads.draw(pen, sky, held)
+  paintbrush.draw(pen, held)
+  pencil.draw_labels(pen, remarks, viewer.text_size)
 }
 
 fn Scene.mood_of(self, woman: Woman, flight: Flight) -> Mood {

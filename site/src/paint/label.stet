@@ -3,9 +3,11 @@ import browser
 import ../rules/vector { Vector }
 import ./shapes { Pen, fill, stroke }
 
+pub const typeface = "'Iowan Old Style', 'Palatino Linotype', Georgia, 'Liberation Serif', serif"
+
 // It's centered on `place`, unless that would take it off the side of the canvas.
 pub fn draw(pen: Pen, words: Str, place: Vector, size: F64, color: Str) {
-  pen.font = "italic 600 {size}px 'Iowan Old Style', Palatino, Georgia, 'Liberation Serif', serif"
+  pen.font = "italic 600 {size}px {typeface}"
   pen.text_align = :center
   pen.text_baseline = :middle
   width = pen.measure_text(words).width + size * 0.9

@@ -6,8 +6,9 @@ import ../rules/bead { fresh_start, page_radius }
 import ../rules/mission { Mission }
 import ../rules/roster { headcount, profile }
 import ../rules/vector { Vector, polar }
+import ./label
 import ./planet
-import ./shapes { Pen, line, paper, polygon, xy }
+import ./shapes { Pen, ink, line, paper, placed, polygon, xy }
 import ./watercolor { anywhere_within, blob, bloom, glaze, grain }
 
 // The canvas is this many pixels across, which cover this much of the room.
@@ -58,5 +59,18 @@ fn paint_swatches(pen: Pen, edit rng: Rng) {
 fn paint_star(pen: Pen, center: Vector, size: F64) {
   for arm in [xy(size, 0.0), xy(0.0, size)] {
     line(pen, [center - arm, center + arm], "#c9992e99", 0.9)
+  }
+}
+
+// Writes a caption round the bottom of the sheet.
+pub fn inscribe(pen: Pen, words: Str) {
+  radius = page_radius - 34.0
+  pen.font = "italic 22px {label.typeface}"
+  pen.text_align = :left
+  pen.fill_style = ink
+  var angle = pen.measure_text(words).width / radius / 2.0
+  for letter in words.chars {
+    placed(pen, Vector {}, angle, () => pen.fill_text("{letter}", 0, radius))
+    angle -= pen.measure_text("{letter}").width / radius
   }
 }

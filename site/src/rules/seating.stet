@@ -33,7 +33,7 @@ pub fn Seating.rearrange(edit self, parties: [List<Woman>]) {
 }
 
 // A table grows a spot at a time from the desk of whoever is most central, and prefers the spots
-// that its party already has.
+// that its party already has. It hugs the page, so a long one curls round it.
 fn Seating.table_for(self, party: [Woman], taken: [Spot]) -> List<Spot> {
   held = party.map(woman => @desks[woman])
   heart = most_central(held)
@@ -41,6 +41,7 @@ fn Seating.table_for(self, party: [Woman], taken: [Spot]) -> List<Spot> {
   for _ in party {
     next = cheapest(free, spot => {
       spot.place().distance_to(heart)
+        + 3.0 * spot.place().length()
         + crowding(spot, taken)
         + (if held.has(spot) { 0.0 } else { 150.0 })
         + (if spots.any(it => it.is_beside(spot)) { 0.0 } else { 80.0 })
