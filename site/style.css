@@ -69,7 +69,7 @@ button.primary:hover { background: #ffeab0; }
 
 .notice-board { grid-area: notice; display: grid; align-content: start; gap: 1.1rem; }
 .notice-board [role="status"] { display: grid; gap: 0.6rem; }
-.advice { color: var(--yellow-chalk); }
+.advice, .best { color: var(--yellow-chalk); }
 .buttons { display: flex; flex-wrap: wrap; gap: 0.5rem; }
 .buttons button { flex: 1 1 auto; }
 .nearest { display: grid; }
@@ -77,7 +77,8 @@ button.primary:hover { background: #ffeab0; }
 
 main > footer { grid-area: footer; display: grid; gap: 0.6rem; }
 .missions { display: grid; grid-template-columns: repeat(6, minmax(0, 1fr)); gap: 0.3rem; }
-.missions button { min-width: 0; padding: 0; }
+.missions button { position: relative; min-width: 0; padding: 0; }
+.missions svg { position: absolute; top: -0.4rem; right: -0.2rem; color: var(--yellow-chalk); fill: currentColor; }
 .missions [aria-current="true"] { border-color: var(--yellow-chalk); background: #ffffff18; }
 
 /* The floor is checkered linoleum, under a lamp. */

@@ -4,6 +4,7 @@ import ./game
 import ./rules/mission { Mission }
 import ./rules/notes { nearest_note }
 import ./rules/roster { headcount }
+import ./stage
 import ./stories { clock_time }
 
 // The countdown turns red with this many seconds left.
@@ -68,6 +69,13 @@ pub view Notice() {
 view Briefing() {
   <p>{stories.story(game.mission)}</p>
   <p>"The beads shy away from your brush. Herd them into one flock before splashdown."</p>
+  <Best/>
+}
+
+view Best() {
+  spare = game.records.best(game.mission) else return
+
+  <p class="best">"Your best is {clock_time(spare)} to spare."</p>
 }
 
 view Advice() {
@@ -84,6 +92,7 @@ view Verdict() {
       if game.pilot == :player { "Splashdown! It's home." } else { "That's how it's done." }
     </h3>
     <p>"{@agreed} answers agreed, with {clock_time(@seconds_left)} to spare."</p>
+    <Best/>
   } else {
     <h3>"Too late. The capsule is waved off."</h3>
     <p>"The largest flock had {@agreed}, and it needed {game.mission.goal}."</p>
@@ -106,7 +115,12 @@ view Buttons() {
       <button class="primary" on.click={game.resume()}><Icon name={icons.play}/>"Carry on"</button>
       <StartOver/>
     }
-    :landed => <AfterLanding/>
+    :landed => {
+      <AfterLanding/>
+      <button on.click={await stage.download_painting()}>
+        <Icon name={icons.download}/>"Keep the painting"
+      </button>
+    }
   }
 }
 
@@ -138,12 +152,14 @@ view StartOver() {
 pub view Missions() {
   <nav class="missions" aria-label="Missions">
     for mission in Mission.all {
+      is_home = game.records.best(mission) is not none
       <button
-        aria-label="Mission {mission.number()}: {mission.title}"
+        aria-label="Mission {mission.number()}: {mission.title}{if is_home { ", brought home" } else { "" }}"
         aria-current={mission == game.mission}
         on.click={game.brief(mission)}
       >
         "{mission.number()}"
+        if is_home { <Icon name={icons.star}/> }
       </button>
     }
   </nav>

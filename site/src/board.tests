@@ -1,8 +1,9 @@
 // Whole missions, played through the page.
-import test_tabs { BrowserTab, wait }
+import test_tabs { BrowserTab, css, wait }
 import ./player { color_at, fly_along, launch, notice, open_room, point_at, score }
 import ./rules/brush { Brush }
 import ./rules/flight { Flight }
+import ./rules/notes { notes_on }
 import ./rules/supervisor { Supervisor }
 import ./rules/vector { Vector }
 
@@ -26,6 +27,7 @@ test "the supervisor brings the first mission home, just as she does without a p
     == ["That's how it's done.", "{flight.agreed()} answers agreed, with {spare} to spare."]
   wait(9s)
   expect is_capsule_down(tab) and score(tab) == ["{flight.agreed()} need 48", spare]
+  expect tab.stored(:local, "logbook") is none
   tab.click("My turn")
   wait(250ms)
   expect not is_capsule_down(tab) and score(tab) == ["1 need 48", "1:20"]
@@ -45,4 +47,39 @@ test "a mission that's left alone is too late, and gets no party" {
   expect score(tab)[1] == "0:00" and not is_capsule_down(tab)
   tab.click("Try again")
   expect score(tab) == ["1 need 48", "1:20"]
+}
+
+// Presses on a stray's pencilled target for up to a second, and then waits for three.
+fn follow_the_pencil(tab: BrowserTab, edit flight: Flight) {
+  fly_along(edit flight, 12, Brush {})
+  for _ in 0..4 {
+    tip = notes_on(flight.sky, Vector {}).filter_map(note => note.place_to_press()).first()
+      else break
+    point_at(tab, tip)
+    tab.pointer_down()
+    fly_along(edit flight, 1, Brush { tip, is_down: true })
+    tab.pointer_up()
+  }
+}
+
+test "a player who presses where the pencil says wins, keeps the painting, and is remembered" {
+  set_time_limit(240s)
+  tab = open_room()
+  var flight = launch(tab)
+  fly_along(edit flight, 12, Brush {})
+  while tab.is_visible("Pause") { follow_the_pencil(tab, edit flight) }
+  expect notice(tab)[0] == "Splashdown! It's home."
+  best = "Your best is {score(tab)[1]} to spare."
+
+  tab.click("Keep the painting")
+  expect test_tabs.becomes_true(5s, () => tab.downloads().size == 1)
+  expect tab.downloads()[0].name == "The Stragglers.png"
+  expect tab.downloads()[0].body.be32(16) == 1700
+
+  tab.click("Next mission")
+  expect tab.texts(css("h2")) == ["Jumping the Gun"] and not notice(tab).has(best)
+  tab.reload()
+  expect tab.texts(css("h2")) == ["Jumping the Gun"]
+  tab.click("Mission 1: The Stragglers, brought home")
+  expect notice(tab).has(best)
 }

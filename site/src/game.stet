@@ -1,7 +1,9 @@
 // The mission that's on the page, and who is flying it.
+import storage
 import ./hand
 import ./rules/brush { Brush }
 import ./rules/flight { Flight }
+import ./rules/logbook { Logbook }
 import ./rules/mission { Mission }
 import ./rules/supervisor { Supervisor }
 
@@ -10,7 +12,10 @@ pub type Phase = briefing | flying | paused | landed
 
 pub type Pilot = player | supervisor
 
-pub var flight = Flight(:earth)
+live saved = storage.slot("logbook", Logbook {})
+pub live records = @saved.value
+
+pub var flight = Flight(@records.first_unflown())
 pub var phase = Phase.briefing
 pub var pilot = Pilot.player
 
@@ -60,11 +65,18 @@ pub fn tick() -> Bool {
     :flying => {
       if @pilot == :supervisor { @supervisor.guide(@flight.sky) } else { hand.follow_keys() }
       @flight.advance(@brush)
-      if @flight.outcome() != :in_flight { @phase = :landed }
+      if @flight.outcome() != :in_flight { land() }
     }
   }
 
   true
+}
+
+fn land() {
+  @phase = :landed
+  if @pilot != :player or @flight.outcome() != :home { return }
+  (flown, spare) = (@flight.mission, u16(@flight.seconds_left()))
+  @saved.change(it => it.record(flown, spare))
 }
 
 // A key or a button that's let go in another window is never reported.

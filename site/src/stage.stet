@@ -70,6 +70,12 @@ fn wipe(pen: Pen) {
   pen.line_join = :round
 }
 
+pub fn download_painting() {
+  name = "{game.mission.title}.png"
+  picture = (await document.element("canvas#painting").blob("image/png")) else return
+  Files.download(File([picture], name, type: "image/png"))
+}
+
 fn place_of(event: PointerEvent) -> Vector {
   Vector { x: event.x - event.width / 2.0, y: event.y - event.height / 2.0 } / @scale
 }
