@@ -81,6 +81,11 @@ main > footer { grid-area: footer; display: grid; gap: 0.6rem; }
 .missions svg { position: absolute; top: -0.4rem; right: -0.2rem; color: var(--yellow-chalk); fill: currentColor; }
 .missions [aria-current="true"] { border-color: var(--yellow-chalk); background: #ffffff18; }
 
+.handbook { width: 36rem; background: #fdf9ee; color: #3a2e2a; }
+.handbook h2 { outline: none; }
+.handbook ul { display: grid; gap: 0.35rem; margin: 0; }
+.handbook[open] { display: grid; gap: 0.9rem; }
+
 /* The floor is checkered linoleum, under a lamp. */
 #stage {
   grid-area: stage;
@@ -128,7 +133,7 @@ main > footer { grid-area: footer; display: grid; gap: 0.6rem; }
   .score progress { grid-column: 1 / -1; }
   .notice-board { align-content: space-between; gap: 0.4rem; padding-block: 0.9rem 0; }
   .notice-board [role="status"] { gap: 0.25rem; }
-  .nearest { display: none; }
+  .nearest, footer .buttons span { display: none; }
   main > footer { grid-template-columns: 1fr auto; }
   #stage { position: relative; height: auto; }
 }

@@ -1,12 +1,45 @@
+import icons { Icon }
+import widgets/shortcuts
 import ./board
+import ./game
+import ./help { Handbook, Shortcut }
 import ./stage { Stage }
 
+var is_reading = false
+var listener = shortcuts.Listener()
+
+fn run(shortcut: Shortcut) {
+  match shortcut {
+    :pause_or_resume => if game.phase == :paused { game.resume() } else { game.pause() }
+    :start_over => game.launch(:player)
+    :open_handbook => {
+      game.pause()
+      @is_reading = true
+    }
+  }
+}
+
 view Page() {
-  <main class="dark">
+  <main
+    class="dark"
+    on.keydown={
+      if not event.repeat and @listener.press(event, help.commands) is some(shortcut) {
+        run(shortcut)
+      }
+    }
+  >
     <h1>"Until All the Answers Agree"</h1>
     <board.Score/>
     <Stage/>
     <board.Notice/>
-    <footer><board.Missions/></footer>
+    <footer>
+      <board.Missions/>
+      <div class="buttons">
+        <button aria-label="Handbook" on.click={run(:open_handbook)}>
+          <Icon name={icons.book_open}/><span>"Handbook"</span>
+        </button>
+      </div>
+    </footer>
+    if @is_reading { <Handbook on.close={@is_reading = false}/> }
   </main>
 }

@@ -1,0 +1,40 @@
+// The checker's handbook.
+import widgets/dialog
+import widgets/shortcuts
+
+pub type Shortcut = pause_or_resume | start_over | open_handbook
+
+pub live commands = [
+  shortcuts.Command { id: Shortcut.pause_or_resume, label: "Pause, or carry on", keys: "p" },
+  shortcuts.Command { id: Shortcut.start_over, label: "Start the mission over", keys: "r" },
+  shortcuts.Command { id: Shortcut.open_handbook, label: "Open this handbook", keys: "?" },
+]
+
+pub view Handbook(on.close) {
+  <dialog.Dialog class="handbook light" aria-label="The checker's handbook" on.close={on.close()}>
+    <h2 tabindex="-1" autofocus>"The checker's handbook"</h2>
+    <p>
+      "Hold the mouse button or a finger to press the brush down, and beads in its circle shy away. "
+      "The arrow keys and Space work too."
+    </p>
+    <ul>
+      <li><b>"Head off a straggler."</b> " It drops inside, where a lap is quicker."</li>
+      <li><b>"Chase a leader."</b> " It climbs, slows and waits."</li>
+      <li>
+        <b>"The dashed line"</b>
+        " is where the nearest beads are going, and the little target is a good place to press."
+      </li>
+      <li>
+        <b>"A thin dark ring"</b>
+        " is the flock. A green one means that a stray will join it, so lift the brush. A red one will be lost."
+      </li>
+      <li><b>"A hollow bead"</b> " has wet ink, and can't stick for a few seconds."</li>
+      <li>
+        <b>"A lost bead,"</b>
+        " off the page or in the planet, starts again once its owner has sharpened her pencil."
+      </li>
+    </ul>
+    <shortcuts.Sheet commands={@commands}/>
+    <button class="primary" type="button" on.click={on.close()}>"Close"</button>
+  </dialog.Dialog>
+}

@@ -1,0 +1,28 @@
+import test_tabs { wait }
+import ./player { open_room, score }
+
+with test_tabs
+
+test "the handbook stops the clock" {
+  tab = open_room()
+  tab.click("Launch")
+  tab.press("?")
+  wait(2s)
+  expect tab.is_visible("The checker's handbook")
+  tab.click("Close")
+  expect score(tab)[1] == "1:20" and tab.is_visible("Carry on")
+}
+
+test "P pauses once however long it's held, and R starts over" {
+  tab = open_room()
+  tab.click("Launch")
+  wait(2s)
+  tab.key_down("p")
+  tab.key_repeat("p")
+  tab.key_up("p")
+  expect tab.is_visible("Carry on")
+  tab.press("p")
+  expect tab.is_visible("Pause") and score(tab)[1] == "1:18"
+  tab.press("r")
+  expect score(tab)[1] == "1:20"
+}
