@@ -3,6 +3,7 @@ import widgets/shortcuts
 import ./board
 import ./game
 import ./help { Handbook, Shortcut }
+import ./sound
 import ./stage { Stage }
 
 var is_reading = false
@@ -37,6 +38,10 @@ view Page() {
       <div class="buttons">
         <button aria-label="Handbook" on.click={run(:open_handbook)}>
           <Icon name={icons.book_open}/><span>"Handbook"</span>
+        </button>
+        <button aria-label="Sound" aria-pressed={sound.is_on} on.click={sound.toggle()}>
+          <Icon name={if sound.is_on { icons.volume_2 } else { icons.volume_x }}/>
+          <span>"Sound"</span>
         </button>
       </div>
     </footer>

@@ -97,3 +97,11 @@ test "each bead is drawn where the rules put it, in its owner's pigment, and the
       == TestColor { r, g, b, a: 255 }
   }
 }
+
+test "the sound stays off after a reload" {
+  tab = open_room()
+  expect tab.attribute("Sound", "aria-pressed") == "true"
+  tab.click("Sound")
+  tab.reload()
+  expect tab.attribute("Sound", "aria-pressed") == "false"
+}

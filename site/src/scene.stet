@@ -12,7 +12,7 @@ import ./paint/wash { Washes }
 import ./rules/brush { Brush }
 import ./rules/flight { Flight }
 import ./rules/floor { Plan }
-import ./rules/news { news_between }
+import ./rules/news { News }
 import ./rules/notes { notes_on }
 import ./rules/orbit { tick_seconds }
 import ./rules/roster { Woman, headcount }
@@ -40,9 +40,9 @@ pub fn Scene.new(painting: Pen, flight: Flight, plan: Plan) -> Scene {
 }
 
 // Call this after each tick in which the beads moved, with the sky as it was `before`.
-pub fn Scene.follow(edit self, before: Sky, flight: Flight) {
+pub fn Scene.follow(edit self, before: Sky, flight: Flight, happenings: [News]) {
   @washes.follow(flight.sky, @painting)
-  for item in news_between(before, flight.sky) {
+  for item in happenings {
     @chatter.hear(item)
     (woman, size) = match item {
       :slipped(her) => (her, 9.0)

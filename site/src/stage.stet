@@ -6,9 +6,11 @@ import ./paint/shapes { Pen }
 import ./paint/sheet
 import ./rules/bead { page_radius }
 import ./rules/floor { plan_for }
+import ./rules/news { news_between }
 import ./rules/orbit { tick_seconds }
 import ./rules/vector { Vector }
 import ./scene { Scene, Viewer }
+import ./sound
 
 // After a longer gap between frames than this, the game slows down and doesn't jump.
 const longest_frame_seconds = 0.25
@@ -53,7 +55,15 @@ task animate {
 
 fn tick(edit scene: Scene) {
   before = copy game.flight.sky
-  if game.tick() { scene.follow(before, game.flight) }
+  if game.tick() {
+    happenings = news_between(before, game.flight.sky)
+    scene.follow(before, game.flight, happenings)
+
+    // A briefing is silent, and a whole flock that strays at once is a single note.
+    if game.phase == :flying and happenings.first() is some(item) { sound.announce(item) }
+    if game.phase == :landed { sound.conclude(game.flight.outcome()) }
+  }
+
   scene.tick(game.flight, @plan)
 }
 
