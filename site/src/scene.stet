@@ -86,9 +86,10 @@ fn Scene.finish(edit self, flight: Flight) {
 
 fn Scene.seconds(self) -> F64 { F64(@ticks) * tick_seconds }
 
-pub fn Scene.draw(self, pen: Pen, flight: Flight, viewer: Viewer) {
+pub fn Scene.draw(edit self, pen: Pen, flight: Flight, viewer: Viewer) {
   if @party is some(celebration) { celebration.draw_floor(pen, @seconds()) }
-  @room.draw(pen, @seconds(), woman => @mood_of(woman, flight))
+  moods = List.filled_by(headcount, woman => @mood_of(woman, flight))
+  @room.draw(pen, @seconds(), moods)
   @chatter.draw(pen, @room, viewer.text_size * 0.9)
   if flight.outcome() == :in_flight { @draw_sky(pen, flight.sky, viewer) }
   if @party is some(celebration) { celebration.draw_air(pen, flight.sky, @seconds()) }

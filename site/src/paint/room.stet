@@ -6,20 +6,32 @@ import ../rules/roster { Woman, headcount, profile }
 import ../rules/seating { Seating }
 import ../rules/sky { Sky }
 import ../rules/vector { Vector, polar }
+import ./cel { Cel }
 import ./furniture
 import ./label
 import ./portrait { Mood }
 import ./shapes { Pen, ink, line, placed, ring, xy }
 
-const shoving_speed = 430.0
+const poses_per_second = 12.0
+const shoving_speed = 330.0
 const aisle_radius = 475.0
 const largest_table_cloth = "#d8312f"
 
-pub type Room { seating: Seating, parties: List<List<Woman>>, pub readonly places: List<Vector> }
+pub type Room {
+  seating: Seating,
+  parties: List<List<Woman>>,
+  cels: List<Cel>,
+  pub readonly places: List<Vector>,
+}
 
 pub fn Room.new(plan: Plan) -> Room {
   seating = Seating(plan)
-  Room { places: seating.desks.map(spot => spot.place()), seating, parties: [] }
+  Room {
+    places: seating.desks.map(spot => spot.place()),
+    seating,
+    parties: [],
+    cels: List.filled_by(headcount, _ => Cel()),
+  }
 }
 
 pub fn Room.reseat(edit self, sky: Sky, plan: Plan) {
@@ -35,6 +47,7 @@ pub fn Room.shove(edit self) {
   for woman in 0..headcount {
     edit place = @places[woman]
     goal = @seating.desks[woman].place()
+    pace = shoving_speed + F64(woman % 7) * 35.0
     turn = place.angle_to(goal)
     aim = if turn.abs() > 0.5 {
       polar(place.angle() + 0.3 * turn.sign(), aisle_radius)
@@ -42,7 +55,7 @@ pub fn Room.shove(edit self) {
       goal
     }
 
-    place += ((aim - place) * 0.14).limited_to(shoving_speed * tick_seconds)
+    place += ((aim - place) * 0.14).limited_to(pace * tick_seconds)
   }
 }
 
@@ -56,28 +69,17 @@ fn Room.cloth_of(self, woman: Woman) -> Text? {
   if party == 0 { largest_table_cloth } else { profile(@parties[party][0]).color }
 }
 
-pub fn Room.draw(self, pen: Pen, seconds: F64, mood_of: fn(Woman) -> Mood) {
+pub fn Room.draw(edit self, pen: Pen, seconds: F64, moods: [Mood]) {
   for woman in List.filled_by(headcount, it => it).sorted_by(it => @places[it].y) {
     // Each keeps her own time, so that they don't all move as one.
-    time = seconds * (0.85 + F64(woman % 6) * 0.06) + F64(woman) * 1.7
-    mood = mood_of(woman)
-    placed(
-      pen,
-      @places[woman],
-      if @has_arrived(woman) { 0.0 } else { 0.07 * (time * 22.0).sin() },
-      () => {
-        furniture.draw_legs(pen)
-        portrait.draw_body(pen, woman, mood, time)
-        if @cloth_of(woman) is some(color) {
-          furniture.draw_cloth(pen, color)
-        } else {
-          furniture.draw_bare_top(pen)
-        }
-
-        furniture.draw_work(pen, profile(woman).color)
-        portrait.draw_arms(pen, woman, mood, time)
-      },
-    )
+    time = seconds * (0.85 + F64(woman % 6) * 0.06) + F64(woman) * 1.73
+    bump = if @has_arrived(woman) { 0.0 } else { 2.5 * (time * 26.0).sin() }
+    cloth = @cloth_of(woman)
+    pose = (time * poses_per_second).to_int_clamped()
+    edit hers = @cels[woman]
+    placed(pen, @places[woman] + xy(0.0, bump), 0.0, () => {
+      hers.draw(pen, pose, cel_pen => draw_desk(cel_pen, woman, moods[woman], cloth, time))
+    })
   }
 
   for party in @parties {
@@ -87,6 +89,14 @@ pub fn Room.draw(self, pen: Pen, seconds: F64, mood_of: fn(Woman) -> Mood) {
       seconds,
     )
   }
+}
+
+fn draw_desk(pen: Pen, woman: Woman, mood: Mood, cloth: Text?, time: F64) {
+  furniture.draw_legs(pen)
+  portrait.draw_body(pen, woman, mood, time)
+  if cloth is some(color) { furniture.draw_cloth(pen, color) } else { furniture.draw_bare_top(pen) }
+  furniture.draw_work(pen, profile(woman).color)
+  portrait.draw_arms(pen, woman, mood, time)
 }
 
 // Each row of a table has a cake, which is passed to the far end and back.

@@ -74,12 +74,11 @@ fn dab(sheet: Pen, edit rng: Rng, woman: Woman, from: Vector, to: Vector, compan
 pub fn Washes.draw_tails(self, pen: Pen) {
   for woman in 0..headcount {
     tail = @tails[woman]
-    color = profile(woman).color
-    faded(pen, 0.16, () => {
-      for part in 0..3 {
-        line(pen, tail[tail.size * part / 3..], color, 3.0 + 3.5 * F64(part))
-      }
-    })
+    if tail.size < 3 { continue }
+    (end, middle, head) = (tail[0], tail[tail.size / 2], tail[tail.size - 1])
+    side = head.with_length(5.5)
+    streak = [end, middle + side * 0.7, head + side, head - side, middle - side * 0.7]
+    polygon(pen, streak, "{profile(woman).color}59")
   }
 }
 
