@@ -26,7 +26,7 @@ pub view Handbook(on.close) {
       </li>
       <li>
         <b>"A thin dark ring"</b>
-        " is the flock. A green one means that a stray will join it, so lift the brush. A red one will be lost."
+        " is the flock. A green one means that a stray will join it, so lift the brush. A red one means that it's on course to be lost."
       </li>
       <li><b>"A hollow bead"</b> " has wet ink, and can't stick for a few seconds."</li>
       <li>

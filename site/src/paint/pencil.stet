@@ -12,7 +12,7 @@ const bad = "#b3201b"
 fn color_of(note: Note) -> Str {
   match note.prospect {
     some(:joins(_)) => good
-    some(:strays) | some(:falling_behind) | some(:pulling_ahead) => bad
+    some(:strays(_)) | some(:falling_behind) | some(:pulling_ahead) => bad
     else => ink
   }
 }
@@ -21,7 +21,7 @@ fn color_of(note: Note) -> Str {
 pub fn draw_courses(pen: Pen, remarks: [Note]) {
   for index, note in remarks {
     if note.is_nearest { draw_course(pen, note) }
-    if index == 0 or note.prospect is some(:joins(_)) | some(:strays) {
+    if index == 0 or note.prospect is some(:joins(_)) | some(:strays(_)) {
       disc(pen, note.flock.motion.position, note.flock.radius + 17.0, "#fdf9ee90")
       stroke(pen, color_of(note), if note.prospect is none { 1.6 } else { 3.5 })
     }
@@ -36,7 +36,7 @@ fn draw_course(pen: Pen, note: Note) {
   pen.set_line_dash(List<F64>())
 
   end = points.last() else return
-  if note.prospect is some(:strays) { draw_cross(pen, end) }
+  if note.prospect is some(:strays(_)) { draw_cross(pen, end) }
   if note.prospect is some(:joins(_)) { disc(pen, end, 7.0, good) }
   if note.place_to_press() is some(place) { draw_target(pen, place) }
 }

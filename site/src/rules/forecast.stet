@@ -53,7 +53,7 @@ pub fn Course.meeting(self, other: Course) -> Int? {
 // How a stray is doing against the largest flock.
 pub type Prospect =
   | joins(step: Int)
-  | strays
+  | strays(is_outward: Bool)
   | behind
   | catching_up
   | falling_behind
@@ -66,10 +66,16 @@ const least_drift = 0.003
 
 pub fn Course.prospect(self, flock: Course) -> Prospect {
   if @meeting(flock) is some(step) { return :joins(step) }
-  if @strays() { return :strays }
+  if @strays() { return @straying() }
   is_ahead = flock.path[0].position.angle_to(@path[0].position) > 0.0
   gain = @path[0].laps_per_second() - flock.path[0].laps_per_second()
   drift(is_ahead, gain > least_drift, gain < -least_drift)
+}
+
+// For a course that strays, whether it's over the edge of the page or into the planet.
+pub fn Course.straying(self) -> Prospect {
+  end = @path[@path.size - 1]
+  :strays(end.position.dot(end.velocity) > 0.0)
 }
 
 table drift(is_ahead: Bool, is_quicker: Bool, is_slower: Bool) -> Prospect {
@@ -84,7 +90,8 @@ table drift(is_ahead: Bool, is_quicker: Bool, is_slower: Bool) -> Prospect {
 pub fn Prospect.words(self) -> Text {
   match self {
     :joins(step) => "joins the flock in {max((F64(step) * step_seconds).ceil(), 1.0)} s"
-    :strays => "about to be lost!"
+    :strays(true) => "leaving the page! head it off"
+    :strays(false) => "falling in! chase it"
     :behind => "behind: head it off"
     :catching_up => "catching up"
     :falling_behind => "falling further behind"

@@ -31,8 +31,8 @@ expect words_for(-2.0, 3.0) == "falling further behind"
 expect words_for(2.0, 0.0) == "ahead: chase it"
 expect words_for(2.0, 3.0) == "dropping back"
 expect words_for(2.0, -3.0) == "pulling further ahead"
-expect words_for(-2.0, 30.0) == "about to be lost!"
-expect words_for(-2.0, -40.0) == "about to be lost!"
+expect words_for(-2.0, 30.0) == "leaving the page! head it off"
+expect words_for(-2.0, -40.0) == "falling in! chase it"
 
 // It starts 182 behind. By Hill's equations it gains about 15t - 45 sin(t / 2), which is 193 at 10
 // s.

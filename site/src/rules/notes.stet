@@ -31,7 +31,7 @@ fn note_at(sky: Sky, index: Int, home: Course, is_nearest: Bool) -> Note {
     return Note {
       flock,
       course: home,
-      prospect: if home.strays() { :strays } else { none },
+      prospect: if home.strays() { home.straying() } else { none },
       is_nearest,
     }
   }
@@ -51,12 +51,12 @@ pub fn Note.owners(self) -> Text {
   }
 }
 
-// Where the brush would do a stray some good.
+// Where the brush would do some good.
 pub fn Note.place_to_press(self) -> Vector? {
   in_front = @flock.motion.velocity.with_length(@flock.radius + 34.0)
   match try @prospect {
-    :behind | :falling_behind | :catching_up => @flock.motion.position + in_front
-    :ahead | :pulling_ahead | :dropping_back => @flock.motion.position - in_front
-    :joins(_) | :strays => none
+    :behind | :falling_behind | :catching_up | :strays(true) => @flock.motion.position + in_front
+    :ahead | :pulling_ahead | :dropping_back | :strays(false) => @flock.motion.position - in_front
+    :joins(_) => none
   }
 }

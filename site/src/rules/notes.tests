@@ -33,3 +33,21 @@ test "a note names a flock's owners" {
   note.flock.members = [4]
   expect note.owners() == "Edith, in vermilion"
 }
+
+test "a knot that has been pushed too hard is saved by pressing on its target" {
+  var sky = after_knots_form(:earth)
+  lead = each(-40.0, 40.0)
+  while not note_beside(sky, 0).course.strays() {
+    motion = note_beside(sky, 0).flock.motion
+    sky.advance(Brush { tip: motion.position + motion.velocity.with_length(lead), is_down: true })
+  }
+
+  for _ in 0..30 { sky.advance(Brush {}) }
+  for _ in 0..60 {
+    note = note_beside(sky, 0)
+    if not note.course.strays() { return }
+    sky.advance(Brush { tip: note.place_to_press() else panic("there's no target"), is_down: true })
+  }
+
+  expect not note_beside(sky, 0).course.strays()
+}

@@ -63,7 +63,8 @@ fn next_stroke(sky: Sky) -> Stroke? {
   none
 }
 
-// Tries pushes along the orbit and across it. Gentle ones are better, and none may be best.
+// Tries pushes along the orbit and across it. She prefers gentle ones along it, which are what
+// a player should learn, and may find that none is best.
 fn best_stroke(flock: Flock, sky: Sky, cost_of: fn(Course) -> F64) -> Stroke? {
   heading = flock.motion.velocity.angle()
   var best: Stroke? = none, least = cost_of(course_of(flock, sky)) - 5.0
@@ -73,7 +74,7 @@ fn best_stroke(flock: Flock, sky: Sky, cost_of: fn(Course) -> F64) -> Stroke? {
       change =
         polar(heading, F64(along) * 1.5) + flock.motion.position.with_length(F64(across) * 5.0)
       trial.motion = flock.motion.nudged(change)
-      total = cost_of(course_of(trial, sky)) + change.length()
+      total = cost_of(course_of(trial, sky)) + change.length() + 6.0 * F64(across.abs())
       if total < least {
         least = total
         best = Stroke { woman: flock.members[0], change }
