@@ -82,6 +82,7 @@ main > footer { grid-area: footer; display: grid; gap: 0.6rem; }
 .missions [aria-current="true"] { border-color: var(--yellow-chalk); background: #ffffff18; }
 
 .handbook { width: 36rem; background: #fdf9ee; color: #3a2e2a; }
+.handbook p { color: inherit; }
 .handbook h2 { outline: none; }
 .handbook ul { display: grid; gap: 0.35rem; margin: 0; }
 .handbook[open] { display: grid; gap: 0.9rem; }
@@ -114,6 +115,16 @@ main > footer { grid-area: footer; display: grid; gap: 0.6rem; }
   border-radius: 50%;
   background: #b79b7080;
   box-shadow: 0 3px 12px #4d301455;
+}
+
+/* On a short screen, the chalkboard is written smaller, so that its buttons stay in sight. */
+@media (max-height: 34rem) {
+  main { font-size: 0.95rem; line-height: 1.25; }
+  h1, .score, .notice-board, main > footer { padding: 0.4rem 0.8rem; }
+  h1, h2, h3 { font-size: 1.15rem; }
+  .score, .notice-board { gap: 0.4rem; }
+  .score dd { font-size: 1.5rem; }
+  .nearest { display: none; }
 }
 
 /* On a tall screen, the chalkboard goes above and below the room. */

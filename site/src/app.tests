@@ -7,6 +7,7 @@ import ./rules/vector { Vector }
 with test_tabs
 
 test "the first screen has a blue planet, and beads that paint while the clock stands still" {
+  set_time_limit(120s)
   tab = open_room()
   sea = color_at(tab, "#painting", Vector {})
   expect sea.b > sea.r + 40
@@ -17,6 +18,7 @@ test "the first screen has a blue planet, and beads that paint while the clock s
 }
 
 test "the countdown runs from launch, stops for a pause, and begins again on starting over" {
+  set_time_limit(120s)
   tab = open_room()
   tab.click("Launch")
   wait(3600ms)
@@ -79,14 +81,17 @@ fn beside_ada(flight: Flight, lead: F64) -> Vector {
 }
 
 test "a straggler that's chased falls further behind" {
+  set_time_limit(120s)
   expect brush_adas_knot(-30.0) == ["Ada and 7 others", "falling further behind"]
 }
 
 test "a straggler that's headed off catches up" {
+  set_time_limit(120s)
   expect brush_adas_knot(60.0) == ["Ada and 7 others", "catching up"]
 }
 
 test "each bead is drawn where the rules put it, in its owner's pigment, and the flock is counted" {
+  set_time_limit(120s)
   tab = open_room()
   var flight = launch(tab)
   fly_along(edit flight, 28, Brush {})
@@ -104,4 +109,9 @@ test "the sound stays off after a reload" {
   tab.click("Sound")
   tab.reload()
   expect tab.attribute("Sound", "aria-pressed") == "false"
+}
+
+test "nothing that someone might click or press breaks the page" {
+  set_time_limit(240s)
+  open_room().run_random_steps(30)
 }

@@ -8,6 +8,10 @@ const key_speed = 280.0
 const brush_keys = ["ArrowLeft", "ArrowRight", "ArrowUp", "ArrowDown", " "]
 
 var tip = Vector {}
+
+// Where the pointer is, for as long as it's over the room.
+pub var hovering: Vector? = none
+
 var pressing_pointer: Int? = none
 var held_keys = Set<Text>()
 
@@ -15,8 +19,12 @@ pub live brush = Brush { tip: @tip, is_down: @pressing_pointer is not none or @h
 
 // There's one brush, so a second finger is ignored until the first has lifted.
 pub fn move_to(pointer: Int, place: Vector) {
-  if (@pressing_pointer else pointer) == pointer { @tip = place }
+  if (@pressing_pointer else pointer) != pointer { return }
+  @tip = place
+  @hovering = place
 }
+
+pub fn leave() { @hovering = none }
 
 pub fn press(pointer: Int, place: Vector) {
   if @pressing_pointer is none { @pressing_pointer = pointer }

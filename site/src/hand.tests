@@ -41,3 +41,12 @@ test "the arrows move the brush and Space presses it, until the focus leaves" {
   tab.focus("Mission 1: The Stragglers")
   expect not is_brush_down_at(tab, Vector { x: 140.0 })
 }
+
+test "going to another tab in mid-stroke pauses, and lifts the brush" {
+  tab = launched()
+  point_at(tab, Vector {})
+  tab.pointer_down()
+  tab.hide()
+  tab.show()
+  expect tab.is_visible("Carry on") and not is_brush_down_at(tab, Vector {})
+}

@@ -23,7 +23,7 @@ import ./rules/vector { Vector }
 const reseating_ticks = 30
 
 // The pencil marks are only drawn while there's a `brush`.
-pub data Viewer { brush: Brush?, pointer: Vector, text_size: F64 }
+pub data Viewer { brush: Brush?, pointer: Vector?, text_size: F64 }
 
 pub type Scene {
   painting: Pen,
@@ -97,7 +97,7 @@ pub fn Scene.draw(edit self, pen: Pen, flight: Flight, viewer: Viewer) {
 
 fn Scene.draw_sky(self, pen: Pen, sky: Sky, viewer: Viewer) {
   @washes.draw_tails(pen)
-  @room.introduce(pen, sky, viewer.pointer, viewer.text_size)
+  if viewer.pointer is some(place) { @room.introduce(pen, sky, place, viewer.text_size) }
   held = viewer.brush else return beads.draw(pen, sky, Brush {})
   remarks = notes_on(sky, held.tip)
   paintbrush.draw_reach(pen, held, @seconds())

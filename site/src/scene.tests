@@ -1,5 +1,5 @@
 import test_tabs { BrowserTab, TestColor, css, wait }
-import ./player { color_at, fly_along, launch, open_room }
+import ./player { color_at, fly_along, launch, open_room, point_at }
 import ./rules/roster { headcount, profile }
 
 // Who sits at each place, going by her pot of pigment, or by her sleeve if a cake is in the way.
@@ -39,12 +39,30 @@ test "the owners of a flock shove their desks together, and nobody goes missing"
   expect desks.size == 25 and desks.all(desk => desks.any(other => other.touches(desk)))
 }
 
-test "the page fits a phone" with test_tabs {
+test "the page fits a phone, whichever way it's held" with test_tabs {
   tab = open_room()
-  tab.resize(390, 800)
-  wait(500ms)
-  expect not tab.overflows_horizontally(css("html"))
-  expect tab.bounding_box(css("#painting")).width > 280.0
-  launch_button = tab.bounding_box("Launch")
-  expect launch_button.y + launch_button.height <= 800.0
+  for (width, height) in [(390, 800), (844, 390)] {
+    tab.resize(width, height)
+    wait(500ms)
+    expect not tab.overflows_horizontally(css("html"))
+    expect tab.bounding_box(css("#painting")).width > 280.0
+    launch_button = tab.bounding_box("Launch")
+    expect launch_button.y + launch_button.height <= F64(height)
+  }
+}
+
+test "pointing at a woman draws a thread to her own bead, until the pointer leaves" with test_tabs {
+  tab = open_room()
+  flight = launch(tab)
+  tab.press("p")
+  desk = Plan.wide.spots(headcount)[4].place()
+  motion = flight.sky.motion_of(4) else panic("her bead has strayed")
+  on_the_way = (desk + Vector { x: -19.5, y: 17.0 }) * 0.7 + motion.position * 0.3
+  point_at(tab, desk)
+  wait(250ms)
+  thread = color_at(tab, "#room", on_the_way)
+  expect thread.a > 100 and thread.r > 230 and thread.g < 90
+  tab.hover("Handbook")
+  wait(250ms)
+  expect color_at(tab, "#room", on_the_way).a == 0
 }

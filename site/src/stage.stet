@@ -41,7 +41,7 @@ task animate {
   loop {
     wipe(pen)
     brush = if game.phase is :flying | :paused { some(game.brush) } else { none }
-    scene.draw(pen, game.flight, Viewer { brush, pointer: hand.brush.tip, text_size: @text_size })
+    scene.draw(pen, game.flight, Viewer { brush, pointer: hand.hovering, text_size: @text_size })
 
     now = await Window.next_frame()
     unspent_seconds += min((now - last_frame) / 1000.0, longest_frame_seconds)
@@ -109,6 +109,7 @@ pub view Stage() {
     on.pointermove={hand.move_to(event.id, place_of(event))}
     on.pointerup={hand.lift(event.id)}
     on.pointercancel={hand.lift(event.id)}
+    on.pointerleave={hand.leave()}
     on.contextmenu={if game.is_playing { event.prevent_default() }}
     on.keydown={hand.hold_key(event)}
     on.keyup={hand.release_key(event.key)}

@@ -45,7 +45,7 @@ test "a knot that has been pushed too hard is saved by pressing on its target" {
   for _ in 0..30 { sky.advance(Brush {}) }
   for _ in 0..60 {
     note = note_beside(sky, 0)
-    if not note.course.strays() { return }
+    if not note.course.strays() { break }
     sky.advance(Brush { tip: note.place_to_press() else panic("there's no target"), is_down: true })
   }
 

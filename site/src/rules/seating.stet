@@ -65,7 +65,7 @@ fn cheapest(free: [Spot], cost: fn(Spot) -> F64) -> Spot {
 
 // Nobody wants to be elbow to elbow with someone that she disagrees with.
 fn crowding(spot: Spot, others: [Spot]) -> F64 {
-  if others.any(other => other.touches(spot)) { 400.0 } else { 0.0 }
+  if others.any(other => other.touches(spot)) { 1000.0 } else { 0.0 }
 }
 
 fn most_central(spots: [Spot]) -> Vector {
