@@ -35,6 +35,11 @@ pub fn Flight.outcome(self) -> Outcome {
     any flock in @sky.flocks { flock.members.size >= @mission.goal }
   }
 
+  claim if @sky.flocks.first() is some(flock) and flock.members.size >= @mission.goal {
+    result == :home
+  }
+
+  claim if result == :in_flight { @tick < @mission.seconds * 60 }
   claim if result == :too_late { @tick == @mission.seconds * 60 }
 
   if @agreed() >= @mission.goal { return :home }

@@ -32,3 +32,16 @@ test "the countdown shows a second until all of it has gone" {
   flight.advance(Brush {})
   expect flight.seconds_left() == 70 and flight.outcome() == :in_flight
 }
+
+test "apart from its slips, a flight does nothing to the sky but pass it the brush" {
+  var flight = Flight(each(Mission.earth, Mission.jupiter))
+  while flight.outcome() == :in_flight {
+    brush = Brush { tip: polar(F64(flight.tick / 200), 280.0), is_down: flight.tick % 200 < 40 }
+    var plain = copy flight.sky
+    plain.advance(brush)
+    flight.advance(brush)
+    changed = List.filled_by(headcount, woman => plain.beads[woman] != flight.sky.beads[woman])
+    is_slip_due = flight.tick % (flight.mission.slip_seconds * 60) == 0
+    expect changed.count(it => it) <= (if is_slip_due { 1 } else { 0 })
+  }
+}

@@ -95,6 +95,8 @@ pub fn Sky.slip(edit self, woman: Woman, error: Vector) {
     other == woman or identical(@beads[other], old @beads[other])
   }
 
+  claim identical(@motion_of(woman)?.position, old @motion_of(woman)?.position)
+
   motion = @motion_of(woman) else return
   @beads[woman] = :flying(motion.nudged(error))
   @wet_ticks[woman] = drying_ticks
