@@ -17,7 +17,7 @@ A straggler that you chase climbs, slows and falls further behind, so press just
 ## The rules that it keeps
 
 **Every bead obeys the same gravity, with no secret help.**
-- Proved: at each tick, every bead takes the same step, which is a push and then a fall. A bead that's alone and out of the brush's reach gets no push. A rounding slip changes one bead at most, and never its place.
+- Proved: at each tick, every bead takes the same step, which is a push and then a fall. A bead that's alone and out of the brush's reach goes where gravity alone takes it. A rounding slip changes one bead at most, and never its place.
 - Only tested: that the fall is true gravity, under which a push forward loses ground. That the pulls within a flock add up to nothing. That a mission does nothing to the beads beyond the brush and the slips.
 
 **Each bead belongs to one woman, who starts again if it strays.**

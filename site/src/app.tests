@@ -96,6 +96,8 @@ test "each bead is drawn where the rules put it, in its owner's pigment, and the
   var flight = launch(tab)
   fly_along(edit flight, 28, Brush {})
   expect flight.agreed() == 25 and score(tab) == ["25 need 48", "1:13"]
+  expect tab.attribute(css("progress"), "value") == "25"
+  expect tab.attribute(css("progress"), "max") == "48"
   for (woman, r, g, b) in [(4, 240, 78, 42), (25, 34, 173, 92), (40, 47, 72, 200)] {
     motion = flight.sky.motion_of(woman) else panic("her bead has strayed")
     expect color_at(tab, "#room", motion.position + Vector { x: 1.5, y: 1.5 })

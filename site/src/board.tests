@@ -5,11 +5,17 @@ import ./rules/brush { Brush }
 import ./rules/flight { Flight }
 import ./rules/notes { notes_on }
 import ./rules/supervisor { Supervisor }
-import ./rules/vector { Vector }
+import ./rules/vector { Vector, polar }
 
 with test_tabs
 
 fn is_capsule_down(tab: BrowserTab) -> Bool { color_at(tab, "#room", Vector { y: 26.0 }).a == 255 }
+
+// How many of eighty places on the painting have something over them, such as flying paper.
+fn covered_places(tab: BrowserTab) -> Int {
+  places = List.filled_by(80, index => polar(F64(index), 280.0))
+  places.map(place => color_at(tab, "#room", place)).count(color => color.a > 0)
+}
 
 test "the supervisor brings the first mission home, just as she does without a page" {
   set_time_limit(240s)
@@ -25,7 +31,10 @@ test "the supervisor brings the first mission home, just as she does without a p
   spare = clock_time(80 - flight.tick / 60)
   expect notice(tab)
     == ["That's how it's done.", "{flight.agreed()} answers agreed, with {spare} to spare."]
-  wait(9s)
+  wait(3s)
+  expect covered_places(tab) > 0
+  wait(6s)
+  expect covered_places(tab) == 0
   expect is_capsule_down(tab) and score(tab) == ["{flight.agreed()} need 48", spare]
   expect tab.stored(:local, "logbook") is none
   tab.click("My turn")
@@ -45,6 +54,7 @@ test "a mission that's left alone is too late, and gets no party" {
     "The largest flock had {flight.agreed()}, and it needed 48.",
   ]
   expect score(tab)[1] == "0:00" and not is_capsule_down(tab)
+  expect covered_places(tab) == 0 and tab.stored(:local, "logbook") is none
   tab.click("Try again")
   expect score(tab) == ["1 need 48", "1:20"]
 }
