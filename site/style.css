@@ -117,6 +117,11 @@ main > footer { grid-area: footer; display: grid; gap: 0.6rem; }
   box-shadow: 0 3px 12px #4d301455;
 }
 
+/* A laptop has no room to repeat the pencil note on the chalkboard. */
+@media (max-height: 46rem) {
+  .nearest { display: none; }
+}
+
 /* On a short screen, the chalkboard is written smaller, so that its buttons stay in sight. */
 @media (max-height: 34rem) {
   main { font-size: 0.95rem; line-height: 1.25; }
@@ -124,7 +129,6 @@ main > footer { grid-area: footer; display: grid; gap: 0.6rem; }
   h1, h2, h3 { font-size: 1.15rem; }
   .score, .notice-board { gap: 0.4rem; }
   .score dd { font-size: 1.5rem; }
-  .nearest { display: none; }
 }
 
 /* On a tall screen, the chalkboard goes above and below the room. */
