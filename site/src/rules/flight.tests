@@ -1,3 +1,8 @@
+import ./notes { notes_on }
+import ./orbit { Motion }
+import ./sky { Placed, staged }
+import ./vector { Vector }
+
 fn left_alone(mission: Mission, seconds: Int) -> Flight {
   var flight = Flight(mission)
   for _ in 0..seconds * ticks_per_second { flight.advance(Brush {}) }
@@ -44,4 +49,67 @@ test "apart from its slips, a flight does nothing to the sky but pass it the bru
     is_slip_due = flight.tick % (flight.mission.slip_seconds * 60) == 0
     expect changed.count(it => it) <= (if is_slip_due { 1 } else { 0 })
   }
+}
+
+// Moments from the supervisor's flights, each with a stray that's about to reach a spinning flock.
+const clementines_sky: Str = embed "skies/clementine.txt"
+const yvonnes_sky: Str = embed "skies/yvonne.txt"
+const kays_sky: Str = embed "skies/kay.txt"
+const almas_sky: Str = embed "skies/alma.txt"
+
+fn resumed(mission: Mission, tick: Size, recording: Str) -> Flight {
+  placed = recording.lines()[1..].map(line => {
+    numbers = line.split(' ').list().filter_map(word => word.to_float())
+    [flock, wet_ticks, x, y, velocity_x, velocity_y] = numbers else panic("can't read a bead")
+    Placed {
+      flock: flock.to_int_clamped(),
+      wet_ticks: wet_ticks.to_int_clamped(),
+      motion: Motion {
+        position: Vector { x, y },
+        velocity: Vector { x: velocity_x, y: velocity_y },
+      },
+    }
+  })
+
+  Flight { ..Flight(mission), tick, sky: staged(mission.planet_radius, placed) }
+}
+
+// Expects the stray's note to say `words`, and the stray to be in the flock as the clock turns to
+// `deadline`.
+fn expect_to_join(edit flight: Flight, owners: Str, words: Str, deadline: Int) {
+  note = copy notes_on(flight.sky, Vector {}).first_where(it => it.owners() == owners)
+    else panic("there's no such stray")
+  expect note.words() == words
+  everyone = flight.sky.flocks[0].members + note.flock.members
+  while flight.outcome() == :in_flight and flight.seconds_left() > deadline {
+    flight.advance(Brush {})
+  }
+
+  expect everyone.all(woman => flight.sky.flocks[0].members.has(woman))
+}
+
+test "Clementine's knot, which is due at 1:41 in mission 6, has joined the flock of 37 by 1:37" {
+  var flight = resumed(:neptune, 2940, clementines_sky)
+  expect flight.seconds_left() == 101 and flight.agreed() == 37
+  expect_to_join(edit flight, "Clementine and 7 others", "joins the flock in 2 s", 97)
+  expect flight.agreed() == 45
+}
+
+test "Yvonne, who is due at 1:17 in mission 6, has joined the flock of 56 by 1:11" {
+  var flight = resumed(:neptune, 4410, yvonnes_sky)
+  expect flight.seconds_left() == 77 and flight.agreed() == 56
+  expect_to_join(edit flight, "Yvonne, in lilac", "joins the flock in 4 s", 71)
+}
+
+test "Kay's knot, which is due at 1:59 in mission 6, has joined the flock of 31 by 1:56" {
+  var flight = resumed(:neptune, 1890, kays_sky)
+  expect flight.seconds_left() == 119 and flight.agreed() == 31
+  expect_to_join(edit flight, "Kay and 6 others", "joins the flock in 1 s", 116)
+}
+
+test "Alma's knot, which is due at 0:49 in mission 2, has brought it home by 0:46" {
+  var flight = resumed(:moon, 1860, almas_sky)
+  expect flight.seconds_left() == 49 and flight.agreed() == 47
+  expect_to_join(edit flight, "Alma and 12 others", "joins the flock in 1 s", 46)
+  expect flight.outcome() == :home
 }

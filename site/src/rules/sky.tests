@@ -4,6 +4,20 @@ fn run(edit sky: Sky, ticks: Int, brush: Brush = Brush {}) {
   for _ in 0..ticks { sky.advance(brush) }
 }
 
+// Beads with the same `flock` are already stuck together.
+pub data Placed { flock: Int, motion: Motion, wet_ticks: Size = 0 }
+
+// A sky with just these beads, which belong to the first women. The rest are sharpening.
+pub fn staged(planet_radius: F64, placed: [Placed]) -> Sky {
+  motions = List.filled_by(headcount, woman => placed.get(woman)?.motion)
+  Sky {
+    planet_radius,
+    beads: motions.map(it => if it is some(motion) { Bead.flying(motion) } else { :sharpening(180) }),
+    wet_ticks: List.filled_by(headcount, woman => placed.get(woman)?.wet_ticks else 0),
+    flocks: find_flocks(motions, (one, other) => placed.get(one)?.flock == placed.get(other)?.flock),
+  }
+}
+
 // Sixty beads in single file, 39 apart, which is too far to stick. The first `close` are 15 apart.
 fn single_file(close: Int) -> Sky {
   Sky(100.0, List.filled_by(headcount, woman => {
