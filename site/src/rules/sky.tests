@@ -1,4 +1,7 @@
+import math { tau }
+import random { Rng }
 import ./orbit { circling, level_flight }
+import ./vector { polar }
 
 fn run(edit sky: Sky, ticks: Int, brush: Brush = Brush {}) {
   for _ in 0..ticks { sky.advance(brush) }
@@ -12,11 +15,50 @@ pub fn staged(planet_radius: F64, placed: [Placed]) -> Sky {
   motions = List.filled_by(headcount, woman => placed.get(woman)?.motion)
   Sky {
     planet_radius,
-    beads: motions.map(it => if it is some(motion) { Bead.flying(motion) } else { :sharpening(180) }),
+    beads: motions.map(it => if it is some(motion) {
+      Bead.flying(motion)
+    } else {
+      :sharpening(180)
+    }),
     wet_ticks: List.filled_by(headcount, woman => placed.get(woman)?.wet_ticks else 0),
-    flocks: find_flocks(motions, (one, other) => placed.get(one)?.flock == placed.get(other)?.flock),
+    flocks: find_flocks(
+      motions,
+      (one, other) => placed.get(one)?.flock == placed.get(other)?.flock,
+    ),
   }
 }
+
+// A copy with only these flocks in it.
+pub fn with_only(sky: Sky, flocks: [Flock]) -> Sky {
+  var placed = List<Placed>()
+  for flock, kept in flocks {
+    for woman in kept.members {
+      motion = sky.motion_of(woman) else panic("her bead has strayed")
+      placed.push(Placed { flock, motion, wet_ticks: sky.wet_ticks[woman] })
+    }
+  }
+
+  staged(sky.planet_radius, placed)
+}
+
+// A tick with no brush, in which nobody starts again.
+pub fn coast(edit sky: Sky) {
+  sky.beads = sky.beads.map(bead => if bead is :flying(_) { bead } else { :sharpening(180) })
+  sky.advance(Brush {})
+}
+
+// A round flock, which turns at `spin` radians a second.
+pub fn knot(flock: Int, count: Int, middle: Motion, spin: F64) -> List<Placed> {
+  offsets = List.filled_by(count, index => polar(F64(index) * 2.4, (F64(index) + 0.5).sqrt() * 7.7))
+  mean = Vector { x: offsets.sum(it => it.x), y: offsets.sum(it => it.y) } / F64(count)
+  offsets.map(it => it - mean).map(offset => {
+    velocity = middle.velocity + Vector { x: -offset.y, y: offset.x } * spin
+    Placed { flock, motion: Motion { position: middle.position + offset, velocity } }
+  })
+}
+
+// Flocks in play turn at anything from -1 to 3 radians a second, by how they were gathered.
+pub fn any_spin(edit rng: Rng) -> F64 { rng.float() * 4.0 - 1.0 }
 
 // Sixty beads in single file, 39 apart, which is too far to stick. The first `close` are 15 apart.
 fn single_file(close: Int) -> Sky {
@@ -41,6 +83,83 @@ test "beads that meet gently stick, and those that only cross don't" {
   sky.beads[1] = :flying(circling(0.0, 355.0).nudged(Vector { x: speed }))
   run(edit sky, 30)
   expect sizes(sky)[0] == largest
+}
+
+fn nearest_pair(these: [Motion], those: [Motion]) -> F64 {
+  distances = these.flat_map(a => those.map(b => a.position.distance_to(b.position)))
+  distances.min() else panic("there are no beads")
+}
+
+// A flock and a stray of any sizes, whose middles differ by `speed` in any direction. The stray is
+// on any side, with its nearest bead `distance` from one of the flock's.
+fn encounter(edit rng: Rng, speed: F64, distance: F64, spins: (F64, F64)) -> Sky {
+  count = 1 + rng.below(headcount - 1)
+  middle = circling(rng.float() * tau, 260.0)
+  flock = knot(0, count, middle, spins.0)
+  velocity = middle.velocity + polar(rng.float() * tau, speed)
+  side = polar(rng.float() * tau, 1.0)
+  stray_count = 1 + rng.below(min(count, headcount - count))
+  var stray =
+    knot(1, stray_count, Motion { position: middle.position + side * 130.0, velocity }, spins.1)
+  loop {
+    spare = nearest_pair(flock.map(it => it.motion), stray.map(it => it.motion)) - distance
+    if spare < 0.01 { return staged(100.0, flock + stray) }
+    for edit bead in stray { bead.motion.position -= side * spare }
+  }
+}
+
+test "a stray that touches a flock at its pace sticks, whatever their sizes, sides and spins" (
+  seed: u32,
+) {
+  var rng = random.new(seed)
+  speed = rng.float() * 37.0
+  spins = (any_spin(edit rng), any_spin(edit rng))
+  var sky = encounter(edit rng, speed, 20.0, spins)
+  run(edit sky, 1)
+  expect sky.flocks.size == 1
+}
+
+test "a stray that has stuck stays stuck, even if it only just reached" (seed: u32) {
+  var rng = random.new(seed)
+  for _ in 0..20 {
+    speed = rng.float() * 37.0
+    spins = (any_spin(edit rng), any_spin(edit rng))
+    var sky = encounter(edit rng, speed, 25.5, spins)
+    for _ in 0..10 {
+      before = sky.flocks.size
+      run(edit sky, 1)
+      expect sky.flocks.size <= before
+    }
+  }
+}
+
+test "a stray that crosses a flock at speed doesn't stick, whatever their sizes and sides" (
+  seed: u32,
+) {
+  var rng = random.new(seed)
+  speed = 60.0 + rng.float() * 60.0
+  var sky = encounter(edit rng, speed, 15.0, (0.0, 0.0))
+  run(edit sky, 1)
+  expect sky.flocks.size == 2
+}
+
+test "two lone beads stick at a little under 38 apart in speed, and not at a little over" {
+  (speed, flocks) = each((37.9, 1), (38.1, 2))
+  hers = circling(0.0, 260.0)
+  theirs = hers.nudged(Vector { x: speed })
+  var sky = staged(100.0, [Placed { flock: 0, motion: hers }, Placed { flock: 1, motion: theirs }])
+  run(edit sky, 30)
+  expect sky.flocks.size == flocks
+}
+
+test "a wet bead in the middle of a spinning flock sticks when it dries, and no sooner" {
+  middle = circling(0.0, 260.0)
+  var sky =
+    staged(100.0, knot(0, 40, middle, 2.0) + [Placed { flock: 1, motion: middle, wet_ticks: 90 }])
+  run(edit sky, 89)
+  expect sizes(sky) == [40, 1]
+  run(edit sky, 1)
+  expect sizes(sky) == [41]
 }
 
 // A block of twelve beads by five, whose ink is dry before it has time to spread.

@@ -1,0 +1,116 @@
+// When the pencil says that a stray joins within five seconds, and nothing disturbs it, it joins.
+import math { tau }
+import random { Rng }
+import ./brush { Brush }
+import ./flight { Flight }
+import ./mission { Mission }
+import ./notes { Note, notes_on }
+import ./orbit { Motion, level_flight }
+import ./roster { headcount }
+import ./sky { Placed, Sky, any_spin, coast, knot, staged, with_only }
+import ./supervisor { Supervisor }
+import ./vector { Vector, polar }
+
+// The countdown as the player reads it.
+fn countdown(note: Note) -> Int? {
+  words = note.words()
+  (try (try words.strip_prefix("joins the flock in ")).strip_suffix(" s")).to_int()
+}
+
+// Leaves each stray that's due within five seconds alone with the flock, and expects them to become
+// one, with no bead lost, at most two seconds late. Returns how many there were.
+fn expect_promises_kept(sky: Sky) -> Int {
+  var promises = 0
+  for note in notes_on(sky, Vector {}) {
+    seconds = countdown(note) else continue
+    if seconds > 5 { continue }
+    promises += 1
+    var pair = with_only(sky, [sky.flocks[0], note.flock])
+    for _ in 0..(seconds + 2) * 60 {
+      if pair.flocks.size > 1 { coast(edit pair) }
+    }
+
+    everyone = sky.flocks[0].members.size + note.flock.members.size
+    expect pair.flocks.map(flock => flock.members.size) == [everyone]
+  }
+
+  promises
+}
+
+// The supervisor flies, but a meddler has the brush for the first `meddling_ticks` of every five
+// seconds. The promises are tried every so often, and whenever the flock has just grown.
+fn promises_in_flight(mission: Mission, shuffle: Int, meddling_ticks: Int) -> Int {
+  var flight = Flight(mission, shuffle: shuffle), supervisor = Supervisor(), promises = 0
+  while flight.outcome() == :in_flight {
+    supervisor.guide(flight.sky)
+    turn = flight.tick / 300 + shuffle
+    victim = flight.sky.motion_of(turn * 17 % headcount)
+    before = flight.agreed()
+    if flight.tick % 300 < meddling_ticks and victim is some(motion) {
+      flight.advance(Brush { tip: motion.position + polar(F64(turn), 40.0), is_down: true })
+    } else {
+      flight.advance(supervisor.brush)
+    }
+
+    if flight.tick % 47 == 0 or flight.agreed() > before {
+      promises += expect_promises_kept(flight.sky)
+    }
+  }
+
+  promises
+}
+
+test "the short countdowns come true while the supervisor flies" {
+  set_time_limit(120s)
+  expect promises_in_flight(each(Mission.all), 0, 0) >= 20
+}
+
+test "the short countdowns come true while someone meddles" {
+  set_time_limit(120s)
+  expect promises_in_flight(each(Mission.all), 1, each(30, 90)) >= 10
+}
+
+// Where something was, `seconds` before it has this motion.
+fn earlier(motion: Motion, seconds: F64) -> Motion {
+  var start = motion
+  for _ in 0..100 { start = start.fallen(-seconds / 100.0) }
+  start
+}
+
+// A flock that's either round, or two knots that have only just stuck.
+fn any_flock(edit rng: Rng, count: Int, middle: Motion) -> List<Placed> {
+  if count % 2 == 1 { return knot(0, count, middle, any_spin(edit rng)) }
+  half = polar(rng.float() * tau, F64(count / 2).sqrt() * 7.7)
+  one = knot(
+    0,
+    count / 2,
+    Motion { ..middle, position: middle.position + half },
+    any_spin(edit rng),
+  )
+  one
+    + knot(0, count / 2, Motion { ..middle, position: middle.position - half }, any_spin(edit rng))
+}
+
+// A stray that will graze a flock within five seconds, anywhere from the planet to the page's edge.
+fn near_thing(edit rng: Rng) -> Sky {
+  count = 1 + rng.below(headcount - 1)
+  stray_count = if rng.chance(0.5) { 1 } else { 1 + rng.below(min(count, headcount - count)) }
+  turning_point = level_flight(0.0, 150.0 + rng.float() * 230.0, 230.0 + rng.float() * 60.0)
+  flock = earlier(turning_point, -rng.float() * 5.0)
+  distance = (F64(count).sqrt() + F64(stray_count).sqrt()) * 7.0 + rng.float() * 40.0 - 25.0
+  stray = Motion {
+    position: flock.position + polar(rng.float() * tau, distance),
+    velocity: flock.velocity + polar(rng.float() * tau, rng.float() * 40.0),
+  }
+
+  seconds = rng.float().powi(2) * 5.0
+  strays = knot(1, stray_count, earlier(stray, seconds), any_spin(edit rng))
+  staged(100.0, any_flock(edit rng, count, earlier(flock, seconds)) + strays)
+}
+
+test "a stray that only grazes the flock is either not promised, or joins" (seed: u32) {
+  set_time_limit(120s)
+  var rng = random.new(seed), promises = 0
+  for _ in 0..40 { promises += expect_promises_kept(near_thing(edit rng)) }
+  expect promises >= 5
+}
