@@ -5,12 +5,18 @@ import ./flight { Flight }
 import ./flock { Flock }
 import ./forecast { Prospect, course_of }
 import ./mission { Mission }
+import ./rehearsal { Rehearsal }
 import ./roster { Woman }
 
 const reaction_ticks = 20
 
 fn prospect_of(stray: Flock, flight: Flight) -> Prospect {
-  course_of(stray, flight.sky).prospect(course_of(flight.sky.flocks[0], flight.sky))
+  sky = flight.sky
+  var rehearsal = Rehearsal(sky.flocks[0], sky)
+  course_of(stray, sky).prospect(
+    course_of(sky.flocks[0], sky),
+    last_tick => rehearsal.meeting(Rehearsal(stray, sky), last_tick),
+  )
 }
 
 // How far in front of a stray the notes say to put the brush. They push until it's due to join.

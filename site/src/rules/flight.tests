@@ -74,14 +74,15 @@ fn resumed(mission: Mission, tick: Size, recording: Str) -> Flight {
   Flight { ..Flight(mission), tick, sky: staged(mission.planet_radius, placed) }
 }
 
-// Expects the stray's note to say `words`, and the stray to be in the flock as the clock turns to
-// `deadline`.
+// Expects the stray's note to say `words`, and flies on until it joins, which it has to by the
+// time that the clock turns to `deadline`.
 fn expect_to_join(edit flight: Flight, owners: Str, words: Str, deadline: Int) {
   note = copy notes_on(flight.sky, Vector {}).first_where(it => it.owners() == owners)
     else panic("there's no such stray")
   expect note.words() == words
   everyone = flight.sky.flocks[0].members + note.flock.members
   while flight.outcome() == :in_flight and flight.seconds_left() > deadline {
+    if flight.sky.flocks[0].members.has(note.flock.members[0]) { break }
     flight.advance(Brush {})
   }
 

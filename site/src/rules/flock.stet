@@ -39,7 +39,7 @@ pub fn find_flocks(motions: [Motion?], are_stuck: fn(Woman, Woman) -> Bool) -> L
   flocks.sorted_by(flock => -flock.members.size)
 }
 
-fn measured(take members: List<Woman>, motions: [Motion]) -> Flock {
+pub fn measured(take members: List<Woman>, motions: [Motion]) -> Flock {
   motion = mean(motions)
   var squares = 0.0, turning = 0.0
   for member in motions {
@@ -53,7 +53,7 @@ fn measured(take members: List<Woman>, motions: [Motion]) -> Flock {
   Flock { members, motion, radius, spin: if squares > 0.0 { turning / squares } else { 0.0 } }
 }
 
-fn mean(motions: [Motion]) -> Motion {
+pub fn mean(motions: [Motion]) -> Motion {
   var position = Vector {}, velocity = Vector {}
   for motion in motions {
     position += motion.position

@@ -10,6 +10,12 @@ pub const step_seconds = 0.125
 // It looks 25 seconds ahead, which is nearly two laps.
 const step_count = 200
 
+// A countdown of up to this long is a promise, and a longer one is an estimate.
+const promised_seconds = 5.0
+
+// A rehearsal goes on this long past the estimate, in case the meeting is only late.
+const grace_seconds = 2.0
+
 // `path` has a motion for each step, and stops short if the flock strays. It can't stick to
 // anything for its first `wet_steps`.
 pub data Course { path: List<Motion>, radius: F64, wet_steps: Int }
@@ -23,12 +29,11 @@ pub fn course_of(flock: Flock, sky: Sky) -> Course {
     path.push(motion)
   }
 
-  wet_seconds = F64(sky.wet_ticks[flock.members[0]]) * tick_seconds
-  Course {
-    path,
-    radius: flock.radius,
-    wet_steps: (wet_seconds / step_seconds).ceil().to_int_clamped(),
-  }
+  Course { path, radius: flock.radius, wet_steps: steps_for(sky.wet_ticks[flock.members[0]]) }
+}
+
+fn steps_for(ticks: Int) -> Int {
+  (F64(ticks) * tick_seconds / step_seconds).ceil().to_int_clamped()
 }
 
 pub fn Course.strays(self) -> Bool { @path.size < step_count }
@@ -64,8 +69,17 @@ pub type Prospect =
 // A drift of less than this many laps a second would get nowhere in the length of a mission.
 const least_drift = 0.003
 
-pub fn Course.prospect(self, flock: Course) -> Prospect {
-  if @meeting(flock) is some(step) { return :joins(step) }
+// A promise is only made if `rehearse` finds the tick at which they stick, by the tick that it's
+// given.
+pub fn Course.prospect(self, flock: Course, rehearse: fn(Int) -> Int?) -> Prospect {
+  if @meeting(flock) is some(step) {
+    seconds = F64(step) * step_seconds
+    if seconds > promised_seconds { return :joins(step) }
+    if rehearse(((seconds + grace_seconds) / tick_seconds).to_int_clamped()) is some(tick) {
+      return :joins(steps_for(tick))
+    }
+  }
+
   if @strays() { return @straying() }
   is_ahead = flock.path[0].position.angle_to(@path[0].position) > 0.0
   gain = @path[0].laps_per_second() - flock.path[0].laps_per_second()

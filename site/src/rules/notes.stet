@@ -1,6 +1,7 @@
 // What's pencilled beside each flock.
 import ./flock { Flock }
 import ./forecast { Course, Prospect, course_of }
+import ./rehearsal { Rehearsal }
 import ./roster { profile }
 import ./sky { Sky }
 import ./vector { Vector }
@@ -12,12 +13,17 @@ pub data Note { flock: Flock, course: Course, prospect: Prospect?, is_nearest: B
 pub fn notes_on(sky: Sky, tip: Vector) -> List<Note> {
   nearest = nearest_index(sky, tip) else return []
   home = course_of(sky.flocks[0], sky)
-  List.filled_by(sky.flocks.size, index => note_at(sky, index, home, index == nearest))
+  var rehearsal = Rehearsal(sky.flocks[0], sky)
+  List.filled_by(
+    sky.flocks.size,
+    index => note_at(sky, index, home, edit rehearsal, index == nearest),
+  )
 }
 
 pub fn nearest_note(sky: Sky, tip: Vector) -> Note? {
   nearest = try nearest_index(sky, tip)
-  note_at(sky, nearest, course_of(sky.flocks[0], sky), true)
+  var rehearsal = Rehearsal(sky.flocks[0], sky)
+  note_at(sky, nearest, course_of(sky.flocks[0], sky), edit rehearsal, true)
 }
 
 fn nearest_index(sky: Sky, tip: Vector) -> Int? {
@@ -25,7 +31,13 @@ fn nearest_index(sky: Sky, tip: Vector) -> Int? {
   gaps.find(try gaps.min())
 }
 
-fn note_at(sky: Sky, index: Int, home: Course, is_nearest: Bool) -> Note {
+fn note_at(
+  sky: Sky,
+  index: Int,
+  home: Course,
+  edit rehearsal: Rehearsal,
+  is_nearest: Bool,
+) -> Note {
   flock = sky.flocks[index]
   if index == 0 {
     return Note {
@@ -37,7 +49,8 @@ fn note_at(sky: Sky, index: Int, home: Course, is_nearest: Bool) -> Note {
   }
 
   course = course_of(flock, sky)
-  Note { flock, prospect: course.prospect(home), course, is_nearest }
+  prospect = course.prospect(home, last_tick => rehearsal.meeting(Rehearsal(flock, sky), last_tick))
+  Note { flock, prospect, course, is_nearest }
 }
 
 pub fn Note.words(self) -> Text { @prospect?.words() else "the flock" }

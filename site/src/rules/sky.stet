@@ -2,7 +2,7 @@
 import ./bead { Bead }
 import ./brush { Brush }
 import ./cling
-import ./flock { Flock, find_flocks }
+import ./flock { Flock, find_flocks, mean }
 import ./orbit { Motion, tick_seconds, ticks_per_second }
 import ./roster { Woman, headcount }
 import ./vector { Vector }
@@ -38,12 +38,19 @@ pub fn Sky.flock_of(self, woman: Woman) -> read Flock? {
   @flocks.first_where(flock => flock.members.has(woman))
 }
 
-// It takes a gentle meeting to stick, and then it lasts for as long as the two stay close.
+// It takes a gentle meeting to stick, and then it lasts until the two are pulled well apart.
 fn Sky.are_stuck(self, one: Woman, other: Woman) -> Bool {
   :flying(hers) = @beads[one] else return false
   :flying(theirs) = @beads[other] else return false
-  if @is_wet(one) or @is_wet(other) or not cling.are_close(hers, theirs) { return false }
-  cling.keep_pace(hers, theirs) or (@flock_of(one) is some(flock) and flock.members.has(other))
+  if @is_wet(one) or @is_wet(other) or cling.are_parted(hers, theirs) { return false }
+  if @flock_of(one) is some(flock) and flock.members.has(other) { return true }
+  cling.stick(hers, @flock_motion(one) else hers, theirs, @flock_motion(other) else theirs)
+}
+
+// How her flock is moving as a whole. While regrouping, the flock's own `motion` is out of date.
+fn Sky.flock_motion(self, woman: Woman) -> Motion? {
+  flock = try @flock_of(woman)
+  mean(flock.members.filter_map(member => @motion_of(member)))
 }
 
 // All that acts on her bead, apart from gravity.

@@ -90,17 +90,21 @@ fn nearest_pair(these: [Motion], those: [Motion]) -> F64 {
   distances.min() else panic("there are no beads")
 }
 
-// A flock and a stray of any sizes, whose middles differ by `speed` in any direction. The stray is
-// on any side, with its nearest bead `distance` from one of the flock's.
-fn encounter(edit rng: Rng, speed: F64, distance: F64, spins: (F64, F64)) -> Sky {
+// A flock and a stray of any sizes and spins, whose middles differ by `speed` in any direction. The
+// stray is on any side, with its nearest bead `distance` from one of the flock's.
+fn encounter(edit rng: Rng, speed: F64, distance: F64) -> Sky {
   count = 1 + rng.below(headcount - 1)
   middle = circling(rng.float() * tau, 260.0)
-  flock = knot(0, count, middle, spins.0)
+  flock = knot(0, count, middle, any_spin(edit rng))
   velocity = middle.velocity + polar(rng.float() * tau, speed)
   side = polar(rng.float() * tau, 1.0)
   stray_count = 1 + rng.below(min(count, headcount - count))
-  var stray =
-    knot(1, stray_count, Motion { position: middle.position + side * 130.0, velocity }, spins.1)
+  var stray = knot(
+    1,
+    stray_count,
+    Motion { position: middle.position + side * 130.0, velocity },
+    any_spin(edit rng),
+  )
   loop {
     spare = nearest_pair(flock.map(it => it.motion), stray.map(it => it.motion)) - distance
     if spare < 0.01 { return staged(100.0, flock + stray) }
@@ -113,8 +117,7 @@ test "a stray that touches a flock at its pace sticks, whatever their sizes, sid
 ) {
   var rng = random.new(seed)
   speed = rng.float() * 37.0
-  spins = (any_spin(edit rng), any_spin(edit rng))
-  var sky = encounter(edit rng, speed, 20.0, spins)
+  var sky = encounter(edit rng, speed, 20.0)
   run(edit sky, 1)
   expect sky.flocks.size == 1
 }
@@ -123,8 +126,7 @@ test "a stray that has stuck stays stuck, even if it only just reached" (seed: u
   var rng = random.new(seed)
   for _ in 0..20 {
     speed = rng.float() * 37.0
-    spins = (any_spin(edit rng), any_spin(edit rng))
-    var sky = encounter(edit rng, speed, 25.5, spins)
+    var sky = encounter(edit rng, speed, 25.5)
     for _ in 0..10 {
       before = sky.flocks.size
       run(edit sky, 1)
@@ -133,12 +135,12 @@ test "a stray that has stuck stays stuck, even if it only just reached" (seed: u
   }
 }
 
-test "a stray that crosses a flock at speed doesn't stick, whatever their sizes and sides" (
+test "a stray that crosses a flock at speed doesn't stick, whatever their sizes, sides and spins" (
   seed: u32,
 ) {
   var rng = random.new(seed)
-  speed = 60.0 + rng.float() * 60.0
-  var sky = encounter(edit rng, speed, 15.0, (0.0, 0.0))
+  speed = 41.0 + rng.float() * 80.0
+  var sky = encounter(edit rng, speed, 15.0)
   run(edit sky, 1)
   expect sky.flocks.size == 2
 }
