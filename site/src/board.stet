@@ -13,8 +13,7 @@ const last_seconds = 15
 live agreed = game.flight.agreed()
 live seconds_left = game.flight.seconds_left()
 
-live nearest =
-  nearest_note(game.flight.sky, game.brush.tip).map(note => (note.owners(), note.words()))
+live nearest = nearest_note(game.remarks, game.brush.tip).map(note => (note.owners(), note.words()))
 
 pub view Score() {
   live is_briefing = game.phase == :briefing

@@ -3,7 +3,7 @@ import test_tabs { BrowserTab, css, wait }
 import ./player { color_at, fly_along, launch, notice, open_room, point_at, score }
 import ./rules/brush { Brush }
 import ./rules/flight { Flight }
-import ./rules/notes { notes_on }
+import ./rules/notes { fresh_notes }
 import ./rules/supervisor { Supervisor }
 import ./rules/vector { Vector, polar }
 
@@ -63,8 +63,7 @@ test "a mission that's left alone is too late, and gets no party" {
 fn follow_the_pencil(tab: BrowserTab, edit flight: Flight) {
   fly_along(edit flight, 12, Brush {})
   for _ in 0..4 {
-    tip = notes_on(flight.sky, Vector {}).filter_map(note => note.place_to_press()).first()
-      else break
+    tip = fresh_notes(flight.sky).filter_map(note => note.place_to_press()).first() else break
     point_at(tab, tip)
     tab.pointer_down()
     fly_along(edit flight, 1, Brush { tip, is_down: true })

@@ -5,6 +5,8 @@ import ./rules/brush { Brush }
 import ./rules/flight { Flight }
 import ./rules/logbook { Logbook }
 import ./rules/mission { Mission }
+import ./rules/notes { Note, notes_on }
+import ./rules/rehearsal { Rehearsal }
 import ./rules/supervisor { Supervisor }
 
 // During a briefing the beads circle by themselves, and nothing counts.
@@ -22,7 +24,11 @@ pub var pilot = Pilot.player
 // This goes up whenever a flight begins, which tells the stage to lay a fresh sheet.
 pub var sheet_number = 1
 
+// The pencil's notes, for both the canvas and the chalkboard.
+pub var remarks = List<Note>()
+
 var supervisor = Supervisor()
+var rehearsal = Rehearsal()
 
 pub live mission = @flight.mission
 pub live is_playing = @phase == :flying and @pilot == :player
@@ -30,6 +36,7 @@ pub live brush = if @pilot == :supervisor { @supervisor.brush } else { hand.brus
 
 pub fn brief(next: Mission) {
   @flight = Flight(next)
+  @remarks = []
   @sheet_number += 1
   @phase = :briefing
   @pilot = :player
@@ -70,6 +77,11 @@ pub fn tick() -> Bool {
   }
 
   true
+}
+
+// Call this once a frame, after its ticks.
+pub fn update_remarks() {
+  @remarks = notes_on(@flight.sky, @brush.tip, edit @rehearsal)
 }
 
 fn land() {

@@ -13,7 +13,7 @@ import ./rules/brush { Brush }
 import ./rules/flight { Flight }
 import ./rules/floor { Plan }
 import ./rules/news { News }
-import ./rules/notes { notes_on }
+import ./rules/notes { Note }
 import ./rules/orbit { tick_seconds }
 import ./rules/roster { Woman, headcount }
 import ./rules/sky { Sky }
@@ -86,20 +86,19 @@ fn Scene.finish(edit self, flight: Flight) {
 
 fn Scene.seconds(self) -> F64 { F64(@ticks) * tick_seconds }
 
-pub fn Scene.draw(edit self, pen: Pen, flight: Flight, viewer: Viewer) {
+pub fn Scene.draw(edit self, pen: Pen, flight: Flight, remarks: [Note], viewer: Viewer) {
   if @party is some(celebration) { celebration.draw_floor(pen, @seconds()) }
   moods = List.filled_by(headcount, woman => @mood_of(woman, flight))
   @room.draw(pen, @seconds(), moods)
   @chatter.draw(pen, @room, viewer.text_size * 0.9)
-  if flight.outcome() == :in_flight { @draw_sky(pen, flight.sky, viewer) }
+  if flight.outcome() == :in_flight { @draw_sky(pen, flight.sky, remarks, viewer) }
   if @party is some(celebration) { celebration.draw_air(pen, flight.sky, @seconds()) }
 }
 
-fn Scene.draw_sky(self, pen: Pen, sky: Sky, viewer: Viewer) {
+fn Scene.draw_sky(self, pen: Pen, sky: Sky, remarks: [Note], viewer: Viewer) {
   @washes.draw_tails(pen)
   if viewer.pointer is some(place) { @room.introduce(pen, sky, place, viewer.text_size) }
   held = viewer.brush else return beads.draw(pen, sky, Brush {})
-  remarks = notes_on(sky, held.tip)
   paintbrush.draw_reach(pen, held, @seconds())
   pencil.draw_courses(pen, remarks)
   beads.draw(pen, sky, held)

@@ -41,7 +41,9 @@ task animate {
   loop {
     wipe(pen)
     brush = if game.phase is :flying | :paused { some(game.brush) } else { none }
-    scene.draw(pen, game.flight, Viewer { brush, pointer: hand.hovering, text_size: @text_size })
+    if brush is not none { game.update_remarks() }
+    viewer = Viewer { brush, pointer: hand.hovering, text_size: @text_size }
+    scene.draw(pen, game.flight, game.remarks, viewer)
 
     now = await Window.next_frame()
     unspent_seconds += min((now - last_frame) / 1000.0, longest_frame_seconds)

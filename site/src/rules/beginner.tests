@@ -12,11 +12,9 @@ const reaction_ticks = 20
 
 fn prospect_of(stray: Flock, flight: Flight) -> Prospect {
   sky = flight.sky
-  var rehearsal = Rehearsal(sky.flocks[0], sky)
-  course_of(stray, sky).prospect(
-    course_of(sky.flocks[0], sky),
-    last_tick => rehearsal.meeting(Rehearsal(stray, sky), last_tick),
-  )
+  var rehearsal = Rehearsal()
+  course_of(stray, sky)
+    .prospect(course_of(sky.flocks[0], sky), last_tick => rehearsal.meeting(stray, sky, last_tick))
 }
 
 // How far in front of a stray the notes say to put the brush. They push until it's due to join.

@@ -1,4 +1,4 @@
-import ./notes { notes_on }
+import ./notes { fresh_notes }
 import ./orbit { Motion }
 import ./sky { Placed, staged }
 import ./vector { Vector }
@@ -77,7 +77,7 @@ fn resumed(mission: Mission, tick: Size, recording: Str) -> Flight {
 // Expects the stray's note to say `words`, and flies on until it joins, which it has to by the
 // time that the clock turns to `deadline`.
 fn expect_to_join(edit flight: Flight, owners: Str, words: Str, deadline: Int) {
-  note = copy notes_on(flight.sky, Vector {}).first_where(it => it.owners() == owners)
+  note = copy fresh_notes(flight.sky).first_where(it => it.owners() == owners)
     else panic("there's no such stray")
   expect note.words() == words
   everyone = flight.sky.flocks[0].members + note.flock.members

@@ -10,24 +10,21 @@ import ./vector { Vector }
 pub data Note { flock: Flock, course: Course, prospect: Prospect?, is_nearest: Bool }
 
 // A note for each flock, beginning with the largest.
-pub fn notes_on(sky: Sky, tip: Vector) -> List<Note> {
-  nearest = nearest_index(sky, tip) else return []
+pub fn notes_on(sky: Sky, tip: Vector, edit rehearsal: Rehearsal) -> List<Note> {
+  nearest = nearest_index(sky.flocks, tip) else return []
   home = course_of(sky.flocks[0], sky)
-  var rehearsal = Rehearsal(sky.flocks[0], sky)
   List.filled_by(
     sky.flocks.size,
     index => note_at(sky, index, home, edit rehearsal, index == nearest),
   )
 }
 
-pub fn nearest_note(sky: Sky, tip: Vector) -> Note? {
-  nearest = try nearest_index(sky, tip)
-  var rehearsal = Rehearsal(sky.flocks[0], sky)
-  note_at(sky, nearest, course_of(sky.flocks[0], sky), edit rehearsal, true)
+pub fn nearest_note(notes: [Note], tip: Vector) -> read Note? {
+  notes.get(try nearest_index(notes.map(note => note.flock), tip))
 }
 
-fn nearest_index(sky: Sky, tip: Vector) -> Int? {
-  gaps = sky.flocks.map(flock => flock.motion.position.distance_to(tip) - flock.radius)
+fn nearest_index(flocks: [Flock], tip: Vector) -> Int? {
+  gaps = flocks.map(flock => flock.motion.position.distance_to(tip) - flock.radius)
   gaps.find(try gaps.min())
 }
 
@@ -49,7 +46,7 @@ fn note_at(
   }
 
   course = course_of(flock, sky)
-  prospect = course.prospect(home, last_tick => rehearsal.meeting(Rehearsal(flock, sky), last_tick))
+  prospect = course.prospect(home, last_tick => rehearsal.meeting(flock, sky, last_tick))
   Note { flock, prospect, course, is_nearest }
 }
 

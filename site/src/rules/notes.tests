@@ -2,6 +2,11 @@ import ./brush { Brush }
 import ./flight { Flight }
 import ./mission { Mission }
 
+pub fn fresh_notes(sky: Sky) -> List<Note> {
+  var rehearsal = Rehearsal()
+  notes_on(sky, Vector {}, edit rehearsal)
+}
+
 fn after_knots_form(mission: Mission) -> Sky {
   var flight = Flight(mission)
   for _ in 0..420 { flight.advance(Brush {}) }
@@ -10,7 +15,7 @@ fn after_knots_form(mission: Mission) -> Sky {
 
 fn note_beside(sky: Sky, woman: Int) -> Note {
   motion = sky.motion_of(woman) else panic("her bead has strayed")
-  nearest_note(sky, motion.position) else panic("there are no beads")
+  nearest_note(fresh_notes(sky), motion.position) else panic("there are no beads")
 }
 
 fn is_marked_in_front(note: Note) -> Bool? {

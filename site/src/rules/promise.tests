@@ -4,7 +4,7 @@ import random { Rng }
 import ./brush { Brush }
 import ./flight { Flight }
 import ./mission { Mission }
-import ./notes { Note, notes_on }
+import ./notes { Note, fresh_notes }
 import ./orbit { Motion, level_flight }
 import ./roster { headcount }
 import ./sky { Placed, Sky, any_spin, coast, knot, staged, with_only }
@@ -21,7 +21,7 @@ fn countdown(note: Note) -> Int? {
 // one, with no bead lost, at most two seconds late. Returns how many there were.
 fn expect_promises_kept(sky: Sky) -> Int {
   var promises = 0
-  for note in notes_on(sky, Vector {}) {
+  for note in fresh_notes(sky) {
     seconds = countdown(note) else continue
     if seconds > 5 { continue }
     promises += 1
@@ -92,7 +92,7 @@ fn any_flock(edit rng: Rng, count: Int, middle: Motion) -> List<Placed> {
 }
 
 // A stray that will graze a flock within five seconds, anywhere from the planet to the page's edge.
-fn near_thing(edit rng: Rng) -> Sky {
+pub fn near_thing(edit rng: Rng) -> Sky {
   count = 1 + rng.below(headcount - 1)
   stray_count = if rng.chance(0.5) { 1 } else { 1 + rng.below(min(count, headcount - count)) }
   turning_point = level_flight(0.0, 150.0 + rng.float() * 230.0, 230.0 + rng.float() * 60.0)

@@ -1,4 +1,4 @@
-// A copy of one flock, flown ahead bead by bead as the sky would fly it if nothing disturbed it.
+// Flies copies of two flocks ahead, bead by bead, just as the sky would if nothing disturbed them.
 import ./bead { is_in_sky }
 import ./cling
 import ./flock { Flock, measured }
@@ -8,39 +8,47 @@ import ./sky { Sky }
 // A flock at one tick, with a motion for each member.
 data Pose { flock: Flock, beads: List<Motion> }
 
-// `poses` has each tick that's been asked for so far, so several strays can share one rehearsal.
-pub type Rehearsal { poses: List<Pose>, wet_ticks: Int, planet_radius: F64 }
+// The ticks that a flock has been flown ahead so far. Keeping one between strays and between frames
+// saves flying them again, and never changes an answer.
+pub type Rehearsal { poses: List<Pose> }
 
-pub fn Rehearsal.new(flock: Flock, sky: Sky) -> Rehearsal {
-  Rehearsal {
-    poses: [Pose { flock, beads: flock.members.filter_map(woman => sky.motion_of(woman)) }],
-    wet_ticks: sky.wet_ticks[flock.members[0]],
-    planet_radius: sky.planet_radius,
-  }
-}
+pub fn Rehearsal.new() -> Rehearsal { Rehearsal { poses: [] } }
 
-// The tick at which two flocks stick, if that's by `last_tick` and before either loses a bead.
-pub fn Rehearsal.meeting(edit self, take other: Rehearsal, last_tick: Int) -> Int? {
-  for tick in max(1, max(@wet_ticks, other.wet_ticks))..=last_tick {
-    if not other.fly_to(tick) or not @fly_to(tick) { return none }
+// The tick at which a stray sticks to the largest flock, if that's by `last_tick` and before either
+// loses a bead.
+pub fn Rehearsal.meeting(edit self, stray: Flock, sky: Sky, last_tick: Int) -> Int? {
+  home = sky.flocks[0]
+  var other = Rehearsal()
+  @start_from(home, sky)
+  other.start_from(stray, sky)
+
+  wet_ticks = max(sky.wet_ticks[home.members[0]], sky.wet_ticks[stray.members[0]])
+  for tick in max(wet_ticks, 1)..=last_tick {
+    if not other.fly_to(tick, sky) or not @fly_to(tick, sky) { return none }
     if @poses[tick].sticks_to(other.poses[tick]) { return tick }
   }
 
   none
 }
 
+// The ticks ahead are only kept if the flock has gone exactly as it was rehearsed.
+fn Rehearsal.start_from(edit self, flock: Flock, sky: Sky) {
+  now = Pose { flock, beads: flock.members.filter_map(woman => sky.motion_of(woman)) }
+  if @poses.find(now) is some(tick) { @poses.remove_range(0, tick) } else { @poses = [now] }
+}
+
 // Returns false if a bead is lost on the way.
-fn Rehearsal.fly_to(edit self, tick: Int) -> Bool {
+fn Rehearsal.fly_to(edit self, tick: Int, sky: Sky) -> Bool {
   while @poses.size <= tick {
     next = @poses[@poses.size - 1].advanced()
-    if not next.beads.all(bead => is_in_sky(bead.position, @planet_radius)) { return false }
+    if not next.beads.all(bead => is_in_sky(bead.position, sky.planet_radius)) { return false }
     @poses.push(next)
   }
 
   true
 }
 
-// This runs hundreds of times a frame, so it takes each pair once, and only if they overlap.
+// This can run hundreds of times a frame, so it takes each pair once, and only if they overlap.
 fn Pose.advanced(self) -> Pose {
   var pushes = @beads.map(bead => cling.huddle(bead, @flock))
   for one, hers in @beads {

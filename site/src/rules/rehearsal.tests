@@ -1,0 +1,42 @@
+import random
+import ./flight { Flight }
+import ./mission { Mission }
+import ./notes { fresh_notes, notes_on }
+import ./promise { near_thing }
+import ./sky { coast }
+import ./supervisor { Supervisor }
+import ./vector { Vector }
+
+// What the sky itself does with its only two flocks.
+fn real_meeting(take sky: Sky, last_tick: Int) -> Int? {
+  everyone = sky.flocks.sum(flock => flock.members.size)
+  for tick in 1..=last_tick {
+    coast(edit sky)
+    if sky.flocks.sum(flock => flock.members.size) < everyone { return none }
+    if sky.flocks.size == 1 { return tick }
+  }
+
+  none
+}
+
+test "a rehearsal agrees with the sky on whether two flocks stick, and at which tick" (seed: u32) {
+  set_time_limit(120s)
+  var rng = random.new(seed), rehearsal = Rehearsal()
+  sky = near_thing(edit rng)
+  expect rehearsal.meeting(sky.flocks[1], sky, 420) == real_meeting(sky, 420)
+}
+
+test "a rehearsal that's kept through brushing, slips and meetings gives the same notes as a new one" {
+  set_time_limit(120s)
+  var rehearsal = Rehearsal()
+  for mission in [Mission.earth, :jupiter] {
+    var flight = Flight(mission), supervisor = Supervisor()
+    while flight.outcome() == :in_flight {
+      supervisor.guide(flight.sky)
+      flight.advance(supervisor.brush)
+      if flight.tick % 11 == 0 {
+        expect notes_on(flight.sky, Vector {}, edit rehearsal) == fresh_notes(flight.sky)
+      }
+    }
+  }
+}
