@@ -2,19 +2,20 @@
 import ./bead { page_radius }
 import ./cling { bead_width, keep_pace }
 import ./flock { Flock }
-import ./orbit { Motion, tick_seconds }
+import ./orbit { Motion, ticks_per_second }
 import ./sky { Sky }
 
-pub const step_seconds = 0.125
+const steps_per_second = 8
+pub const step_seconds = 1.0 / F64(steps_per_second)
 
 // It looks 25 seconds ahead, which is nearly two laps.
 const step_count = 200
 
 // A countdown of up to this long is a promise, and a longer one is an estimate.
-const promised_seconds = 5.0
+const promised_steps = 5 * steps_per_second
 
 // A rehearsal goes on this long past the estimate, in case the meeting is only late.
-const grace_seconds = 2.0
+const grace_steps = 2 * steps_per_second
 
 // `path` has a motion for each step, and stops short if the flock strays. It can't stick to
 // anything for its first `wet_steps`.
@@ -32,9 +33,7 @@ pub fn course_of(flock: Flock, sky: Sky) -> Course {
   Course { path, radius: flock.radius, wet_steps: steps_for(sky.wet_ticks[flock.members[0]]) }
 }
 
-fn steps_for(ticks: Int) -> Int {
-  (F64(ticks) * tick_seconds / step_seconds).ceil().to_int_clamped()
-}
+fn steps_for(ticks: Int) -> Int { (ticks * steps_per_second).ceil_div(ticks_per_second) }
 
 pub fn Course.strays(self) -> Bool { @path.size < step_count }
 
@@ -43,8 +42,8 @@ pub fn Course.gap_at(self, other: Course, step: Int) -> F64 {
   @path[step].position.distance_to(other.path[step].position) - @radius - other.radius
 }
 
-// The first step at which two flocks will stick. Beads stick from a little further off than this
-// asks for, which allows for the forecast's error.
+// An estimate of the first step at which two flocks will stick, which takes them for discs. Beads
+// stick from a little further off than this asks for, which allows for most of its error.
 pub fn Course.meeting(self, other: Course) -> Int? {
   for step in max(@wet_steps, other.wet_steps)..min(@path.size, other.path.size) {
     if @gap_at(other, step) < bead_width and keep_pace(@path[step], other.path[step]) {
@@ -73,9 +72,9 @@ const least_drift = 0.003
 // given.
 pub fn Course.prospect(self, flock: Course, rehearse: fn(Int) -> Int?) -> Prospect {
   if @meeting(flock) is some(step) {
-    seconds = F64(step) * step_seconds
-    if seconds > promised_seconds { return :joins(step) }
-    if rehearse(((seconds + grace_seconds) / tick_seconds).to_int_clamped()) is some(tick) {
+    if step > promised_steps { return :joins(step) }
+    last_step = min(step + grace_steps, @path.size - 1)
+    if rehearse(last_step * ticks_per_second / steps_per_second) is some(tick) {
       return :joins(steps_for(tick))
     }
   }

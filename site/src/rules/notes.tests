@@ -1,6 +1,8 @@
 import ./brush { Brush }
 import ./flight { Flight }
 import ./mission { Mission }
+import ./orbit { circling }
+import ./sky { Placed, staged }
 
 pub fn fresh_notes(sky: Sky) -> List<Note> {
   var rehearsal = Rehearsal()
@@ -55,4 +57,12 @@ test "a knot that has been pushed too hard is saved by pressing on its target" {
   }
 
   expect not note_beside(sky, 0).course.strays()
+}
+
+// The pair's disc overhangs the page though its beads don't, so its line ends before it can join.
+test "a meeting is never put past the end of a stray's dashed line, where it couldn't be drawn" {
+  pairs = [(0, -0.02, 395.0), (0, 0.02, 395.0), (1, -0.02, 413.0), (1, 0.02, 413.0)]
+  placed = pairs.map(((flock, angle, height)) => Placed { flock, motion: circling(angle, height) })
+  note = copy fresh_notes(staged(100.0, placed))[1]
+  expect note.course.path.size == 1 and note.prospect is some(:strays(_))
 }
