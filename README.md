@@ -12,13 +12,22 @@ It's written in Stet, whose pages are experimental. It has only been tried in Ch
 
 Hold the mouse button or a finger to press the brush down, and the beads near it shy away. The arrow keys and Space work too. P pauses, R starts over and ? opens the handbook.
 
-A straggler that you chase climbs, slows and falls further behind, so press just in front of it. A pencil note beside the nearest beads says how they're doing, and a green ring means that they'll join the flock if you leave them be. **Show me** has the supervisor fly the mission. Point at a woman to find her bead.
+A straggler that you chase climbs, slows and falls further behind, so press just in front of it. A pencil note beside the nearest beads says how they're doing, and a green ring means that they'll join the flock if you leave them be. A countdown of five seconds or less is a promise, and a longer one is an estimate. **Show me** has the supervisor fly the mission. Point at a woman to find her bead.
 
 ## The rules that it keeps
 
 **Every bead obeys the same gravity, with no secret help.**
 - Proved: at each tick, every bead takes the same step, which is a push and then a fall. A bead that's alone and out of the brush's reach goes where gravity alone takes it. A rounding slip changes one bead at most, and never its place.
 - Only tested: that the fall is true gravity, under which a push forward loses ground. That the pulls within a flock add up to nothing. That a mission does nothing to the beads beyond the brush and the slips.
+
+**Dry beads that travel together and touch, stick.**
+- Two groups travel together if they keep pace as wholes, however either one spins. Groups that cross at speed pass each other, and wet ink sticks to nothing.
+- This is only tested, with strays and flocks of all sizes, sides and spins.
+
+**When the pencil says that a stray joins within five seconds, and nothing disturbs it, it joins.**
+- It's at most two seconds late, unless the brush, a slip or another stray disturbs either group first. The pencil rehearses each such meeting, bead by bead, and doesn't promise one that fails there. It rehearses on copies, so a forecast never moves a bead or makes it stick.
+- A longer countdown is an estimate, which takes each group for a disc. It may change, or be withdrawn.
+- This is only tested, in flights of every mission and with strays that just graze the flock.
 
 **Each bead belongs to one woman, who starts again if it strays.**
 - Proved: there's always one bead for each of the sixty. A step that would take it off the page or into the planet sets her sharpening for three seconds, and she then starts from her own fixed mark.

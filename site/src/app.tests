@@ -1,4 +1,4 @@
-import test_tabs { TestColor, css, wait }
+import test_tabs { BrowserTab, TestColor, css, wait }
 import ./player { color_at, fly_along, launch, notice, open_room, point_at, score }
 import ./rules/brush { Brush }
 import ./rules/flight { Flight }
@@ -89,6 +89,33 @@ test "a straggler that's headed off catches up" {
   set_time_limit(120s)
   expect brush_adas_knot(60.0) == ["Ada and 7 others", "catching up"]
 }
+
+test "a straggler that's headed off until it's due counts down, and is then counted as agreeing" {
+  set_time_limit(120s)
+  tab = open_room()
+  var flight = launch(tab)
+  fly_along(edit flight, 28, Brush {})
+  point_at(tab, beside_ada(flight, 60.0))
+  tab.pointer_down()
+  while not nearest_words(tab).starts_with("joins") {
+    tip = beside_ada(flight, 60.0)
+    point_at(tab, tip)
+    fly_along(edit flight, 1, Brush { tip, is_down: true })
+  }
+
+  tab.pointer_up()
+  while nearest_words(tab) != "joins the flock in 3 s" {
+    fly_along(edit flight, 1, Brush {})
+    point_at(tab, beside_ada(flight, 0.0))
+  }
+
+  everyone = flight.agreed() + (flight.sky.flock_of(0)?.members.size else 0)
+  expect score(tab)[0] == "{flight.agreed()} need 48"
+  fly_along(edit flight, 12, Brush {})
+  expect score(tab)[0] == "{everyone} need 48"
+}
+
+fn nearest_words(tab: BrowserTab) -> Text { tab.texts(css(".nearest i"))[0] }
 
 test "each bead is drawn where the rules put it, in its owner's pigment, and the flock is counted" {
   set_time_limit(120s)

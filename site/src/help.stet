@@ -28,6 +28,10 @@ pub view Handbook(on.close) {
         <b>"A thin dark ring"</b>
         " is the flock. A green one means that a stray will join it, so lift the brush. A red one means that it's on course to be lost."
       </li>
+      <li>
+        <b>"A countdown"</b>
+        " of five seconds or less comes true, at most two seconds late, unless the brush, a slip or another stray disturbs either group. A longer one is an estimate."
+      </li>
       <li><b>"A hollow bead"</b> " has wet ink, and can't stick for a few seconds."</li>
       <li>
         <b>"A lost bead,"</b>

@@ -1,4 +1,4 @@
-import test_tabs { wait }
+import test_tabs { css, wait }
 import ./player { open_room, score }
 
 with test_tabs
@@ -11,6 +11,14 @@ test "the handbook stops the clock" {
   expect tab.is_visible("The checker's handbook")
   tab.click("Close")
   expect score(tab)[1] == "1:20" and tab.is_visible("Carry on")
+}
+
+test "the handbook says which countdowns can be relied on" {
+  tab = open_room()
+  tab.click("Handbook")
+  expect tab.texts(css(".handbook li")).has(
+    "A countdown of five seconds or less comes true, at most two seconds late, unless the brush, a slip or another stray disturbs either group. A longer one is an estimate."
+  )
 }
 
 test "P pauses once however long it's held, and R starts over" {
