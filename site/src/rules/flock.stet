@@ -33,7 +33,9 @@ pub fn find_flocks(motions: [Motion?], are_stuck: fn(Woman, Woman) -> Bool) -> L
       next += 1
     }
 
-    flocks.push(measured(members.sorted(), members.filter_map(woman => motions[woman])))
+    // A rehearsal adds them up in this order too, so that it rounds the same way.
+    members.sort()
+    flocks.push(measured(members, members.filter_map(woman => motions[woman])))
   }
 
   flocks.sorted_by(flock => -flock.members.size)

@@ -2,8 +2,9 @@ import random
 import ./flight { Flight }
 import ./mission { Mission }
 import ./notes { fresh_notes, notes_on }
+import ./orbit { circling }
 import ./promise { near_thing }
-import ./sky { coast }
+import ./sky { coast, knot, staged }
 import ./supervisor { Supervisor }
 import ./vector { Vector }
 
@@ -24,6 +25,15 @@ test "a rehearsal agrees with the sky on whether two flocks stick, and at which 
   var rng = random.new(seed), rehearsal = Rehearsal()
   sky = near_thing(edit rng)
   expect rehearsal.meeting(sky.flocks[1], sky, 420) == real_meeting(sky, 420)
+}
+
+test "an undisturbed flock goes exactly as rehearsed, so its ticks needn't be flown again" {
+  var sky = staged(100.0, knot(0, 56, circling(0.0, 260.0), 1.2)), rehearsal = Rehearsal()
+  rehearsal.start_from(sky.flocks[0], sky)
+  expect rehearsal.fly_to(300, sky)
+  for _ in 0..200 { coast(edit sky) }
+  rehearsal.start_from(sky.flocks[0], sky)
+  expect rehearsal.poses.size == 101
 }
 
 test "a rehearsal that's kept through brushing, slips and meetings gives the same notes as a new one" {
