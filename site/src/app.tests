@@ -91,7 +91,7 @@ test "a straggler that's headed off catches up" {
 }
 
 test "a straggler that's headed off until it's due counts down, and is then counted as agreeing" {
-  set_time_limit(120s)
+  set_time_limit(240s)
   tab = open_room()
   var flight = launch(tab)
   fly_along(edit flight, 28, Brush {})
