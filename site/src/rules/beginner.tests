@@ -63,8 +63,12 @@ test "a beginner who follows the notes brings the first two missions home" {
   expect wins_of_ten(each(Mission.earth, Mission.moon), 1.0) >= 9
 }
 
-// It can't be never, since a straggler that falls a whole lap behind meets the flock again.
-test "one who chases stragglers from behind loses the first mission, and most shuffles of it" {
+test "one who chases stragglers from behind loses the first mission, as the page deals it" {
   expect played(:earth, -1.0).outcome() == :too_late
+}
+
+// These ten are no fair sample: of shuffles 0 to 199 she wins 105, since a straggler that falls a
+// whole lap behind meets the flock again. They're kept to notice a change that rewards chasing.
+test "one who chases stragglers from behind wins at most three of shuffles 0 to 9 of that mission" {
   expect wins_of_ten(:earth, -1.0) <= 3
 }
