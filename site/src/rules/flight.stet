@@ -25,18 +25,25 @@ pub fn Flight.new(mission: Mission, shuffle: Int = 0) -> Flight {
 }
 
 // How many beads are in the largest flock.
-pub fn Flight.agreed(self) -> Int { @sky.flocks.first()?.members.size else 0 }
+pub fn Flight.agreed(self) -> Int {
+  claim every flock in @sky.flocks { flock.members.size <= result }
+  claim result == 0 or any flock in @sky.flocks { flock.members.size == result }
+
+  @sky.flocks.first()?.members.size else 0
+}
 
 pub fn Flight.ticks_left(self) -> Int { @mission.seconds * ticks_per_second - @tick }
 pub fn Flight.seconds_left(self) -> Int { @ticks_left().ceil_div(ticks_per_second) }
 
 pub fn Flight.outcome(self) -> Outcome {
-  claim if result == :home {
-    any flock in @sky.flocks { flock.members.size >= @mission.goal }
-  }
+  claim (result == :home) == any flock in @sky.flocks { flock.members.size >= @mission.goal }
 
-  claim if @sky.flocks.first() is some(flock) and flock.members.size >= @mission.goal {
-    result == :home
+  // No win is padded with a bead that has strayed, or with the same bead twice.
+  claim if result == :home {
+    winners = @sky.flocks[0].members
+    winners.size >= @mission.goal and every woman in winners {
+      @sky.beads[woman] is :flying(_) and winners.count_of(woman) == 1
+    }
   }
 
   claim if result == :in_flight { @tick < @mission.seconds * 60 }

@@ -17,15 +17,70 @@ pub fn Flock.velocity_at(self, position: Vector) -> Vector {
   @motion.velocity + Vector { x: -offset.y, y: offset.x } * @spin
 }
 
+pub fn flock_with(flocks: [Flock], woman: Woman) -> read Flock? {
+  flocks.first_where(flock => flock.members.has(woman))
+}
+
+pub spec fn times_counted(flocks: [Flock], woman: Woman) -> Int {
+  flocks.sum(flock => flock.members.count_of(woman))
+}
+
+pub spec fn are_largest_first(flocks: [Flock]) -> Bool {
+  every later in 0..flocks.size {
+    every earlier in 0..later { flocks[earlier].members.size >= flocks[later].members.size }
+  }
+}
+
 // Sorts the beads that are flying into flocks, with the largest first.
 pub fn find_flocks(motions: [Motion?], are_stuck: fn(Woman, Woman) -> Bool) -> List<Flock> {
+  require motions.size == headcount
+
+  claim every woman in 0..headcount {
+    times_counted(result, woman) == Int(motions[woman] is not none)
+  }
+
+  claim every flock in result { flock.members.size > 0 }
+  claim are_largest_first(result)
+
   var flocks = List<Flock>(), is_counted = [false; headcount]
   for first in 0..headcount {
+    invariant every woman in 0..headcount { times_counted(flocks, woman) == Int(is_counted[woman]) }
+    invariant every woman in 0..headcount {
+      if is_counted[woman] { motions[woman] is not none }
+    }
+
+    invariant every woman in 0..first { is_counted[woman] or motions[woman] is none }
+    invariant every flock in flocks { flock.members.size > 0 }
+
     if is_counted[first] or motions[first] is none { continue }
     var members: List<Woman> = [first], next = 0
+    is_counted[first] = true
     while next < members.size {
+      invariant every woman in 0..headcount {
+        times_counted(flocks, woman) + members.count_of(woman) == Int(is_counted[woman])
+      }
+
+      invariant every woman in 0..headcount {
+        if is_counted[woman] { motions[woman] is not none }
+      }
+
+      invariant every woman in 0..=first { is_counted[woman] or motions[woman] is none }
+      invariant members.size > 0
+
       for other in first + 1..headcount {
-        if is_counted[other] or not are_stuck(members[next], other) { continue }
+        invariant every woman in 0..headcount {
+          times_counted(flocks, woman) + members.count_of(woman) == Int(is_counted[woman])
+        }
+
+        invariant every woman in 0..headcount {
+          if is_counted[woman] { motions[woman] is not none }
+        }
+
+        invariant every woman in 0..=first { is_counted[woman] or motions[woman] is none }
+        invariant members.size > 0
+
+        if is_counted[other] or motions[other] is none { continue }
+        if not are_stuck(members[next], other) { continue }
         is_counted[other] = true
         members.push(other)
       }

@@ -2,7 +2,8 @@
 import ./bead { Bead }
 import ./brush { Brush }
 import ./cling
-import ./flock { Flock, find_flocks, mean }
+import ./flock { Flock, are_largest_first, find_flocks, flock_with }
+import ./grouping { count_each_flying_bead_once, regrouped }
 import ./orbit { Motion, tick_seconds, ticks_per_second }
 import ./roster { Woman, headcount }
 import ./vector { Vector }
@@ -18,6 +19,9 @@ pub type Sky {
   pub readonly flocks: List<Flock>,
 }
   claim @beads.size == 60 and @wet_ticks.size == 60
+  claim count_each_flying_bead_once(@flocks, @beads)
+  claim every flock in @flocks { flock.members.size > 0 }
+  claim are_largest_first(@flocks)
 
 // The first answers dry one after another, so that the knots form gradually.
 pub fn Sky.new(planet_radius: F64, starts: [Motion]) -> Sky {
@@ -34,24 +38,7 @@ pub fn Sky.new(planet_radius: F64, starts: [Motion]) -> Sky {
 pub fn Sky.motion_of(self, woman: Woman) -> Motion? { @beads[woman].motion() }
 pub fn Sky.is_wet(self, woman: Woman) -> Bool { @wet_ticks[woman] > 0 }
 
-pub fn Sky.flock_of(self, woman: Woman) -> read Flock? {
-  @flocks.first_where(flock => flock.members.has(woman))
-}
-
-// It takes a gentle meeting to stick, and then it lasts until the two are pulled well apart.
-fn Sky.are_stuck(self, one: Woman, other: Woman) -> Bool {
-  :flying(hers) = @beads[one] else return false
-  :flying(theirs) = @beads[other] else return false
-  if @is_wet(one) or @is_wet(other) or cling.are_parted(hers, theirs) { return false }
-  if @flock_of(one) is some(flock) and flock.members.has(other) { return true }
-  cling.stick(hers, @flock_motion(one) else hers, theirs, @flock_motion(other) else theirs)
-}
-
-// How her flock is moving as a whole. While regrouping, the flock's own `motion` is out of date.
-fn Sky.flock_motion(self, woman: Woman) -> Motion? {
-  flock = try @flock_of(woman)
-  mean(flock.members.filter_map(member => @motion_of(member)))
-}
+pub fn Sky.flock_of(self, woman: Woman) -> read Flock? { flock_with(@flocks, woman) }
 
 // All that acts on her bead, apart from gravity.
 fn Sky.push_on(self, woman: Woman, brush: Brush) -> Vector {
@@ -93,7 +80,7 @@ pub fn Sky.advance(edit self, brush: Brush) {
     woman => @beads[woman].advanced(woman, @push_on(woman, brush), @planet_radius),
   )
   for edit ticks in @wet_ticks { ticks = max(ticks - 1, 0) }
-  @regroup()
+  @flocks = regrouped(@beads, @wet_ticks, @flocks)
 }
 
 // A rounding slip puts an error in the velocity of one woman's bead.
@@ -107,9 +94,5 @@ pub fn Sky.slip(edit self, woman: Woman, error: Vector) {
   motion = @motion_of(woman) else return
   @beads[woman] = :flying(motion.nudged(error))
   @wet_ticks[woman] = drying_ticks
-  @regroup()
-}
-
-fn Sky.regroup(edit self) {
-  @flocks = find_flocks(@beads.map(bead => bead.motion()), (one, other) => @are_stuck(one, other))
+  @flocks = regrouped(@beads, @wet_ticks, @flocks)
 }
