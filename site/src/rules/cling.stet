@@ -32,6 +32,8 @@ pub fn keep_pace(a: Motion, b: Motion) -> Bool { a.velocity.distance_to(b.veloci
 // Whether two dry beads of different flocks stick. It's their flocks that have to keep pace, since
 // a flock spins, and a bead at its rim has quite another velocity.
 pub fn stick(a: Motion, flock_of_a: Motion, b: Motion, flock_of_b: Motion) -> Bool {
+  claim if result { not are_parted(a, b) }
+
   are_within(a, b, cling_reach) and keep_pace(flock_of_a, flock_of_b)
 }
 

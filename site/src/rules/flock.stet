@@ -31,6 +31,45 @@ pub spec fn are_largest_first(flocks: [Flock]) -> Bool {
   }
 }
 
+// Nobody is in company unless she's stuck to one of it.
+spec fn has_no_loose_bead(members: [Woman], are_stuck: fn(Woman, Woman) -> Bool) -> Bool {
+  members.size == 1 or every one in members {
+    any other in members {
+      other != one and (are_stuck(one, other) or are_stuck(other, one))
+    }
+  }
+}
+
+// If a flying bead and a member are stuck to each other, it's a member too.
+spec fn leaves_none_out(
+  members: [Woman],
+  motions: [Motion?],
+  are_stuck: fn(Woman, Woman) -> Bool,
+) -> Bool {
+  require motions.size == headcount
+
+  every one in members {
+    every other in 0..headcount {
+      is_pair = motions[other] is not none and are_stuck(one, other) and are_stuck(other, one)
+      if is_pair { members.has(other) }
+    }
+  }
+}
+
+// Every flying bead that hers is stuck to has been counted.
+spec fn is_followed_up(
+  one: Woman,
+  is_counted: [Bool; headcount],
+  motions: [Motion?],
+  are_stuck: fn(Woman, Woman) -> Bool,
+) -> Bool {
+  require motions.size == headcount
+
+  every other in 0..headcount {
+    is_counted[other] or motions[other] is none or not are_stuck(one, other)
+  }
+}
+
 // Sorts the beads that are flying into flocks, with the largest first.
 pub fn find_flocks(motions: [Motion?], are_stuck: fn(Woman, Woman) -> Bool) -> List<Flock> {
   require motions.size == headcount
@@ -40,63 +79,97 @@ pub fn find_flocks(motions: [Motion?], are_stuck: fn(Woman, Woman) -> Bool) -> L
   }
 
   claim every flock in result { flock.members.size > 0 }
+  claim every flock in result { has_no_loose_bead(flock.members, are_stuck) }
+  claim every flock in result { leaves_none_out(flock.members, motions, are_stuck) }
   claim are_largest_first(result)
 
   var flocks = List<Flock>(), is_counted = [false; headcount]
   for first in 0..headcount {
     invariant every woman in 0..headcount { times_counted(flocks, woman) == Int(is_counted[woman]) }
-    invariant every woman in 0..headcount {
-      if is_counted[woman] { motions[woman] is not none }
-    }
-
+    invariant every woman in 0..headcount { motions[woman] is not none or not is_counted[woman] }
     invariant every woman in 0..first { is_counted[woman] or motions[woman] is none }
     invariant every flock in flocks { flock.members.size > 0 }
+    invariant every flock in flocks { has_no_loose_bead(flock.members, are_stuck) }
+    invariant every flock in flocks { leaves_none_out(flock.members, motions, are_stuck) }
+    invariant every woman in 0..headcount {
+      if is_counted[woman] { is_followed_up(woman, is_counted, motions, are_stuck) }
+    }
 
     if is_counted[first] or motions[first] is none { continue }
-    var members: List<Woman> = [first], next = 0
-    is_counted[first] = true
-    while next < members.size {
-      invariant every woman in 0..headcount {
-        times_counted(flocks, woman) + members.count_of(woman) == Int(is_counted[woman])
-      }
-
-      invariant every woman in 0..headcount {
-        if is_counted[woman] { motions[woman] is not none }
-      }
-
-      invariant every woman in 0..=first { is_counted[woman] or motions[woman] is none }
-      invariant members.size > 0
-
-      for other in first + 1..headcount {
-        invariant every woman in 0..headcount {
-          times_counted(flocks, woman) + members.count_of(woman) == Int(is_counted[woman])
-        }
-
-        invariant every woman in 0..headcount {
-          if is_counted[woman] { motions[woman] is not none }
-        }
-
-        invariant every woman in 0..=first { is_counted[woman] or motions[woman] is none }
-        invariant members.size > 0
-
-        if is_counted[other] or motions[other] is none { continue }
-        if not are_stuck(members[next], other) { continue }
-        is_counted[other] = true
-        members.push(other)
-      }
-
-      next += 1
+    spec was_counted = is_counted
+    var members = gather(first, motions, edit is_counted, are_stuck)
+    prove every woman in 0..headcount {
+      members.has(woman) == (is_counted[woman] and not was_counted[woman])
     }
+
+    prove leaves_none_out(members, motions, are_stuck)
 
     // A rehearsal adds them up in this order too, so that it rounds the same way.
     members.sort()
+    prove leaves_none_out(members, motions, are_stuck)
     flocks.push(measured(members, members.filter_map(woman => motions[woman])))
   }
 
   flocks.sorted_by(flock => -flock.members.size)
 }
 
+// Counts `first`, and all the uncounted beads that a chain of stuck ones joins to it.
+fn gather(
+  first: Woman,
+  motions: [Motion?],
+  edit is_counted: [Bool; headcount],
+  are_stuck: fn(Woman, Woman) -> Bool,
+) -> List<Woman> {
+  proved require motions.size == headcount and motions[first] is not none and not is_counted[first]
+  proved require every woman in 0..first { is_counted[woman] or motions[woman] is none }
+  spec was_counted = old is_counted
+
+  claim result.has(first) and has_no_loose_bead(result, are_stuck)
+  claim every woman in result { motions[woman] is not none }
+  claim every woman in result { is_followed_up(woman, is_counted, motions, are_stuck) }
+  claim every woman in 0..headcount {
+    Int(was_counted[woman]) + result.count_of(woman) == Int(is_counted[woman])
+  }
+
+  var members: List<Woman> = [first], next = 0
+  is_counted[first] = true
+  while next < members.size {
+    invariant 0 <= next <= members.size
+    invariant members.has(first) and has_no_loose_bead(members, are_stuck)
+    invariant every woman in members { motions[woman] is not none }
+    invariant every at in 0..next { is_followed_up(members[at], is_counted, motions, are_stuck) }
+    invariant every woman in 0..headcount {
+      Int(was_counted[woman]) + members.count_of(woman) == Int(is_counted[woman])
+    }
+
+    for other in first + 1..headcount {
+      invariant 0 <= next < members.size
+      invariant members.has(first) and has_no_loose_bead(members, are_stuck)
+      invariant every woman in members { motions[woman] is not none }
+      invariant every at in 0..next { is_followed_up(members[at], is_counted, motions, are_stuck) }
+      invariant every woman in 0..headcount {
+        Int(was_counted[woman]) + members.count_of(woman) == Int(is_counted[woman])
+      }
+
+      invariant every woman in 0..other {
+        is_counted[woman] or motions[woman] is none or not are_stuck(members[next], woman)
+      }
+
+      if is_counted[other] or motions[other] is none { continue }
+      if not are_stuck(members[next], other) { continue }
+      is_counted[other] = true
+      members.push(other)
+    }
+
+    next += 1
+  }
+
+  members
+}
+
 pub fn measured(take members: List<Woman>, motions: [Motion]) -> Flock {
+  claim result.members == old members
+
   motion = mean(motions)
   var squares = 0.0, turning = 0.0
   for member in motions {

@@ -13,12 +13,68 @@ pub spec fn count_each_flying_bead_once(flocks: [Flock], beads: [Bead]) -> Bool 
   }
 }
 
+pub spec fn leave_wet_beads_alone(flocks: [Flock], wet_ticks: [Size]) -> Bool {
+  wet_ticks.size == headcount and every flock in flocks {
+    flock.members.size == 1 or every woman in flock.members { wet_ticks[woman] == 0 }
+  }
+}
+
+// Two dry beads touch, and their `earlier` flocks keep pace. That's asked from both sides, since
+// it's only tested that the two sides round alike.
+spec fn travel_together(
+  beads: [Bead],
+  wet_ticks: [Size],
+  earlier: [Flock],
+  one: Woman,
+  other: Woman,
+) -> Bool {
+  require beads.size == headcount, wet_ticks.size == headcount
+
+  :flying(hers) = beads[one] else return false
+  :flying(theirs) = beads[other] else return false
+  her_flock = flock_motion(beads, earlier, one) else hers
+  their_flock = flock_motion(beads, earlier, other) else theirs
+  wet_ticks[one] == 0
+    and wet_ticks[other] == 0
+    and cling.stick(hers, her_flock, theirs, their_flock)
+    and cling.stick(theirs, their_flock, hers, her_flock)
+}
+
+pub spec fn join_fellow_travelers(
+  flocks: [Flock],
+  beads: [Bead],
+  wet_ticks: [Size],
+  earlier: [Flock],
+) -> Bool {
+  require beads.size == headcount, wet_ticks.size == headcount
+
+  every flock in flocks {
+    every one in flock.members {
+      every other in 0..headcount {
+        if travel_together(beads, wet_ticks, earlier, one, other) { flock.members.has(other) }
+      }
+    }
+  }
+}
+
 pub fn regrouped(beads: [Bead], wet_ticks: [Size], earlier: [Flock]) -> List<Flock> {
   require beads.size == headcount, wet_ticks.size == headcount
 
   claim count_each_flying_bead_once(result, beads)
   claim every flock in result { flock.members.size > 0 }
   claim are_largest_first(result)
+  claim leave_wet_beads_alone(result, wet_ticks)
+  claim join_fellow_travelers(result, beads, wet_ticks, earlier)
+
+  prove every one in 0..headcount {
+    every other in 0..headcount {
+      if travel_together(beads, wet_ticks, earlier, one, other) {
+        beads[other].motion() is not none
+          and are_stuck(beads, wet_ticks, earlier, one, other)
+          and are_stuck(beads, wet_ticks, earlier, other, one)
+      }
+    }
+  }
 
   find_flocks(
     beads.map(bead => bead.motion()),
@@ -28,6 +84,10 @@ pub fn regrouped(beads: [Bead], wet_ticks: [Size], earlier: [Flock]) -> List<Flo
 
 // It takes a gentle meeting to stick, and then it lasts until the two are pulled well apart.
 fn are_stuck(beads: [Bead], wet_ticks: [Size], earlier: [Flock], one: Woman, other: Woman) -> Bool {
+  require beads.size == headcount, wet_ticks.size == headcount
+
+  claim never panics
+
   :flying(hers) = beads[one] else return false
   :flying(theirs) = beads[other] else return false
   if wet_ticks[one] > 0 or wet_ticks[other] > 0 or cling.are_parted(hers, theirs) { return false }
@@ -39,6 +99,10 @@ fn are_stuck(beads: [Bead], wet_ticks: [Size], earlier: [Flock], one: Woman, oth
 
 // How her earlier flock is moving as a whole. The flock's own `motion` is out of date.
 fn flock_motion(beads: [Bead], earlier: [Flock], woman: Woman) -> Motion? {
+  require beads.size == headcount
+
+  claim never panics
+
   flock = try flock_with(earlier, woman)
   mean(flock.members.filter_map(member => beads[member].motion()))
 }

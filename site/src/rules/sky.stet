@@ -3,7 +3,7 @@ import ./bead { Bead }
 import ./brush { Brush }
 import ./cling
 import ./flock { Flock, are_largest_first, find_flocks, flock_with }
-import ./grouping { count_each_flying_bead_once, regrouped }
+import ./grouping { count_each_flying_bead_once, leave_wet_beads_alone, regrouped }
 import ./orbit { Motion, tick_seconds, ticks_per_second }
 import ./roster { Woman, headcount }
 import ./vector { Vector }
@@ -22,6 +22,7 @@ pub type Sky {
   claim count_each_flying_bead_once(@flocks, @beads)
   claim every flock in @flocks { flock.members.size > 0 }
   claim are_largest_first(@flocks)
+  claim leave_wet_beads_alone(@flocks, @wet_ticks)
 
 // The first answers dry one after another, so that the knots form gradually.
 pub fn Sky.new(planet_radius: F64, starts: [Motion]) -> Sky {
@@ -75,6 +76,10 @@ pub fn Sky.advance(edit self, brush: Brush) {
     }
   }
 
+  claim every woman in 0..headcount { @wet_ticks[woman] == max(before.wet_ticks[woman] - 1, 0) }
+  claim identical(@flocks, regrouped(@beads, @wet_ticks, before.flocks))
+  claim identical(@planet_radius, before.planet_radius)
+
   @beads = List.filled_by(
     headcount,
     woman => @beads[woman].advanced(woman, @push_on(woman, brush), @planet_radius),
@@ -90,6 +95,16 @@ pub fn Sky.slip(edit self, woman: Woman, error: Vector) {
   }
 
   claim identical(@motion_of(woman)?.position, old @motion_of(woman)?.position)
+  claim identical(@planet_radius, old @planet_radius)
+
+  // Her ink is then wet for seven seconds. A woman who is sharpening has no answer to spoil.
+  claim if old @beads[woman] is :flying(was) {
+    identical(@motion_of(woman)?.velocity, some(was.velocity + error))
+      and @wet_ticks == (old @wet_ticks).with_item_at(woman, 420)
+      and identical(@flocks, regrouped(@beads, @wet_ticks, old @flocks))
+  } else {
+    identical(self, old self)
+  }
 
   motion = @motion_of(woman) else return
   @beads[woman] = :flying(motion.nudged(error))

@@ -154,6 +154,28 @@ test "two lone beads stick at a little under 38 apart in speed, and not at a lit
   expect sky.flocks.size == flocks
 }
 
+test "strangers stick from under 26 apart, and flockmates only part at over 52" {
+  (flock, apart, flocks) = each((1, 25.8, 1), (1, 26.2, 2), (0, 51.8, 1), (0, 52.6, 2))
+  hers = circling(0.0, 260.0)
+  theirs = Motion { ..hers, position: hers.position + Vector { y: apart } }
+  var sky = staged(100.0, [Placed { flock: 0, motion: hers }, Placed { flock, motion: theirs }])
+  run(edit sky, 1)
+  expect sky.flocks.size == flocks
+}
+
+test "whether two beads stick doesn't depend on which is asked, even at the very limits" (
+  seed: u32,
+) {
+  var rng = random.new(seed)
+  hers = circling(rng.float() * tau, 260.0)
+  theirs = Motion {
+    position: hers.position + polar(rng.float() * tau, cling.cling_reach),
+    velocity: hers.velocity + polar(rng.float() * tau, cling.cling_speed),
+  }
+
+  expect cling.stick(hers, hers, theirs, theirs) == cling.stick(theirs, theirs, hers, hers)
+}
+
 test "a wet bead in the middle of a spinning flock sticks when it dries, and no sooner" {
   middle = circling(0.0, 260.0)
   var sky =
