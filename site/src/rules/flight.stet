@@ -3,9 +3,8 @@ import random { Rng }
 import ./brush { Brush }
 import ./mission { Mission }
 import ./orbit { ticks_per_second }
-import ./roster { headcount }
 import ./sky { Sky }
-import ./vector { polar }
+import ./slip { Slip, draw_slip }
 
 pub type Outcome = in_flight | home | too_late
 
@@ -19,6 +18,9 @@ pub type Flight {
 
 // The page never passes a `shuffle`. Tests do, to try a mission with other slips and scatterings.
 pub fn Flight.new(mission: Mission, shuffle: Int = 0) -> Flight {
+  claim result.mission == mission and result.tick == 0
+  claim identical(result.sky.planet_radius, mission.planet_radius)
+
   var rng = random.stream(1962 + shuffle, Int(mission))
   sky = Sky(mission.planet_radius, mission.starts(edit rng))
   Flight { mission, sky, tick: 0, rng }
@@ -54,10 +56,24 @@ pub fn Flight.outcome(self) -> Outcome {
 }
 
 pub fn Flight.advance(edit self, brush: Brush) {
-  claim if old @outcome() == :in_flight {
-    @tick == old @tick + 1
+  spec before = old self
+
+  claim if before.outcome() == :in_flight {
+    @tick == before.tick + 1 and @mission == before.mission
   } else {
-    identical(self, old self)
+    identical(self, before)
+  }
+
+  // There's no secret help: the sky takes one step, with the brush that was given. Then comes the
+  // next slip if one is owed, and nothing else.
+  claim if before.outcome() == :in_flight {
+    stepped = after_step(before.sky, brush)
+    (slip, rest) = next_slip(before.rng)
+    if is_slip_owed(@mission, @tick, stepped) {
+      identical(@sky, after_slip(stepped, slip)) and identical(@rng, rest)
+    } else {
+      identical(@sky, stepped) and identical(@rng, before.rng)
+    }
   }
 
   if @outcome() != :in_flight { return }
@@ -66,14 +82,35 @@ pub fn Flight.advance(edit self, brush: Brush) {
 
   // A slip never takes away a win that has just been earned.
   is_slip_due = @tick % (@mission.slip_seconds * ticks_per_second) == 0
-  if is_slip_due and @outcome() == :in_flight { slip(edit @sky, edit @rng) }
+  if not is_slip_due or @outcome() != :in_flight { return }
+  slip = draw_slip(edit @rng)
+  motion = @sky.motion_of(slip.woman) else return
+  @sky.slip(slip.woman, slip.error_in(motion.velocity))
 }
 
-// Who slips, and by how much, is pure chance. The error is mostly in her bead's speed.
-fn slip(edit sky: Sky, edit rng: Rng) {
-  woman = rng.below(headcount)
-  size = (4.5 + 2.5 * rng.float()) * (if rng.chance(0.5) { 1.0 } else { -1.0 })
-  slant = rng.float() - 0.5
-  motion = sky.motion_of(woman) else return
-  sky.slip(woman, polar(motion.velocity.angle() + slant, size))
+// Slips keep their beat until the mission is won or its time is up.
+spec fn is_slip_owed(mission: Mission, tick: Int, sky: Sky) -> Bool {
+  tick % (mission.slip_seconds * 60) == 0
+    and tick < mission.seconds * 60
+    and every flock in sky.flocks { flock.members.size < mission.goal }
+}
+
+// A claim can't call what edits a value, so it calls these three, which work on copies. The code
+// mustn't share them, or a mistake in one would be in the claim too.
+fn after_step(take sky: Sky, brush: Brush) -> Sky {
+  sky.advance(brush)
+  sky
+}
+
+fn next_slip(take rng: Rng) -> (Slip, Rng) {
+  slip = draw_slip(edit rng)
+  (slip, rng)
+}
+
+fn after_slip(take sky: Sky, slip: Slip) -> Sky {
+  if sky.motion_of(slip.woman) is some(motion) {
+    sky.slip(slip.woman, slip.error_in(motion.velocity))
+  }
+
+  sky
 }

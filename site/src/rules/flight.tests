@@ -1,7 +1,8 @@
 import ./notes { fresh_notes }
 import ./orbit { Motion }
+import ./roster { headcount }
 import ./sky { Placed, staged }
-import ./vector { Vector }
+import ./vector { Vector, polar }
 
 fn left_alone(mission: Mission, seconds: Int) -> Flight {
   var flight = Flight(mission)
@@ -31,6 +32,35 @@ test "the first mission has a rounding slip every fourteen seconds" {
   expect [13, 14, 27, 28].map(seconds => wet_count(left_alone(:earth, seconds))) == [0, 1, 0, 1]
 }
 
+test "small slips keep their beat to the end of every mission" {
+  set_time_limit(120s)
+  (mission, beat, count) = each(
+    (Mission.earth, 14, 5),
+    (Mission.moon, 12, 6),
+    (Mission.mars, 12, 9),
+    (Mission.venus, 12, 8),
+    (Mission.jupiter, 7, 15),
+    (Mission.neptune, 30, 4),
+  )
+
+  var flight = Flight(mission), slip_ticks = List<Int>()
+  while flight.outcome() == :in_flight {
+    var plain = copy flight.sky
+    plain.advance(Brush {})
+    flight.advance(Brush {})
+    for woman in 0..headcount {
+      (some(right), some(hers)) =
+        (plain.motion_of(woman), flight.sky.motion_of(woman)) else continue
+      if hers == right { continue }
+      slip_ticks.push(flight.tick)
+      expect hers.position == right.position
+        and 4.5 <= hers.velocity.distance_to(right.velocity) <= 7.0
+    }
+  }
+
+  expect slip_ticks == List.filled_by(count, index => (index + 1) * beat * 60)
+}
+
 test "the countdown shows a second until all of it has gone" {
   var flight = left_alone(:earth, 10)
   expect flight.seconds_left() == 70
@@ -39,7 +69,8 @@ test "the countdown shows a second until all of it has gone" {
 }
 
 test "apart from its slips, a flight does nothing to the sky but pass it the brush" {
-  var flight = Flight(each(Mission.earth, Mission.jupiter))
+  set_time_limit(120s)
+  var flight = Flight(each(Mission.all))
   while flight.outcome() == :in_flight {
     brush = Brush { tip: polar(F64(flight.tick / 200), 280.0), is_down: flight.tick % 200 < 40 }
     var plain = copy flight.sky
