@@ -1,7 +1,8 @@
 import ./notes { fresh_notes }
-import ./orbit { Motion }
-import ./roster { headcount }
+import ./orbit { Motion, tick_seconds }
+import ./roster { Woman, headcount }
 import ./sky { Placed, staged }
+import ./supervisor { Supervisor }
 import ./vector { Vector, polar }
 
 fn left_alone(mission: Mission, seconds: Int) -> Flight {
@@ -79,6 +80,36 @@ test "apart from its slips, a flight does nothing to the sky but pass it the bru
     changed = List.filled_by(headcount, woman => plain.beads[woman] != flight.sky.beads[woman])
     is_slip_due = flight.tick % (flight.mission.slip_seconds * 60) == 0
     expect changed.count(it => it) <= (if is_slip_due { 1 } else { 0 })
+  }
+}
+
+// How much velocity these beads gained in a tick, all told, that neither gravity nor the brush gave
+// them. It's none if one of them strayed or slipped.
+fn unexplained(members: [Woman], before: Sky, after: Sky, brush: Brush) -> F64? {
+  var gain = Vector {}
+  for woman in members {
+    if after.wet_ticks[woman] > before.wet_ticks[woman] { return none }
+    (was, now) = (try before.motion_of(woman), try after.motion_of(woman))
+
+    // Falling backward undoes gravity, which leaves just the push.
+    push = now.fallen(-tick_seconds).velocity - was.velocity
+    gain += push - brush.push_at(was.position) * tick_seconds
+  }
+
+  gain.length()
+}
+
+test "on the way to every mission's win, only gravity and the brush steer a flock" {
+  set_time_limit(120s)
+  var flight = Flight(each(Mission.all)), supervisor = Supervisor()
+  while flight.outcome() == :in_flight {
+    before = copy flight.sky
+    supervisor.guide(before)
+    flight.advance(supervisor.brush)
+    for flock in before.flocks {
+      gain = unexplained(flock.members, before, flight.sky, supervisor.brush) else continue
+      expect gain < 1e-9
+    }
   }
 }
 

@@ -43,16 +43,35 @@ pub fn Sky.flock_of(self, woman: Woman) -> read Flock? { flock_with(@flocks, wom
 
 // All that acts on her bead, apart from gravity.
 fn Sky.push_on(self, woman: Woman, brush: Brush) -> Vector {
+  // That's the brush, and her own flock if she has company.
+  claim if @beads[woman] is :flying(motion) {
+    shove = brush.push_at(motion.position)
+    if @flock_of(woman) is some(flock) and flock.members.size > 1 {
+      identical(result, @with_jostles(shove + cling.huddle(motion, flock), motion, flock.members))
+    } else {
+      identical(result, shove)
+    }
+  }
+
   hers = @motion_of(woman) else return Vector {}
   var push = brush.push_at(hers.position)
   if @flock_of(woman) is some(flock) and flock.members.size > 1 {
     push += cling.huddle(hers, flock)
-    for other in flock.members {
+    spec unjostled = push
+    for at, other in flock.members {
+      invariant identical(push, @with_jostles(unjostled, hers, flock.members[..at]))
+
       if @beads[other] is :flying(theirs) { push += cling.jostle(hers, theirs) }
     }
   }
 
   push
+}
+
+spec fn Sky.with_jostles(self, push: Vector, hers: Motion, others: [Woman]) -> Vector {
+  last = others.last() else return push
+  so_far = @with_jostles(push, hers, others[..others.size - 1])
+  if @beads[last] is :flying(theirs) { so_far + cling.jostle(hers, theirs) } else { so_far }
 }
 
 pub fn Sky.advance(edit self, brush: Brush) {
