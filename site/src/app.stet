@@ -2,9 +2,36 @@ import icons { Icon }
 import widgets/shortcuts
 import ./board
 import ./game
+import ./hand
 import ./help { Handbook, Shortcut }
+import ./rules/flight { Flight }
+import ./rules/logbook { Logbook }
+import ./rules/sky { Sky }
 import ./sound
 import ./stage { Stage }
+
+// The page gives no secret help either. A sky only changes through its flight, which is only flown
+// with the brush that's on show, or with none during a briefing.
+claim never uses Sky.advance except [Flight.advance]
+claim never uses Sky.slip except [Flight.advance]
+claim never uses Flight.advance except [game.fly]
+
+claim before game.fly(held) {
+  if game.phase == :briefing {
+    not held.is_down
+  } else {
+    game.phase == :flying and identical(held, game.brush)
+  }
+}
+
+claim before game.fly(held) { if game.phase == :flying and game.pilot == :player { identical(held, hand.brush) } }
+
+// The page deals each mission the one way that the supervisor is tested to win.
+claim before Flight.new(_, shuffle) { shuffle == 0 }
+
+// Only the player's own wins go in the logbook.
+claim never uses Logbook.record except [game.record_win]
+claim before game.record_win() { game.pilot == :player and game.flight.outcome() == :home }
 
 var is_reading = false
 var listener = shortcuts.Listener()

@@ -68,15 +68,23 @@ pub fn tick() -> Bool {
       brief(@flight.mission)
       return false
     }
-    :briefing => @flight.advance(Brush {})
+    :briefing => fly(Brush {})
     :flying => {
       if @pilot == :supervisor { @supervisor.guide(@flight.sky) } else { hand.follow_keys() }
-      @flight.advance(@brush)
+      fly(@brush)
       if @flight.outcome() != :in_flight { land() }
     }
   }
 
   true
+}
+
+// The claims in app.stet name this and `record_win`, to say when each may be called.
+fn fly(held: Brush) {
+  claim Flight.advance.calls.size == 1
+  claim before Flight.advance(_, given) { identical(given, held) }
+
+  @flight.advance(held)
 }
 
 // Call this once a frame, after its ticks.
@@ -86,7 +94,10 @@ pub fn update_remarks() {
 
 fn land() {
   @phase = :landed
-  if @pilot != :player or @flight.outcome() != :home { return }
+  if @pilot == :player and @flight.outcome() == :home { record_win() }
+}
+
+fn record_win() {
   (flown, spare) = (@flight.mission, u16(@flight.seconds_left()))
   @saved.change(it => it.record(flown, spare))
 }
