@@ -1,5 +1,6 @@
 import test_tabs { BrowserTab, TestColor, css, wait }
 import ./player { color_at, fly_along, launch, open_room, point_at }
+import ./rules/floor { Spot }
 import ./rules/roster { headcount, profile }
 
 // Who sits at each place, going by her pot of pigment, or by her sleeve if a cake is in the way.
@@ -37,6 +38,100 @@ test "the owners of a flock shove their desks together, and nobody goes missing"
     woman => spots[found.find(some(Int(woman))) else panic("she's gone")]
   )
   expect desks.size == 25 and desks.all(desk => desks.any(other => other.touches(desk)))
+}
+
+fn shows(tab: BrowserTab, place: Vector, color: Str) -> Bool {
+  hex(color_at(tab, "#room", place)) == color
+}
+
+// Pauses until the desks have stopped sliding, and returns each woman's spot.
+fn settled_desks(tab: BrowserTab) -> List<Spot> {
+  tab.click("Pause")
+  wait(5s)
+  spots = Plan.wide.spots(headcount)
+  found = sitters(tab, spots.map(spot => spot.place()))
+  List.filled_by(headcount, woman => spots[found.find(some(Int(woman))) else panic("she's gone")])
+}
+
+fn women_where(is_true_of: fn(Woman) -> Bool) -> List<Woman> {
+  List.filled_by(headcount, woman => Woman(woman)).filter(is_true_of)
+}
+
+// Who has a gray sharpener in front of her.
+fn seen_sharpening(tab: BrowserTab) -> List<Woman> {
+  desks = settled_desks(tab)
+  women_where(woman => shows(tab, desks[woman].place() + Vector { x: 8.0 }, "#77828a"))
+}
+
+fn strayed(flight: Flight) -> List<Woman> {
+  women_where(woman => flight.sky.beads[woman] is :sharpening(_))
+}
+
+test "a woman is shown sharpening her pencil just while her bead has strayed" with test_tabs {
+  set_time_limit(240s)
+  tab = open_room()
+  var flight = launch(tab)
+  fly_along(edit flight, 28, Brush {})
+  point_at(tab, Vector {})
+  tab.pointer_down()
+  while flight.sky.motion_of(0) is some(motion) {
+    tip = motion.position - motion.velocity.with_length(40.0)
+    point_at(tab, tip)
+    fly_along(edit flight, 1, Brush { tip, is_down: true })
+    expect flight.outcome() == :in_flight
+  }
+
+  tab.pointer_up()
+  point_at(tab, Vector {})
+  fly_along(edit flight, 4, Brush {})
+  expect strayed(flight) == [0, 1, 2, 3, 4, 5, 6, 7]
+  expect seen_sharpening(tab) == strayed(flight)
+
+  tab.click("Carry on")
+  fly_along(edit flight, 12, Brush {})
+  expect strayed(flight).is_empty() and seen_sharpening(tab).is_empty()
+  restarted = flight.sky.motion_of(0) else panic("her bead has strayed")
+  expect shows(tab, restarted.position + Vector { x: 1.5, y: 1.5 }, profile(0).color)
+}
+
+test "a bead is hollow while its ink is wet, and solid once it's dry" with test_tabs {
+  set_time_limit(120s)
+  tab = open_room()
+  var flight = launch(tab)
+  for middle in ["#fdf9ee", "#c51f52"] {
+    fly_along(edit flight, 8, Brush {})
+    motion = flight.sky.motion_of(59) else panic("her bead has strayed")
+    expect shows(tab, motion.position, middle)
+  }
+}
+
+fn has_cake(tab: BrowserTab, desk: Spot) -> Bool {
+  shows(tab, desk.place() + Vector { x: 1.0, y: 5.0 }, "#ffc4d4")
+}
+
+test "the cake is passed to all who sit beside a flockmate, and to nobody else" with test_tabs {
+  set_time_limit(240s)
+  tab = open_room()
+  var flight = launch(tab)
+  fly_along(edit flight, 28, Brush {})
+  desks = settled_desks(tab)
+  in_company = women_where(woman => {
+    flock = flight.sky.flock_of(woman) else return false
+    flock.members.any(other => desks[other].is_beside(desks[woman]))
+  })
+
+  expect 30 < in_company.size < 60
+
+  // A row shares one cake, so most have to wait their turn.
+  var waiting = women_where(woman => not has_cake(tab, desks[woman]))
+  expect headcount - waiting.size <= in_company.size / 2
+  for _ in 0..40 {
+    if not in_company.any(woman => waiting.has(woman)) { break }
+    wait(500ms)
+    waiting = waiting.filter(woman => not has_cake(tab, desks[woman]))
+  }
+
+  expect waiting == women_where(woman => not in_company.has(woman))
 }
 
 test "the page fits a phone, whichever way it's held" with test_tabs {
