@@ -24,7 +24,9 @@ claim before game.fly(held) {
   }
 }
 
-claim before game.fly(held) { if game.phase == :flying and game.pilot == :player { identical(held, hand.brush) } }
+claim before game.fly(held) {
+  if game.phase == :flying and game.pilot == :player { identical(held, hand.brush) }
+}
 
 // The page deals each mission the one way that the supervisor is tested to win.
 claim before Flight.new(_, shuffle) { shuffle == 0 }

@@ -90,11 +90,12 @@ test "a straggler that's headed off catches up" {
   expect brush_adas_knot(60.0) == ["Ada and 7 others", "catching up"]
 }
 
-test "a straggler that's headed off until it's due counts down, and is then counted as agreeing" {
+test "a straggler that's headed off until it's due is ringed in green, counts down and then agrees" {
   set_time_limit(240s)
   tab = open_room()
   var flight = launch(tab)
   fly_along(edit flight, 28, Brush {})
+  expect not is_ada_ringed_in_green(tab, flight)
   point_at(tab, beside_ada(flight, 60.0))
   tab.pointer_down()
   while not nearest_words(tab).starts_with("joins") {
@@ -109,10 +110,18 @@ test "a straggler that's headed off until it's due counts down, and is then coun
     point_at(tab, beside_ada(flight, 0.0))
   }
 
+  expect is_ada_ringed_in_green(tab, flight)
   everyone = flight.agreed() + (flight.sky.flock_of(0)?.members.size else 0)
   expect score(tab)[0] == "{flight.agreed()} need 48"
   fly_along(edit flight, 12, Brush {})
   expect score(tab)[0] == "{everyone} need 48"
+}
+
+// It looks to the left of her knot, which is clear of the brush's handle and of the label.
+fn is_ada_ringed_in_green(tab: BrowserTab, flight: Flight) -> Bool {
+  knot = flight.sky.flock_of(0) else panic("her bead has strayed")
+  color_at(tab, "#room", knot.motion.position - Vector { x: knot.radius + 17.0 })
+    == TestColor { r: 18, g: 104, b: 60, a: 255 }
 }
 
 fn nearest_words(tab: BrowserTab) -> Text { tab.texts(css(".nearest i"))[0] }

@@ -17,6 +17,17 @@ fn covered_places(tab: BrowserTab) -> Int {
   places.map(place => color_at(tab, "#room", place)).count(color => color.a > 0)
 }
 
+fn is_painted(tab: BrowserTab, place: Vector) -> Bool {
+  color = color_at(tab, "#painting", place)
+  min(color.r, min(color.g, color.b)) < 200
+}
+
+// On how many of twelve sides of the planet there's paint, at about the first mission's height.
+fn painted_sides(tab: BrowserTab) -> Int {
+  sides = List.filled_by(12, index => polar(F64(index) / 2.0, 1.0))
+  sides.filter(side => is_painted(tab, side * 265.0) or is_painted(tab, side * 235.0)).size
+}
+
 test "the supervisor brings the first mission home, just as she does without a page" {
   set_time_limit(240s)
   var flight = Flight(:earth), supervisor = Supervisor()
@@ -26,6 +37,7 @@ test "the supervisor brings the first mission home, just as she does without a p
   }
 
   tab = open_room()
+  expect painted_sides(tab) == 0
   tab.click("Show me")
   wait(250ms * (flight.tick / 15 + 1))
   spare = clock_time(80 - flight.tick / 60)
@@ -34,12 +46,13 @@ test "the supervisor brings the first mission home, just as she does without a p
   wait(3s)
   expect covered_places(tab) > 0
   wait(6s)
-  expect covered_places(tab) == 0
+  expect covered_places(tab) == 0 and painted_sides(tab) == 12
   expect is_capsule_down(tab) and score(tab) == ["{flight.agreed()} need 48", spare]
   expect tab.stored(:local, "logbook") is none
   tab.click("My turn")
   wait(250ms)
   expect not is_capsule_down(tab) and score(tab) == ["1 need 48", "1:20"]
+  expect painted_sides(tab) == 0
 }
 
 test "a mission that's left alone is too late, and gets no party" {
