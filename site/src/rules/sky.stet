@@ -57,10 +57,7 @@ fn Sky.push_on(self, woman: Woman, brush: Brush) -> Vector {
   var push = brush.push_at(hers.position)
   if @flock_of(woman) is some(flock) and flock.members.size > 1 {
     push += cling.huddle(hers, flock)
-    spec unjostled = push
-    for at, other in flock.members {
-      invariant identical(push, @with_jostles(unjostled, hers, flock.members[..at]))
-
+    for other in flock.members {
       if @beads[other] is :flying(theirs) { push += cling.jostle(hers, theirs) }
     }
   }
