@@ -17,12 +17,19 @@ A straggler that you chase climbs, slows and falls further behind, so press just
 ## The rules that it keeps
 
 **Every bead obeys the same gravity, with no secret help.**
-- Proved: at each tick, every bead takes the same step, which is a push and then a fall. A bead that's alone and out of the brush's reach goes where gravity alone takes it. A rounding slip changes one bead at most, and never its place.
-- Only tested: that the fall is true gravity, under which a push forward loses ground. That the pulls within a flock add up to nothing. That a mission does nothing to the beads beyond the brush and the slips.
+- Proved: at each tick, every bead takes the same step, which is a push and then a fall. Only the brush and its own flock push it, so a bead that's alone and out of the brush's reach goes where gravity alone takes it.
+- Proved: a tick of any mission is that one step, then a slip if one is due, and nothing else. The page only runs a tick with the player's brush, with the supervisor's during Show me, or with none during a briefing.
+- Only tested: that the fall is true gravity, under which a push forward loses ground. That the brush pushes beads away. That the pulls within a flock add up to nothing, which is tried at every tick of the supervisor's six wins. That the brush is where the pointer and the keys put it.
+- The proofs cover the ways to change a flight that there are now. A new method that changed one would need its own claims.
+
+**Little rounding slips keep scattering the flock.**
+- Proved: a slip is due at every beat of the mission's own interval, until it's won or its time is up. Who slips, and by how much, is drawn without a look at the sky, and its size is from 4.5 to 7, where a bead's speed is about 115. It changes one bead's velocity, never its place, and wets its ink for seven seconds. If that woman is sharpening, nothing happens.
+- Only tested: that a slip keeps its size when it's given a direction, since the prover can't follow a sine. That anyone may slip, too fast or too slow.
 
 **Dry beads that travel together and touch, stick.**
-- Two groups travel together if they keep pace as wholes, however either one spins. Groups that cross at speed pass each other, and wet ink sticks to nothing.
-- This is only tested, with strays and flocks of all sizes, sides and spins.
+- Two groups travel together if they keep pace as wholes, however either one spins. Groups that cross at speed pass each other.
+- Proved: wet ink sticks to nothing, and dries a tick at a time. Two dry beads that each find the other near enough, and its group keeping pace, are in one flock after that tick.
+- Only tested: the sums for nearness and pace, which that proof shares with the code, and that they come out the same from both sides. That groups which cross at speed pass, that flockmates stay stuck until they're pulled well apart, and that a flock is a single chain of stuck beads. These are tried with strays and flocks of all sizes, sides and spins.
 
 **When the pencil says that a stray joins within five seconds, and nothing disturbs it, it joins.**
 - It's at most two seconds late, unless the brush, a slip or another stray disturbs either group first. The pencil rehearses each such meeting, bead by bead, and doesn't promise one that fails there. It rehearses on copies, so a forecast never moves a bead or makes it stick.
@@ -31,16 +38,20 @@ A straggler that you chase climbs, slows and falls further behind, so press just
 
 **Each bead belongs to one woman, who starts again if it strays.**
 - Proved: there's always one bead for each of the sixty. A step that would take it off the page or into the planet sets her sharpening for three seconds, and she then starts from her own fixed mark.
-- Only tested: that her mark is on a safe orbit, that her pigment is hers alone, and that the page draws her bead in it.
+- Only tested: that her mark is on a safe orbit, that her pigment is hers alone, that the page draws her bead in it, and that she's shown with a sharpener while it has strayed.
 
 **Every mission can be brought home in time.**
 - This is only tested. A mission starts the same way every time, and runs in fixed ticks. The supervisor, who has just a brush, wins all six with a third of the time to spare. She also wins after idling for twenty seconds, and with other slips. A slow simulated beginner wins the first two, and none comes home by itself. A player can still scatter the beads past saving.
+- A simulated player who chases from behind loses the first mission as the page deals it. That's no general rule: with other slips and starting places, she won 105 of 200 tries.
 
 **A mission is won by gathering enough before splashdown.**
-- Proved: it's won only with a flock as large as its goal, it's lost only when its time is up, and nothing in the flight changes after either. Recording a win never loses or worsens a best time.
-- Only tested: finding which beads make a flock, and that the supervisor's wins aren't recorded as yours.
+- Proved: each flying bead is in exactly one flock, one that has strayed is in none, and the score is the size of the largest. A mission is won exactly when a flock is as large as its goal, it's lost only when its time is up, and nothing in the flight changes after either.
+- Proved: a time is only recorded when the player has won, and recording it never loses or worsens a best time.
+- Only tested: that the chalkboard shows that score, and that the player's win does get recorded, with the right mission and time.
 
-The forecast, the seating and the controls are only tested. The forecast allows for neither slips nor meetings with other strays. The look of the page was checked in screenshots, and nobody has listened to its sound.
+Most of the proofs say what happens if a call returns, and don't rule out a panic. Indexes, and that a mission starts with sixty beads, are checked at run time. The proofs about the page's brush and its records rely on Stet's experimental model of a page.
+
+The forecast, the seating and the controls are only tested. The forecast allows for neither slips nor meetings with other strays. Nothing is proved about the drawing. Tests read the first mission back from the canvases: its beads, wet and dry, the desks, the sharpeners, the cake going along each table, the green ring, the flying paper and the painting that's left. No test looks at the women's faces. The look of the page was checked in screenshots, and nobody has listened to its sound.
 
 ## The code
 
