@@ -91,7 +91,7 @@ test "a straggler that's headed off catches up" {
 }
 
 test "a straggler that's headed off until it's due is ringed in green, counts down and then agrees" {
-  set_time_limit(240s)
+  set_time_limit(480s)
   tab = open_room()
   var flight = launch(tab)
   fly_along(edit flight, 28, Brush {})

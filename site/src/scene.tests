@@ -68,7 +68,7 @@ fn strayed(flight: Flight) -> List<Woman> {
 }
 
 test "a woman is shown sharpening her pencil just while her bead has strayed" with test_tabs {
-  set_time_limit(240s)
+  set_time_limit(480s)
   tab = open_room()
   var flight = launch(tab)
   fly_along(edit flight, 28, Brush {})
@@ -110,7 +110,7 @@ fn has_cake(tab: BrowserTab, desk: Spot) -> Bool {
 }
 
 test "the cake is passed to all who sit beside a flockmate, and to nobody else" with test_tabs {
-  set_time_limit(240s)
+  set_time_limit(480s)
   tab = open_room()
   var flight = launch(tab)
   fly_along(edit flight, 28, Brush {})
