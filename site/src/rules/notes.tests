@@ -59,6 +59,25 @@ test "a knot that has been pushed too hard is saved by pressing on its target" {
   expect not note_beside(sky, 0).course.strays()
 }
 
+test "a knot that skims the page's edge or the planet is warned of that one, and not of the other" {
+  (lead, brushed_ticks, coasted_ticks, height, words) = each(
+    (-40.0, 85, 590, 400.0, "leaving the page! head it off"),
+    (40.0, 200, 163, 122.0, "falling in! chase it"),
+  )
+
+  var sky = after_knots_form(:earth)
+  for _ in 0..brushed_ticks {
+    motion = sky.flock_of(0)?.motion else panic("her bead has strayed")
+    sky.advance(Brush { tip: motion.position + motion.velocity.with_length(lead), is_down: true })
+  }
+
+  for _ in 0..coasted_ticks { sky.advance(Brush {}) }
+  note = note_beside(sky, 0)
+  expect note.owners() == "Ada and 7 others"
+  expect note.flock.motion.position.length().is_near(height, 2.0)
+  expect note.words() == words
+}
+
 // The pair's disc overhangs the page though its beads don't, so its line ends before it can join.
 test "a meeting is never put past the end of a stray's dashed line, where it couldn't be drawn" {
   pairs = [(0, -0.02, 395.0), (0, 0.02, 395.0), (1, -0.02, 413.0), (1, 0.02, 413.0)]
