@@ -1,8 +1,10 @@
+import math { tau }
+import random { Rng }
 import ./brush { Brush }
 import ./flight { Flight }
 import ./mission { Mission }
-import ./orbit { circling }
-import ./sky { Placed, staged }
+import ./orbit { circling, level_flight }
+import ./sky { Placed, any_spin, knot, staged }
 
 pub fn fresh_notes(sky: Sky) -> List<Note> {
   var rehearsal = Rehearsal()
@@ -76,6 +78,40 @@ test "a knot that skims the page's edge or the planet is warned of that one, and
   expect note.owners() == "Ada and 7 others"
   expect note.flock.motion.position.length().is_near(height, 2.0)
   expect note.words() == words
+}
+
+// A flock or a lone bead, within a second of the top or the bottom of an orbit that skims the
+// page's edge or the planet. It may be climbing or sinking, and may overhang either already.
+fn skimming(edit rng: Rng, flock: Int, planet_radius: F64) -> List<Placed> {
+  count = if rng.chance(0.3) { 1 } else { 2 + rng.below(29) }
+  clearance = F64(count).sqrt() * 7.7 + rng.float() * 20.0 - 15.0
+  height = if rng.chance(0.5) { 420.0 - clearance } else { planet_radius + clearance }
+  var middle = level_flight(rng.float() * tau, height, (height + 270.0) / 2.0)
+  seconds = rng.float() * 2.0 - 1.0
+  for _ in 0..60 { middle = middle.fallen(seconds / 60.0) }
+  knot(flock, count, middle, any_spin(edit rng))
+}
+
+test "a warning names the danger where its dashed line ends, and has the target that helps" (
+  seed: u32,
+  mission: Mission,
+) {
+  var rng = random.new(seed), warnings = 0
+  for _ in 0..20 {
+    placed =
+      skimming(edit rng, 0, mission.planet_radius) + skimming(edit rng, 1, mission.planet_radius)
+    for note in fresh_notes(staged(mission.planet_radius, placed)) {
+      if note.prospect is not some(:strays(_)) { continue }
+      warnings += 1
+      height = note.course.path[note.course.path.size - 1].position.length()
+      is_at_edge = 420.0 - height < height - mission.planet_radius
+      expect note.words()
+        == (if is_at_edge { "leaving the page! head it off" } else { "falling in! chase it" })
+      expect is_marked_in_front(note) == is_at_edge
+    }
+  }
+
+  expect warnings >= 10
 }
 
 // The pair's disc overhangs the page though its beads don't, so its line ends before it can join.
