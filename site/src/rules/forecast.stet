@@ -17,25 +17,34 @@ const promised_steps = 5 * steps_per_second
 // A rehearsal goes on this long past the estimate, in case the meeting is only late.
 const grace_steps = 2 * steps_per_second
 
-// `path` has a motion for each step, and stops short if the flock strays. It can't stick to
-// anything for its first `wet_steps`.
-pub data Course { path: List<Motion>, radius: F64, wet_steps: Int }
+// Where a flock can be lost.
+pub type Danger = edge | planet
+
+// `path` has a motion for each step, and stops short if the flock runs into a `danger`. It can't
+// stick to anything for its first `wet_steps`.
+pub data Course { path: List<Motion>, danger: Danger?, radius: F64, wet_steps: Int }
 
 pub fn course_of(flock: Flock, sky: Sky) -> Course {
-  var path: List<Motion> = [flock.motion], motion = flock.motion
+  var path: List<Motion> = [flock.motion], motion = flock.motion, danger: Danger? = none
   while path.size < step_count {
     motion = motion.fallen_as_disc(flock.radius, step_seconds)
-    height = motion.position.length()
-    if height - flock.radius <= sky.planet_radius or height + flock.radius >= page_radius { break }
+    danger = danger_at(motion.position.length(), flock.radius, sky)
+    if danger is not none { break }
     path.push(motion)
   }
 
-  Course { path, radius: flock.radius, wet_steps: steps_for(sky.wet_ticks[flock.members[0]]) }
+  wet_steps = steps_for(sky.wet_ticks[flock.members[0]])
+  Course { path, danger, radius: flock.radius, wet_steps }
+}
+
+fn danger_at(height: F64, radius: F64, sky: Sky) -> Danger? {
+  if height - radius <= sky.planet_radius { return :planet }
+  if height + radius >= page_radius { :edge } else { none }
 }
 
 fn steps_for(ticks: Int) -> Int { (ticks * steps_per_second).ceil_div(ticks_per_second) }
 
-pub fn Course.strays(self) -> Bool { @path.size < step_count }
+pub fn Course.strays(self) -> Bool { @danger is not none }
 
 // The clear space between two flocks at a step.
 pub fn Course.gap_at(self, other: Course, step: Int) -> F64 {
@@ -57,7 +66,7 @@ pub fn Course.meeting(self, other: Course) -> Int? {
 // How a stray is doing against the largest flock.
 pub type Prospect =
   | joins(step: Int)
-  | strays(is_outward: Bool)
+  | strays(Danger)
   | behind
   | catching_up
   | falling_behind
@@ -79,16 +88,10 @@ pub fn Course.prospect(self, flock: Course, rehearse: fn(Int) -> Int?) -> Prospe
     }
   }
 
-  if @strays() { return @straying() }
+  if @danger is some(danger) { return :strays(danger) }
   is_ahead = flock.path[0].position.angle_to(@path[0].position) > 0.0
   gain = @path[0].laps_per_second() - flock.path[0].laps_per_second()
   drift(is_ahead, gain > least_drift, gain < -least_drift)
-}
-
-// For a course that strays, whether it's over the edge of the page or into the planet.
-pub fn Course.straying(self) -> Prospect {
-  end = @path[@path.size - 1]
-  :strays(end.position.dot(end.velocity) > 0.0)
 }
 
 table drift(is_ahead: Bool, is_quicker: Bool, is_slower: Bool) -> Prospect {
@@ -103,8 +106,8 @@ table drift(is_ahead: Bool, is_quicker: Bool, is_slower: Bool) -> Prospect {
 pub fn Prospect.words(self) -> Text {
   match self {
     :joins(step) => "joins the flock in {max((F64(step) * step_seconds).ceil(), 1.0)} s"
-    :strays(true) => "leaving the page! head it off"
-    :strays(false) => "falling in! chase it"
+    :strays(:edge) => "leaving the page! head it off"
+    :strays(:planet) => "falling in! chase it"
     :behind => "behind: head it off"
     :catching_up => "catching up"
     :falling_behind => "falling further behind"

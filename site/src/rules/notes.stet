@@ -40,7 +40,7 @@ fn note_at(
     return Note {
       flock,
       course: home,
-      prospect: if home.strays() { home.straying() } else { none },
+      prospect: home.danger.map(danger => Prospect.strays(danger)),
       is_nearest,
     }
   }
@@ -65,8 +65,8 @@ pub fn Note.owners(self) -> Text {
 pub fn Note.place_to_press(self) -> Vector? {
   in_front = @flock.motion.velocity.with_length(@flock.radius + 34.0)
   match try @prospect {
-    :behind | :falling_behind | :catching_up | :strays(true) => @flock.motion.position + in_front
-    :ahead | :pulling_ahead | :dropping_back | :strays(false) => @flock.motion.position - in_front
+    :behind | :falling_behind | :catching_up | :strays(:edge) => @flock.motion.position + in_front
+    :ahead | :pulling_ahead | :dropping_back | :strays(:planet) => @flock.motion.position - in_front
     :joins(_) => none
   }
 }
