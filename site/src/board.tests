@@ -72,6 +72,22 @@ test "a mission that's left alone is too late, and gets no party" {
   expect score(tab) == ["1 need 48", "1:20"]
 }
 
+// Each of these two is on its way to the flock, but 24 and 5 seconds from it.
+test "a stray that can't reach the flock before splashdown isn't said to be joining it" {
+  set_time_limit(480s)
+  tab = open_room()
+  var flight = launch(tab)
+  for (frames, clock, woman, owners) in [
+    (280, "0:10", 19, "Thelma and 13 others"),
+    (32, "0:02", 25, "Zora, in emerald"),
+  ] {
+    fly_along(edit flight, frames, Brush {})
+    point_at(tab, flight.sky.flock_of(woman)?.motion.position else panic("her bead has strayed"))
+    expect score(tab)[1] == clock and tab.texts(css(".nearest b")) == [owners]
+    expect not tab.texts(css(".nearest i"))[0].starts_with("joins")
+  }
+}
+
 // Presses on a stray's pencilled target for up to a second, and then waits for three.
 fn follow_the_pencil(tab: BrowserTab, edit flight: Flight) {
   fly_along(edit flight, 12, Brush {})
