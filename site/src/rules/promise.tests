@@ -114,3 +114,50 @@ test "a stray that only grazes the flock is either not promised, or joins" (seed
   for _ in 0..40 { promises += expect_promises_kept(near_thing(edit rng)) }
   expect promises >= 5
 }
+
+// The notes that the page shows.
+fn notes_in(flight: Flight) -> List<Note> { fresh_notes(flight.sky) }
+
+// How many seconds off the meeting or the loss is that a note foretells.
+fn foretold(note: Note) -> F64? {
+  match try note.prospect {
+    :joins(step) => F64(step) / 8.0
+    :strays(_) => F64(note.course.path.size) / 8.0
+    else => none
+  }
+}
+
+// Returns how many of the meetings and losses that are on their way would come after splashdown.
+fn expect_notes_to_heed_the_clock(flight: Flight) -> Int {
+  seconds_left = F64(flight.ticks_left()) / 60.0
+  with_no_clock = fresh_notes(flight.sky)
+  for index, note in notes_in(flight) {
+    if foretold(note) is some(seconds) { expect seconds <= seconds_left }
+    if countdown(note) is some(seconds) { expect seconds <= flight.seconds_left() }
+    if foretold(with_no_clock[index]) is some(seconds) and seconds < seconds_left - 2.0 {
+      expect note.words() == with_no_clock[index].words()
+    }
+  }
+
+  with_no_clock.filter_map(foretold).count(seconds => seconds > seconds_left)
+}
+
+// A meddler prods a bead every four seconds, which sets many knots adrift.
+test "the pencil foretells nothing after splashdown, and holds back nothing that's well before it" {
+  set_time_limit(120s)
+  mission = each(Mission.all)
+  var too_late = 0
+  for shuffle in 0..3 {
+    var flight = Flight(mission, shuffle: shuffle)
+    while flight.outcome() == :in_flight {
+      turn = flight.tick / 240
+      place = flight.sky.motion_of(turn * 17 % headcount)?.position else Vector {}
+      flight.advance(Brush { tip: place + polar(F64(turn), 40.0), is_down: flight.tick % 240 < 90 })
+      if flight.seconds_left() <= 30 and flight.tick % 13 == 0 {
+        too_late += expect_notes_to_heed_the_clock(flight)
+      }
+    }
+  }
+
+  expect too_late >= 20
+}
