@@ -32,7 +32,7 @@ test "the supervisor brings the first mission home, just as she does without a p
   set_time_limit(240s)
   var flight = Flight(:earth), supervisor = Supervisor()
   while flight.outcome() == :in_flight {
-    supervisor.guide(flight.sky)
+    supervisor.guide(flight)
     flight.advance(supervisor.brush)
   }
 

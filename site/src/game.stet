@@ -70,7 +70,7 @@ pub fn tick() -> Bool {
     }
     :briefing => fly(Brush {})
     :flying => {
-      if @pilot == :supervisor { @supervisor.guide(@flight.sky) } else { hand.follow_keys() }
+      if @pilot == :supervisor { @supervisor.guide(@flight) } else { hand.follow_keys() }
       fly(@brush)
       if @flight.outcome() != :in_flight { land() }
     }
@@ -89,7 +89,7 @@ fn fly(held: Brush) {
 
 // Call this once a frame, after its ticks.
 pub fn update_remarks() {
-  @remarks = notes_on(@flight.sky, @brush.tip, edit @rehearsal)
+  @remarks = notes_on(@flight.sky, @flight.ticks_left(), @brush.tip, edit @rehearsal)
 }
 
 fn land() {

@@ -1,9 +1,10 @@
 // The supervisor is far better than a person. These players only do as the pencil notes say, to one
-// stray at a time, and are a third of a second slow to notice when a note changes.
+// stray at a time, and are a third of a second slow to notice when a note changes. They take no
+// notice of the clock, so their notes look past splashdown.
 import ./brush { Brush }
 import ./flight { Flight }
 import ./flock { Flock }
-import ./forecast { Prospect, course_of }
+import ./forecast { Prospect, course_of, no_clock }
 import ./mission { Mission }
 import ./rehearsal { Rehearsal }
 import ./roster { Woman }
@@ -13,8 +14,9 @@ const reaction_ticks = 20
 fn prospect_of(stray: Flock, flight: Flight) -> Prospect {
   sky = flight.sky
   var rehearsal = Rehearsal()
-  course_of(stray, sky)
-    .prospect(course_of(sky.flocks[0], sky), last_tick => rehearsal.meeting(stray, sky, last_tick))
+  home = course_of(sky.flocks[0], sky, no_clock)
+  course_of(stray, sky, no_clock)
+    .prospect(home, last_tick => rehearsal.meeting(stray, sky, last_tick))
 }
 
 // How far in front of a stray the notes say to put the brush. They push until it's due to join.

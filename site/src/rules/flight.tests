@@ -104,7 +104,7 @@ test "on the way to every mission's win, only gravity and the brush steer a floc
   var flight = Flight(each(Mission.all)), supervisor = Supervisor()
   while flight.outcome() == :in_flight {
     before = copy flight.sky
-    supervisor.guide(before)
+    supervisor.guide(flight)
     flight.advance(supervisor.brush)
     for flock in before.flocks {
       gain = unexplained(flock.members, before, flight.sky, supervisor.brush) else continue

@@ -8,7 +8,7 @@ import ./sky { Sky }
 const steps_per_second = 8
 pub const step_seconds = 1.0 / F64(steps_per_second)
 
-// It looks 25 seconds ahead, which is nearly two laps.
+// It looks up to 25 seconds ahead, which is nearly two laps.
 const step_count = 200
 
 // A countdown of up to this long is a promise, and a longer one is an estimate.
@@ -24,9 +24,11 @@ pub type Danger = edge | planet
 // stick to anything for its first `wet_steps`.
 pub data Course { path: List<Motion>, danger: Danger?, radius: F64, wet_steps: Int }
 
-pub fn course_of(flock: Flock, sky: Sky) -> Course {
+// A course ends at splashdown, so nothing is foretold that there's no time for.
+pub fn course_of(flock: Flock, sky: Sky, ticks_left: Int) -> Course {
+  steps_left = ticks_left * steps_per_second / ticks_per_second
   var path: List<Motion> = [flock.motion], motion = flock.motion, danger: Danger? = none
-  while path.size < step_count {
+  while path.size < step_count and path.size <= steps_left {
     motion = motion.fallen_as_disc(flock.radius, step_seconds)
     danger = danger_at(motion.position.length(), flock.radius, sky)
     if danger is not none { break }

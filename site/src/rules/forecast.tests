@@ -4,6 +4,9 @@ import ./roster { headcount }
 import ./sky { Sky }
 import ./vector { polar }
 
+// More ticks than any forecast looks ahead.
+pub const no_clock = 10_000
+
 // A bead that's `lead` radians ahead of angle 0, and has been pushed forward by `push`.
 fn pushed(lead: F64, push: F64) -> Motion {
   motion = circling(lead, 260.0)
@@ -18,7 +21,7 @@ fn settled_sky() -> Sky {
 }
 
 fn course_from(motion: Motion) -> Course {
-  course_of(Flock { members: [0], motion, radius: 0.0, spin: 0.0 }, settled_sky())
+  course_of(Flock { members: [0], motion, radius: 0.0, spin: 0.0 }, settled_sky(), no_clock)
 }
 
 fn words_for(lead: F64, push: F64) -> Text {
@@ -50,7 +53,8 @@ test "when the forecast says that a stray will join, it has by then" {
   for push in -10..=10 {
     var sky = copy settled
     sky.slip(59, sky.flocks[1].motion.velocity.with_length(F64(push)))
-    step = course_of(sky.flocks[1], sky).meeting(course_of(sky.flocks[0], sky)) else continue
+    home = course_of(sky.flocks[0], sky, no_clock)
+    step = course_of(sky.flocks[1], sky, no_clock).meeting(home) else continue
     promises += 1
     for _ in 0..step * 15 / 2 + 30 { sky.advance(Brush {}) }
     expect sky.flocks.size == 1
@@ -64,5 +68,5 @@ test "a slip that's still among its flock isn't said to be joining it" {
   for _ in 0..480 { sky.advance(Brush {}) }
   sky.slip(3, sky.flocks[0].motion.velocity.with_length(7.0))
   stray = sky.flock_of(3) else panic("it has strayed")
-  expect course_of(stray, sky).meeting(course_of(sky.flocks[0], sky)) is none
+  expect course_of(stray, sky, no_clock).meeting(course_of(sky.flocks[0], sky, no_clock)) is none
 }

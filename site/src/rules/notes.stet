@@ -10,12 +10,12 @@ import ./vector { Vector }
 pub data Note { flock: Flock, course: Course, prospect: Prospect?, is_nearest: Bool }
 
 // A note for each flock, beginning with the largest.
-pub fn notes_on(sky: Sky, tip: Vector, edit rehearsal: Rehearsal) -> List<Note> {
+pub fn notes_on(sky: Sky, ticks_left: Int, tip: Vector, edit rehearsal: Rehearsal) -> List<Note> {
   nearest = nearest_index(sky.flocks, tip) else return []
-  home = course_of(sky.flocks[0], sky)
+  home = course_of(sky.flocks[0], sky, ticks_left)
   List.filled_by(
     sky.flocks.size,
-    index => note_at(sky, index, home, edit rehearsal, index == nearest),
+    index => note_at(sky, ticks_left, index, home, edit rehearsal, index == nearest),
   )
 }
 
@@ -30,6 +30,7 @@ fn nearest_index(flocks: [Flock], tip: Vector) -> Int? {
 
 fn note_at(
   sky: Sky,
+  ticks_left: Int,
   index: Int,
   home: Course,
   edit rehearsal: Rehearsal,
@@ -45,7 +46,7 @@ fn note_at(
     }
   }
 
-  course = course_of(flock, sky)
+  course = course_of(flock, sky, ticks_left)
   prospect = course.prospect(home, last_tick => rehearsal.meeting(flock, sky, last_tick))
   Note { flock, prospect, course, is_nearest }
 }

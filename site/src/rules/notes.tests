@@ -2,13 +2,14 @@ import math { tau }
 import random { Rng }
 import ./brush { Brush }
 import ./flight { Flight }
+import ./forecast { no_clock }
 import ./mission { Mission }
 import ./orbit { circling, level_flight }
 import ./sky { Placed, any_spin, knot, staged }
 
-pub fn fresh_notes(sky: Sky) -> List<Note> {
+pub fn fresh_notes(sky: Sky, ticks_left: Int = no_clock) -> List<Note> {
   var rehearsal = Rehearsal()
-  notes_on(sky, Vector {}, edit rehearsal)
+  notes_on(sky, ticks_left, Vector {}, edit rehearsal)
 }
 
 fn after_knots_form(mission: Mission) -> Sky {

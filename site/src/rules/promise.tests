@@ -42,7 +42,7 @@ fn expect_promises_kept(sky: Sky) -> Int {
 fn promises_in_flight(mission: Mission, shuffle: Int, meddling_ticks: Int) -> Int {
   var flight = Flight(mission, shuffle: shuffle), supervisor = Supervisor(), promises = 0
   while flight.outcome() == :in_flight {
-    supervisor.guide(flight.sky)
+    supervisor.guide(flight)
     turn = flight.tick / 300 + shuffle
     victim = flight.sky.motion_of(turn * 17 % headcount)
     before = flight.agreed()
@@ -115,9 +115,6 @@ test "a stray that only grazes the flock is either not promised, or joins" (seed
   expect promises >= 5
 }
 
-// The notes that the page shows.
-fn notes_in(flight: Flight) -> List<Note> { fresh_notes(flight.sky) }
-
 // How many seconds off the meeting or the loss is that a note foretells.
 fn foretold(note: Note) -> F64? {
   match try note.prospect {
@@ -131,7 +128,7 @@ fn foretold(note: Note) -> F64? {
 fn expect_notes_to_heed_the_clock(flight: Flight) -> Int {
   seconds_left = F64(flight.ticks_left()) / 60.0
   with_no_clock = fresh_notes(flight.sky)
-  for index, note in notes_in(flight) {
+  for index, note in fresh_notes(flight.sky, ticks_left: flight.ticks_left()) {
     if foretold(note) is some(seconds) { expect seconds <= seconds_left }
     if countdown(note) is some(seconds) { expect seconds <= flight.seconds_left() }
     if foretold(with_no_clock[index]) is some(seconds) and seconds < seconds_left - 2.0 {

@@ -42,10 +42,11 @@ test "a rehearsal that's kept through brushing, slips and meetings gives the sam
   for mission in [Mission.earth, :jupiter] {
     var flight = Flight(mission), supervisor = Supervisor()
     while flight.outcome() == :in_flight {
-      supervisor.guide(flight.sky)
+      supervisor.guide(flight)
       flight.advance(supervisor.brush)
       if flight.tick % 11 == 0 {
-        expect notes_on(flight.sky, Vector {}, edit rehearsal) == fresh_notes(flight.sky)
+        kept = notes_on(flight.sky, flight.ticks_left(), Vector {}, edit rehearsal)
+        expect kept == fresh_notes(flight.sky, ticks_left: flight.ticks_left())
       }
     }
   }

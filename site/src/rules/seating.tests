@@ -44,7 +44,7 @@ test "all through a mission, the owners of the largest flock are at one table" {
   var flight = Flight(each(Mission.earth, Mission.neptune)), supervisor = Supervisor()
   while flight.outcome() == :in_flight {
     for _ in 0..120 {
-      supervisor.guide(flight.sky)
+      supervisor.guide(flight)
       flight.advance(supervisor.brush)
     }
 

@@ -1,6 +1,7 @@
 // The supervisor, who can fly any mission to show how it's done. She has only what a player has:
 // the pencil forecast, and a brush that moves no faster than a hand.
 import ./brush { Brush }
+import ./flight { Flight }
 import ./flock { Flock }
 import ./forecast { Course, course_of, step_seconds }
 import ./orbit { tick_seconds }
@@ -23,15 +24,15 @@ pub fn Supervisor.new() -> Supervisor {
 }
 
 // Moves her brush for the next tick.
-pub fn Supervisor.guide(edit self, sky: Sky) {
+pub fn Supervisor.guide(edit self, flight: Flight) {
   @brush.is_down = false
   if @stroke is some(stroke) {
-    @stroke = carry_on(edit @brush, stroke, sky)
+    @stroke = carry_on(edit @brush, stroke, flight.sky)
   } else if @idle_ticks < thinking_ticks {
     @idle_ticks += 1
   } else {
     @idle_ticks = 0
-    @stroke = next_stroke(sky)
+    @stroke = next_stroke(flight.sky, flight.ticks_left())
   }
 }
 
@@ -50,14 +51,19 @@ fn carry_on(edit brush: Brush, stroke: Stroke, sky: Sky) -> Stroke? {
 }
 
 // She first keeps the largest flock safe, and then helps the largest stray that she can.
-fn next_stroke(sky: Sky) -> Stroke? {
+fn next_stroke(sky: Sky, ticks_left: Int) -> Stroke? {
   largest = try sky.flocks.first()
-  home = course_of(largest, sky)
-  if home.strays() { return best_stroke(largest, sky, course => risk(course)) }
+  home = course_of(largest, sky, ticks_left)
+  if home.strays() {
+    return best_stroke(largest, sky, ticks_left, course => risk(course))
+  }
+
   for stray in sky.flocks[1..] {
     if sky.is_wet(stray.members[0]) { continue }
-    if course_of(stray, sky).meeting(home) is not none { continue }
-    if best_stroke(stray, sky, course => cost(course, home)) is some(stroke) { return stroke }
+    if course_of(stray, sky, ticks_left).meeting(home) is not none { continue }
+    if best_stroke(stray, sky, ticks_left, course => cost(course, home)) is some(stroke) {
+      return stroke
+    }
   }
 
   none
@@ -65,16 +71,16 @@ fn next_stroke(sky: Sky) -> Stroke? {
 
 // Tries pushes along the orbit and across it. She prefers gentle ones along it, which are what
 // a player should learn, and may find that none is best.
-fn best_stroke(flock: Flock, sky: Sky, cost_of: fn(Course) -> F64) -> Stroke? {
+fn best_stroke(flock: Flock, sky: Sky, ticks_left: Int, cost_of: fn(Course) -> F64) -> Stroke? {
   heading = flock.motion.velocity.angle()
-  var best: Stroke? = none, least = cost_of(course_of(flock, sky)) - 5.0
+  var best: Stroke? = none, least = cost_of(course_of(flock, sky, ticks_left)) - 5.0
   var trial = copy flock
   for along in -12..=12 {
     for across in -3..=3 {
       change =
         polar(heading, F64(along) * 1.5) + flock.motion.position.with_length(F64(across) * 5.0)
       trial.motion = flock.motion.nudged(change)
-      total = cost_of(course_of(trial, sky)) + change.length() + 6.0 * F64(across.abs())
+      total = cost_of(course_of(trial, sky, ticks_left)) + change.length() + 6.0 * F64(across.abs())
       if total < least {
         least = total
         best = Stroke { woman: flock.members[0], change }

@@ -6,7 +6,7 @@ fn flown(mission: Mission, shuffle: Int = 0, late_by: Int = 0) -> Flight {
   var flight = Flight(mission, shuffle: shuffle), supervisor = Supervisor()
   while flight.outcome() == :in_flight {
     tip = supervisor.brush.tip
-    if flight.tick >= late_by * 60 { supervisor.guide(flight.sky) }
+    if flight.tick >= late_by * 60 { supervisor.guide(flight) }
     expect tip.distance_to(supervisor.brush.tip) < 10.0
     flight.advance(supervisor.brush)
   }
