@@ -1,5 +1,8 @@
 import test_tabs { BrowserTab, css, wait }
-import ./player { is_brush_down_at, open_room, pixel_of, point_at }
+import ./player { color_at, fly_along, is_brush_down_at, launch, open_room, pixel_of, point_at }
+import ./rules/flight { Flight }
+import ./rules/floor { Plan }
+import ./rules/roster { Woman, headcount }
 
 with test_tabs
 
@@ -40,6 +43,44 @@ test "the arrows move the brush and Space presses it, until the focus leaves" {
   expect is_brush_down_at(tab, Vector { x: 140.0 }) and not is_brush_down_at(tab, Vector {})
   tab.focus("Mission 1: The Stragglers")
   expect not is_brush_down_at(tab, Vector { x: 140.0 })
+}
+
+// An arrow takes the brush 70 across the room in each frame.
+fn hold(tab: BrowserTab, arrow: Str, frames: Int) {
+  tab.key_down(arrow)
+  wait(250ms * frames)
+  tab.key_up(arrow)
+}
+
+test "the arrows move the brush during a pause, so that another stray's note can be read" {
+  set_time_limit(120s)
+  tab = launched()
+  tab.press("p")
+  before = tab.texts(css(".nearest b"))
+  hold(tab, "right", 4)
+  expect tab.texts(css(".nearest b")) != before and tab.is_visible("Carry on")
+}
+
+fn home_of(woman: Woman) -> Vector { Plan.wide.spots(headcount)[woman].place() }
+
+// Whether something is drawn halfway from the pot on a woman's desk to her bead.
+fn has_thread(tab: BrowserTab, flight: Flight, woman: Woman) -> Bool {
+  bead = flight.sky.motion_of(woman)?.position else panic("her bead has strayed")
+  color_at(tab, "#room", (home_of(woman) + Vector { x: -19.5, y: 17.0 } + bead) / 2.0).a > 100
+}
+
+test "the arrows can point at a woman to find her bead, until the focus leaves" {
+  set_time_limit(120s)
+  tab = open_room()
+  var flight = launch(tab)
+  tab.key_down("right")
+  fly_along(edit flight, 9, Brush {})
+  tab.key_up("right")
+  tab.press("p")
+  expect home_of(1) == Vector { x: 620.0 } and has_thread(tab, flight, 1)
+  tab.focus("Handbook")
+  wait(250ms)
+  expect not has_thread(tab, flight, 1)
 }
 
 test "going to another tab in mid-stroke pauses, and lifts the brush" {
