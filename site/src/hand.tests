@@ -83,6 +83,35 @@ test "the arrows can point at a woman to find her bead, until the focus leaves" 
   expect not has_thread(tab, flight, 1)
 }
 
+// The nearest note, and who has a thread to her bead, of the women who sit near `place`.
+fn found_out(tab: BrowserTab, flight: Flight, place: Vector) -> (List<Text>, List<Woman>) {
+  wait(250ms)
+  neighbors = List
+    .filled_by(headcount, woman => Woman(woman))
+    .filter(woman => home_of(woman).distance_to(place) < 31.0)
+  (tab.texts(css(".nearest :is(b, i)")), neighbors.filter(woman => has_thread(tab, flight, woman)))
+}
+
+test "whatever a mouse finds out by pointing, on any side of the room, the arrows do too" {
+  set_time_limit(240s)
+  tab = open_room()
+  flight = launch(tab)
+  tab.press("p")
+  var at = (0, 0), threads = 0
+  for (x, y) in [(3, 2), (8, 1), (5, 7), (-2, 7), (-9, 0), (-3, -3), (-7, -4), (0, -7), (8, -3)] {
+    hold(tab, if x > at.0 { "right" } else { "left" }, (x - at.0).abs())
+    hold(tab, if y > at.1 { "down" } else { "up" }, (y - at.1).abs())
+    at = (x, y)
+    place = Vector { x: F64(x), y: F64(y) } * 70.0
+    by_keys = found_out(tab, flight, place)
+    point_at(tab, place)
+    expect by_keys == found_out(tab, flight, place)
+    threads += by_keys.1.size
+  }
+
+  expect threads >= 5
+}
+
 test "going to another tab in mid-stroke pauses, and lifts the brush" {
   tab = launched()
   point_at(tab, Vector {})
