@@ -70,7 +70,7 @@ pub fn tick() -> Bool {
     }
     :briefing => fly(Brush {})
     :flying => {
-      if @pilot == :supervisor { @supervisor.guide(@flight) } else { hand.follow_keys() }
+      if @pilot == :supervisor { @supervisor.guide(@flight) }
       fly(@brush)
       if @flight.outcome() != :in_flight { land() }
     }

@@ -1,6 +1,6 @@
 // The player's hold on the brush, by a pointer or by the keys.
-import ./rules/bead { page_radius }
-import ./rules/brush { Brush, reach }
+import ./rules/brush { Brush }
+import ./rules/floor { Plan }
 import ./rules/orbit { tick_seconds }
 import ./rules/vector { Vector }
 
@@ -9,7 +9,7 @@ const brush_keys = ["ArrowLeft", "ArrowRight", "ArrowUp", "ArrowDown", " "]
 
 var tip = Vector {}
 
-// Where the pointer is, for as long as it's over the room.
+// Where the player is pointing, until the pointer or the focus leaves the room.
 pub var hovering: Vector? = none
 
 var pressing_pointer: Int? = none
@@ -50,15 +50,15 @@ pub fn let_go() {
 }
 
 // Moves the brush as far as the arrow keys take it in a tick.
-pub fn follow_keys() {
+pub fn follow_keys(plan: Plan) {
   heading = Vector {
     x: held("ArrowRight") - held("ArrowLeft"),
     y: held("ArrowDown") - held("ArrowUp"),
   }
 
   if heading == Vector {} { return }
-  @tip =
-    (@tip + heading.with_length(key_speed * tick_seconds)).limited_to(page_radius + reach / 2.0)
+  @tip = plan.kept_on_floor(@tip + heading.with_length(key_speed * tick_seconds))
+  @hovering = @tip
 }
 
 fn held(key: Str) -> F64 {

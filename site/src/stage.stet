@@ -56,6 +56,7 @@ task animate {
 }
 
 fn tick(edit scene: Scene) {
+  if game.pilot == :player and game.phase is :flying | :paused { hand.follow_keys(@plan) }
   before = copy game.flight.sky
   if game.tick() {
     happenings = news_between(before, game.flight.sky)
@@ -115,7 +116,10 @@ pub view Stage() {
     on.contextmenu={if game.is_playing { event.prevent_default() }}
     on.keydown={hand.hold_key(event)}
     on.keyup={hand.release_key(event.key)}
-    on.blur={hand.release_keys()}
+    on.blur={
+      hand.release_keys()
+      hand.leave()
+    }
   >
     <canvas
       id="painting"

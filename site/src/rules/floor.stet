@@ -36,12 +36,27 @@ fn Spot.is_clear_of_page(self) -> Bool {
   across.hypot(down) > page_radius - 10.0
 }
 
+fn Plan.width(self) -> F64 { F64(2 * @columns + 1) * spot_width }
+fn Plan.depth(self) -> F64 { F64(2 * @rows + 1) * spot_depth }
+
 // The largest scale at which the whole floor fits a box.
 pub fn Plan.scale_to_fit(self, width: F64, height: F64) -> F64 {
-  min(
-    width / (F64(2 * @columns + 1) * spot_width + 16.0),
-    height / (F64(2 * @rows + 1) * spot_depth + 24.0),
-  )
+  min(width / (@width() + 16.0), height / (@depth() + 24.0))
+}
+
+pub fn Plan.kept_on_floor(self, place: Vector) -> Vector {
+  (x, y) = (@width() / 2.0, @depth() / 2.0)
+  Vector { x: place.x.clamp(-x, x), y: place.y.clamp(-y, y) }
+}
+
+test "the floor takes in every desk and all of the page, and no more than is on show" (plan: Plan) {
+  rim = [Vector { x: page_radius + 40.0 }, Vector { y: -page_radius - 40.0 }]
+  for place in plan.spots(0).map(spot => spot.place()) + rim {
+    expect plan.kept_on_floor(place) == place
+  }
+
+  corner = plan.kept_on_floor(Vector { x: 9000.0, y: -9000.0 }) * plan.scale_to_fit(800.0, 600.0)
+  expect corner.x < 400.0 and corner.y > -300.0
 }
 
 // The plan that shows the page largest. If several do, it's the roomiest.
