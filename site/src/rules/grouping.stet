@@ -19,6 +19,24 @@ pub spec fn leave_wet_beads_alone(flocks: [Flock], wet_ticks: [Size]) -> Bool {
   }
 }
 
+// Nobody is counted with a flock from afar.
+pub spec fn keep_close(flocks: [Flock], beads: [Bead]) -> Bool {
+  beads.size == headcount and every flock in flocks {
+    flock.members.size == 1 or every one in flock.members {
+      any other in flock.members {
+        other != one
+          and (are_close(beads[one], beads[other]) or are_close(beads[other], beads[one]))
+      }
+    }
+  }
+}
+
+spec fn are_close(one: Bead, other: Bead) -> Bool {
+  (:flying(hers), :flying(theirs)) = (one, other) else return false
+  (x, y) = (hers.position.x - theirs.position.x, hers.position.y - theirs.position.y)
+  x * x + y * y < 52.0 * 52.0
+}
+
 // Two dry beads touch, and their `earlier` flocks keep pace. That's asked from both sides, since
 // it's only tested that the two sides round alike.
 spec fn travel_together(
@@ -64,6 +82,7 @@ pub fn regrouped(beads: [Bead], wet_ticks: [Size], earlier: [Flock]) -> List<Flo
   claim every flock in result { flock.members.size > 0 }
   claim are_largest_first(result)
   claim leave_wet_beads_alone(result, wet_ticks)
+  claim keep_close(result, beads)
   claim join_fellow_travelers(result, beads, wet_ticks, earlier)
 
   prove every one in 0..headcount {

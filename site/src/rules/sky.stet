@@ -3,7 +3,7 @@ import ./bead { Bead }
 import ./brush { Brush }
 import ./cling
 import ./flock { Flock, are_largest_first, find_flocks, flock_with }
-import ./grouping { count_each_flying_bead_once, leave_wet_beads_alone, regrouped }
+import ./grouping { count_each_flying_bead_once, keep_close, leave_wet_beads_alone, regrouped }
 import ./orbit { Motion, tick_seconds, ticks_per_second }
 import ./roster { Woman, headcount }
 import ./vector { Vector }
@@ -23,6 +23,7 @@ pub type Sky {
   claim every flock in @flocks { flock.members.size > 0 }
   claim are_largest_first(@flocks)
   claim leave_wet_beads_alone(@flocks, @wet_ticks)
+  claim keep_close(@flocks, @beads)
 
 // The first answers dry one after another, so that the knots form gradually.
 pub fn Sky.new(planet_radius: F64, starts: [Motion]) -> Sky {
