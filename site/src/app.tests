@@ -56,6 +56,16 @@ test "choosing another mission in mid-flight gives its briefing" {
   expect tab.is_visible("Start over")
 }
 
+test "taking the brush from the supervisor starts the mission over, so her work earns no record" {
+  set_time_limit(120s)
+  tab = open_room()
+  tab.click("Show me")
+  wait(7s)
+  expect score(tab)[0] != "1 need 48" and score(tab)[1] == "1:13"
+  tab.click("My turn")
+  expect score(tab) == ["1 need 48", "1:20"] and tab.is_visible("Start over")
+}
+
 // Holds the brush `lead` in front of Ada's knot for a second. A second flight is flown in step with
 // the page's, to know where the knot is.
 fn brush_adas_knot(lead: F64) -> List<Text> {
