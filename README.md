@@ -8,11 +8,19 @@ A game on a 2D canvas. Sixty women are working out where one capsule will be, an
 
 It's written in Stet, whose pages are experimental. It has only been tried in Chromium.
 
+## Questions for the owner
+
+SPEC.md doesn't settle these.
+- **Should a bead that starts again have wet ink?** Now it doesn't, so it sticks at once if its mark is beside a bead that keeps pace. Wetting it would make straying cost more.
+- **Should a slip that falls on a sharpening woman go to someone else?** Now it's skipped.
+- **Should the page ask before it wipes a finished painting?** Now R, the mission buttons and the buttons that fly again all wipe it at once, as a reload does, unless it was kept.
+- **Should chasing always lose?** A straggler that falls a whole lap behind meets the flock again, so a player who only chases wins about half of the first mission's other deals.
+
 ## Playing
 
 Hold the mouse button or a finger to press the brush down, and the beads near it shy away. The arrow keys and Space work too. P pauses, R starts over and ? opens the handbook.
 
-A straggler that you chase climbs, slows and falls further behind, so press just in front of it. A pencil note beside the nearest beads says how they're doing, and a green ring means that they'll join the flock if you leave them be. A countdown of five seconds or less is a promise, and a longer one is an estimate. **Show me** has the supervisor fly the mission. Point at a woman to find her bead.
+A straggler that you chase climbs, slows and falls further behind, so press just in front of it. A pencil note beside the nearest beads says how they're doing, and a green ring means that they'll join the flock before splashdown if you leave them be. A red ring warns that they may be lost. A countdown of five seconds or less is a promise, and a longer one is an estimate. **Show me** has the supervisor fly the mission. Point at a woman, with the pointer or the arrow keys, to find her bead.
 
 ## The rules that it keeps
 
@@ -28,13 +36,14 @@ A straggler that you chase climbs, slows and falls further behind, so press just
 
 **Dry beads that travel together and touch, stick.**
 - Two groups travel together if they keep pace as wholes, however either one spins. Groups that cross at speed pass each other.
-- Proved: wet ink sticks to nothing, and dries a tick at a time. Two dry beads that each find the other near enough, and its group keeping pace, are in one flock after that tick.
-- Only tested: the sums for nearness and pace, which that proof shares with the code, and that they come out the same from both sides. That groups which cross at speed pass, that flockmates stay stuck until they're pulled well apart, and that a flock is a single chain of stuck beads. These are tried with strays and flocks of all sizes, sides and spins.
+- Proved: wet ink sticks to nothing, and dries a tick at a time. Two dry beads that each find the other near enough, and its group keeping pace, are in one flock after that tick. Each bead in a flock is within three and a half beads' widths of a flockmate.
+- Only tested: the sums for nearness and pace, which that proof shares with the code, and that they come out the same from both sides. That strangers don't stick until they touch, that groups which cross at speed pass, that flockmates stay stuck until they're pulled well apart, and that a flock is a single chain of stuck beads. These are tried with strays and flocks of all sizes, sides and spins.
 
 **When the pencil says that a stray joins within five seconds, and nothing disturbs it, it joins.**
 - It's at most two seconds late, unless the brush, a slip or another stray disturbs either group first. The pencil rehearses each such meeting, bead by bead, and doesn't promise one that fails there. It rehearses on copies, so a forecast never moves a bead or makes it stick.
-- A longer countdown is an estimate, which takes each group for a disc. It may change, or be withdrawn.
-- This is only tested, in flights of every mission and with strays that just graze the flock.
+- A longer countdown is an estimate, which takes each group for a disc. It may change, or be withdrawn. So may a red ring, which errs on the safe side: about one in five is a false alarm.
+- The pencil foretells nothing after splashdown, and a warning names the danger that the dashed line runs into.
+- This is only tested, in flights of every mission and with strays that just graze the flock, the page's edge or the planet.
 
 **Each bead belongs to one woman, who starts again if it strays.**
 - Proved: there's always one bead for each of the sixty. A step that would take it off the page or into the planet sets her sharpening for three seconds, and she then starts from her own fixed mark.
@@ -42,12 +51,12 @@ A straggler that you chase climbs, slows and falls further behind, so press just
 
 **Every mission can be brought home in time.**
 - This is only tested. A mission starts the same way every time, and runs in fixed ticks. The supervisor, who has just a brush, wins all six with a third of the time to spare. She also wins after idling for twenty seconds, and with other slips. A slow simulated beginner wins the first two, and none comes home by itself. A player can still scatter the beads past saving.
-- A simulated player who chases from behind loses the first mission as the page deals it. That's no general rule: with other slips and starting places, she won 105 of 200 tries.
+- A simulated player who chases from behind loses the first mission as the page deals it. That's no general rule: with other slips and starting places, she won about half of 200 tries.
 
 **A mission is won by gathering enough before splashdown.**
 - Proved: each flying bead is in exactly one flock, one that has strayed is in none, and the score is the size of the largest. A mission is won exactly when a flock is as large as its goal, it's lost only when its time is up, and nothing in the flight changes after either.
-- Proved: a time is only recorded when the player has won, and recording it never loses or worsens a best time.
-- Only tested: that the chalkboard shows that score, and that the player's win does get recorded, with the right mission and time.
+- Proved: a time is only recorded for a win at which the player has the brush, and recording it never loses or worsens a best time.
+- Only tested: that the chalkboard shows that score, that taking the brush from the supervisor starts the mission over, and that the player's win does get recorded, with the right mission and time.
 
 Most of the proofs say what happens if a call returns, and don't rule out a panic. Indexes, and that a mission starts with sixty beads, are checked at run time. The proofs about the page's brush and its records rely on Stet's experimental model of a page.
 

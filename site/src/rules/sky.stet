@@ -13,7 +13,8 @@ const drying_ticks = 7 * ticks_per_second
 pub type Sky {
   pub readonly planet_radius: F64,
   pub readonly beads: List<Bead>,
-  // A new answer can't stick until its ink has dried, which gives a slip time to leave its flock.
+  // A first answer or a slip can't stick until its ink has dried, which gives a slip time to leave
+  // its flock. Starting again after straying doesn't wet it.
   pub readonly wet_ticks: List<Size>,
   // The largest comes first, and that one is "the flock" to the player.
   pub readonly flocks: List<Flock>,
