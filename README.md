@@ -6,6 +6,8 @@ A game on a 2D canvas. Sixty women are working out where one capsule will be, an
     stet test           # needs Node 22.15 or later, and Chromium
     stet prove
 
+The simulated players take minutes. `stet test --optimized site/src/rules` runs the rules' tests many times faster.
+
 It's written in Stet, whose pages are experimental. It has only been tried in Chromium.
 
 ## Questions for the owner
@@ -14,7 +16,6 @@ SPEC.md doesn't settle these.
 - **Should a bead that starts again have wet ink?** Now it doesn't, so it sticks at once if its mark is beside a bead that keeps pace. Wetting it would make straying cost more.
 - **Should a slip that falls on a sharpening woman go to someone else?** Now it's skipped.
 - **Should the page ask before it wipes a finished painting?** Now R, the mission buttons and the buttons that fly again all wipe it at once, as a reload does, unless it was kept.
-- **Should chasing always lose?** A straggler that falls a whole lap behind meets the flock again, so a player who only chases wins about half of the first mission's other deals.
 
 ## Playing
 
@@ -51,7 +52,10 @@ A straggler that you chase climbs, slows and falls further behind, so press just
 
 **Every mission can be brought home in time.**
 - This is only tested. A mission starts the same way every time, and runs in fixed ticks. The supervisor, who has just a brush, wins all six with a third of the time to spare. She also wins after idling for twenty seconds, and with other slips. A slow simulated beginner wins the first two, and none comes home by itself. A player can still scatter the beads past saving.
-- A simulated player who chases from behind loses the first mission as the page deals it. That's no general rule: with other slips and starting places, she won about half of 200 tries.
+
+**In the first mission, heading off the stragglers nearly always wins, and chasing them usually loses.**
+- Its goal of 53 takes the flock and all four knots of stragglers. Chasing doesn't always lose, since a straggler that falls a whole lap behind meets the flock again.
+- This is only tested, with two simulated players who read the notes that the page shows. One does as they say, and the other does the opposite. As the page deals it, at 61 paces from one to seven seconds between strokes, the first wins 60 times and the chaser 4. In 200 deals with other slips and scatterings, they win 197 and 46. The tests allow the chaser a third, and ask nine in ten of the other.
 
 **A mission is won by gathering enough before splashdown.**
 - Proved: each flying bead is in exactly one flock, one that has strayed is in none, and the score is the size of the largest. A mission is won exactly when a flock is as large as its goal, it's lost only when its time is up, and nothing in the flight changes after either.

@@ -14,7 +14,7 @@ test "the first screen has a blue planet, and beads that paint while the clock s
   bare = color_at(tab, "#painting", Vector { x: 265.0 })
   wait(10s)
   expect color_at(tab, "#painting", Vector { x: 265.0 }).g < bare.g - 10
-  expect score(tab) == ["48 of 60", "1:20"]
+  expect score(tab) == ["53 of 60", "1:20"]
 }
 
 test "the countdown runs from launch, stops for a pause, and begins again on starting over" {
@@ -30,7 +30,7 @@ test "the countdown runs from launch, stops for a pause, and begins again on sta
   wait(1s)
   expect score(tab)[1] == "1:16"
   tab.click("Start over")
-  expect score(tab) == ["1 need 48", "1:20"]
+  expect score(tab) == ["1 need 53", "1:20"]
 }
 
 test "pressing the paper launches, and pressing the floor doesn't" {
@@ -61,9 +61,9 @@ test "taking the brush from the supervisor starts the mission over, so her work 
   tab = open_room()
   tab.click("Show me")
   wait(7s)
-  expect score(tab)[0] != "1 need 48" and score(tab)[1] == "1:13"
+  expect score(tab)[0] != "1 need 53" and score(tab)[1] == "1:13"
   tab.click("My turn")
-  expect score(tab) == ["1 need 48", "1:20"] and tab.is_visible("Start over")
+  expect score(tab) == ["1 need 53", "1:20"] and tab.is_visible("Start over")
 }
 
 // Holds the brush `lead` in front of Ada's knot for a second. A second flight is flown in step with
@@ -104,7 +104,7 @@ test "a straggler that's headed off until it's due is ringed in green, counts do
   set_time_limit(480s)
   tab = open_room()
   var flight = launch(tab)
-  fly_along(edit flight, 28, Brush {})
+  fly_along(edit flight, 48, Brush {})
   expect not is_ada_ringed_in_green(tab, flight)
   point_at(tab, beside_ada(flight, 60.0))
   tab.pointer_down()
@@ -122,9 +122,9 @@ test "a straggler that's headed off until it's due is ringed in green, counts do
 
   expect is_ada_ringed_in_green(tab, flight)
   everyone = flight.agreed() + (flight.sky.flock_of(0)?.members.size else 0)
-  expect score(tab)[0] == "{flight.agreed()} need 48"
+  expect score(tab)[0] == "{flight.agreed()} need 53"
   fly_along(edit flight, 12, Brush {})
-  expect score(tab)[0] == "{everyone} need 48"
+  expect score(tab)[0] == "{everyone} need 53"
 }
 
 // It looks to the left of her knot, which is clear of the brush's handle and of the label.
@@ -141,9 +141,9 @@ test "each bead is drawn where the rules put it, in its owner's pigment, and the
   tab = open_room()
   var flight = launch(tab)
   fly_along(edit flight, 28, Brush {})
-  expect flight.agreed() == 25 and score(tab) == ["25 need 48", "1:13"]
-  expect tab.attribute(css("progress"), "value") == "25"
-  expect tab.attribute(css("progress"), "max") == "48"
+  expect flight.agreed() == 22 and score(tab) == ["22 need 53", "1:13"]
+  expect tab.attribute(css("progress"), "value") == "22"
+  expect tab.attribute(css("progress"), "max") == "53"
   for (woman, r, g, b) in [(4, 240, 78, 42), (25, 34, 173, 92), (40, 47, 72, 200)] {
     motion = flight.sky.motion_of(woman) else panic("her bead has strayed")
     expect color_at(tab, "#room", motion.position + Vector { x: 1.5, y: 1.5 })

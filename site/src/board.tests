@@ -25,7 +25,7 @@ fn is_painted(tab: BrowserTab, place: Vector) -> Bool {
 // On how many of twelve sides of the planet there's paint, at about the first mission's height.
 fn painted_sides(tab: BrowserTab) -> Int {
   sides = List.filled_by(12, index => polar(F64(index) / 2.0, 1.0))
-  sides.filter(side => is_painted(tab, side * 265.0) or is_painted(tab, side * 235.0)).size
+  sides.filter(side => is_painted(tab, side * 265.0) or is_painted(tab, side * 245.0)).size
 }
 
 test "the supervisor brings the first mission home, just as she does without a page" {
@@ -47,11 +47,11 @@ test "the supervisor brings the first mission home, just as she does without a p
   expect covered_places(tab) > 0
   wait(6s)
   expect covered_places(tab) == 0 and painted_sides(tab) == 12
-  expect is_capsule_down(tab) and score(tab) == ["{flight.agreed()} need 48", spare]
+  expect is_capsule_down(tab) and score(tab) == ["{flight.agreed()} need 53", spare]
   expect tab.stored(:local, "logbook") is none
   tab.click("My turn")
   wait(250ms)
-  expect not is_capsule_down(tab) and score(tab) == ["1 need 48", "1:20"]
+  expect not is_capsule_down(tab) and score(tab) == ["1 need 53", "1:20"]
   expect painted_sides(tab) == 0
 }
 
@@ -64,27 +64,29 @@ test "a mission that's left alone is too late, and gets no party" {
   fly_along(edit flight, 20, Brush {})
   expect notice(tab) == [
     "Too late. The capsule is waved off.",
-    "The largest flock had {flight.agreed()}, and it needed 48.",
+    "The largest flock had {flight.agreed()}, and it needed 53.",
   ]
   expect score(tab)[1] == "0:00" and not is_capsule_down(tab)
   expect covered_places(tab) == 0 and tab.stored(:local, "logbook") is none
   tab.click("Try again")
-  expect score(tab) == ["1 need 48", "1:20"]
+  expect score(tab) == ["1 need 53", "1:20"]
 }
 
-// Each of these two is on its way to the flock, but 24 and 5 seconds from it.
+// Each of these two is on its way to the flock, but 5 and 24 seconds from it.
 test "a stray that can't reach the flock before splashdown isn't said to be joining it" {
   set_time_limit(480s)
   tab = open_room()
   var flight = launch(tab)
   for (frames, clock, woman, owners) in [
-    (280, "0:10", 19, "Thelma and 13 others"),
-    (32, "0:02", 25, "Zora, in emerald"),
+    (304, "0:04", 26, "Alma and 11 others"),
+    (8, "0:02", 16, "Queenie, in aureolin"),
   ] {
     fly_along(edit flight, frames, Brush {})
     point_at(tab, flight.sky.flock_of(woman)?.motion.position else panic("her bead has strayed"))
     expect score(tab)[1] == clock and tab.texts(css(".nearest b")) == [owners]
     expect not tab.texts(css(".nearest i"))[0].starts_with("joins")
+    expect fresh_notes(flight.sky)
+      .any(it => it.owners() == owners and it.words().starts_with("joins"))
   }
 }
 
@@ -92,7 +94,8 @@ test "a stray that can't reach the flock before splashdown isn't said to be join
 fn follow_the_pencil(tab: BrowserTab, edit flight: Flight) {
   fly_along(edit flight, 12, Brush {})
   for _ in 0..4 {
-    tip = fresh_notes(flight.sky).filter_map(note => note.place_to_press()).first() else break
+    notes = fresh_notes(flight.sky, ticks_left: flight.ticks_left())
+    tip = notes.filter_map(note => note.place_to_press()).first() else break
     point_at(tab, tip)
     tab.pointer_down()
     fly_along(edit flight, 1, Brush { tip, is_down: true })
@@ -120,4 +123,12 @@ test "a player who presses where the pencil says wins, keeps the painting, and i
   expect tab.texts(css("h2")) == ["Jumping the Gun"]
   tab.click("Mission 1: The Stragglers, brought home")
   expect notice(tab).has(best)
+}
+
+test "a best time from before the first mission was rearranged still shows, with its star" {
+  tab = open_room()
+  tab.store(:local, "logbook", `{"spare_seconds":{"earth":50}}`)
+  tab.reload()
+  tab.click("Mission 1: The Stragglers, brought home")
+  expect notice(tab).has("Your best is 0:50 to spare.") and tab.count(css(".missions svg")) == 1
 }

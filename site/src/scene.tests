@@ -37,7 +37,7 @@ test "the owners of a flock shove their desks together, and nobody goes missing"
   desks = flight.sky.flocks[0].members.map(
     woman => spots[found.find(some(Int(woman))) else panic("she's gone")]
   )
-  expect desks.size == 25 and desks.all(desk => desks.any(other => other.touches(desk)))
+  expect desks.size == 22 and desks.all(desk => desks.any(other => other.touches(desk)))
 }
 
 fn shows(tab: BrowserTab, place: Vector, color: Str) -> Bool {

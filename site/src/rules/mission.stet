@@ -4,7 +4,7 @@ import ./orbit { Motion, lap_seconds, level_flight, speed_at }
 
 // `goal` answers have to agree within `seconds`, and someone slips every `slip_seconds`.
 pub table Mission | title: Str               | goal: Int | seconds: Int | slip_seconds: Int | planet_radius: F64 {
-  earth           | "The Stragglers"         | 48        | 80           | 14                | 105.0
+  earth           | "The Stragglers"         | 53        | 80           | 14                | 105.0
   moon            | "Jumping the Gun"        | 50        | 80           | 12                | 90.0
   mars            | "Two Schools of Thought" | 50        | 120          | 12                | 100.0
   venus           | "The Long Ellipse"       | 52        | 100          | 12                | 95.0
@@ -24,7 +24,9 @@ fn knot(count: Int, lead: F64, low: F64 = 265.0, high: F64 = 265.0) -> Knot {
 
 fn Mission.knots(self) -> List<Knot> {
   match self {
-    :earth => [knot(8, 0.41), knot(11, 0.51), knot(13, 0.61), knot(28, 0.75)]
+    // A chased knot may fall a whole lap behind and meet the flock by luck, but seldom do all four.
+    // So the goal needs every one of them, and can spare all five beads that slip.
+    :earth => [knot(8, 0.41), knot(8, 0.5), knot(10, 0.59), knot(9, 0.68), knot(25, 0.8)]
     :moon => [
       knot(22, 0.2, low: 272.0, high: 272.0),
       knot(11, 0.33),
