@@ -1,6 +1,6 @@
 // Whole missions, played through the page.
 import test_tabs { BrowserTab, css, wait }
-import ./player { color_at, fly_along, launch, notice, open_room, point_at, score }
+import ./player { color_at, fly_along, launch, notice, open_room, point_at, score, win }
 import ./rules/brush { Brush }
 import ./rules/flight { Flight }
 import ./rules/notes { fresh_notes }
@@ -90,26 +90,10 @@ test "a stray that can't reach the flock before splashdown isn't said to be join
   }
 }
 
-// Presses on a stray's pencilled target for up to a second, and then waits for three.
-fn follow_the_pencil(tab: BrowserTab, edit flight: Flight) {
-  fly_along(edit flight, 12, Brush {})
-  for _ in 0..4 {
-    notes = fresh_notes(flight.sky, ticks_left: flight.ticks_left())
-    tip = notes.filter_map(note => note.place_to_press()).first() else break
-    point_at(tab, tip)
-    tab.pointer_down()
-    fly_along(edit flight, 1, Brush { tip, is_down: true })
-    tab.pointer_up()
-  }
-}
-
 test "a player who presses where the pencil says wins, keeps the painting, and is remembered" {
   set_time_limit(240s)
   tab = open_room()
-  var flight = launch(tab)
-  fly_along(edit flight, 12, Brush {})
-  while tab.is_visible("Pause") { follow_the_pencil(tab, edit flight) }
-  expect notice(tab)[0] == "Splashdown! It's home."
+  win(tab, :earth)
   best = "Your best is {score(tab)[1]} to spare."
 
   tab.click("Keep the painting")

@@ -3,6 +3,8 @@ import test_tabs { BrowserTab, TestColor, css, open_tab, wait }
 import ./paint/sheet
 import ./rules/brush { Brush }
 import ./rules/flight { Flight }
+import ./rules/mission { Mission }
+import ./rules/notes { fresh_notes }
 import ./rules/vector { Vector }
 
 // The page at four frames a second, each of which is then fifteen ticks.
@@ -51,4 +53,26 @@ pub fn launch(tab: BrowserTab) -> Flight {
 pub fn fly_along(edit flight: Flight, frames: Int, brush: Brush) {
   wait(250ms * frames)
   for _ in 0..frames * 15 { flight.advance(brush) }
+}
+
+// Presses on a stray's pencilled target for up to a second, and then waits for three.
+fn follow_the_pencil(tab: BrowserTab, edit flight: Flight) {
+  fly_along(edit flight, 12, Brush {})
+  for _ in 0..4 {
+    notes = fresh_notes(flight.sky, ticks_left: flight.ticks_left())
+    tip = notes.filter_map(note => note.place_to_press()).first() else break
+    point_at(tab, tip)
+    tab.pointer_down()
+    fly_along(edit flight, 1, Brush { tip, is_down: true })
+    tab.pointer_up()
+  }
+}
+
+// Launches the mission whose briefing is on show, and brings it home by hand.
+pub fn win(tab: BrowserTab, mission: Mission) {
+  tab.click("Launch")
+  var flight = Flight(mission)
+  fly_along(edit flight, 12, Brush {})
+  while tab.is_visible("Pause") { follow_the_pencil(tab, edit flight) }
+  expect notice(tab)[0] == "Splashdown! It's home."
 }
