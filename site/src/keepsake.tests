@@ -1,6 +1,8 @@
 // The painting from the player's latest win can still be kept, just as she left it.
+import random { Rng }
 import test_tabs { BrowserTab, TestFile, becomes_true, css, wait }
-import ./player { open_room, win }
+import ./player { notice, open_room, score, win }
+import ./rules/mission { Mission }
 
 with test_tabs
 
@@ -41,4 +43,114 @@ test "the next mission's briefing opens at once, and offers the won painting aga
     expect_offer(tab, "The Stragglers", painting)
     wait(1s)
   }
+}
+
+// The two flights are played alike, so the second is left without its painting ever being asked
+// for.
+test "R in the middle of the party starts at once, and a pause offers the won flight's orbits alone" {
+  set_time_limit(480s)
+  tab = open_room()
+  win(tab, :earth)
+  painting = sheet_on_show(tab)
+  tab.reload()
+  tab.click("Mission 1: The Stragglers, brought home")
+  expect offered(tab).is_empty()
+
+  win(tab, :earth)
+  tab.press("r")
+  expect score(tab) == ["1 need 53", "1:20"] and tab.is_visible("Pause")
+  wait(3500ms)
+  tab.press("p")
+  expect_offer(tab, "The Stragglers", painting)
+  wait(2s)
+  expect tab.is_visible("Carry on") and score(tab)[1] == "1:17"
+}
+
+// Presses a button that launches, and leaves the brush alone until the flight is over.
+fn watch(tab: BrowserTab, button: Str, verdict: Str) {
+  tab.click(button)
+  while tab.is_visible("Pause") { wait(2s) }
+  expect notice(tab)[0] == verdict
+}
+
+const shown = "That's how it's done."
+const lost = "Too late. The capsule is waved off."
+
+test "only another win of her own replaces the offer, and Keep the painting saves the sheet on show" {
+  set_time_limit(600s)
+  tab = open_room()
+  win(tab, :earth)
+  first = sheet_on_show(tab)
+  tab.click("Next mission")
+  var sheets: List<List<u8>> = [first.body]
+  for (button, verdict) in [("Show me", shown), ("My turn", lost)] {
+    watch(tab, button, verdict)
+    sheet = sheet_on_show(tab)
+    expect sheet.name == "Jumping the Gun.png" and not sheets.has(sheet.body)
+    sheets.push(sheet.body)
+    expect_offer(tab, "The Stragglers", first)
+  }
+
+  tab.click("Mission 2: Jumping the Gun")
+  win(tab, :moon)
+  expect offered(tab).is_empty()
+  second = sheet_on_show(tab)
+  tab.click("Next mission")
+  expect_offer(tab, "Jumping the Gun", second)
+}
+
+test "nothing is offered before her first win, whatever best times are saved" {
+  set_time_limit(480s)
+  tab = open_room()
+  tab.store(:local, "logbook", each(none, some(`{"spare_seconds":{"earth":50}}`)))
+  tab.reload()
+  expect tab.is_visible("Launch") and offered(tab).is_empty()
+  for (button, verdict) in [("Show me", shown), ("My turn", lost)] {
+    watch(tab, button, verdict)
+    expect offered(tab).is_empty()
+  }
+
+  tab.press("r")
+  tab.press("p")
+  expect tab.is_visible("Carry on") and offered(tab).is_empty()
+}
+
+// Presses any of the chalkboard's buttons, a mission's or a shortcut.
+fn press_anything(tab: BrowserTab, edit rng: Rng) {
+  buttons = tab.texts(css(".notice-board button:not(.keepsake)"))
+  match rng.below(6) {
+    0 => tab.click(css(".missions button", text: "{1 + rng.below(Mission.all.size)}"))
+    1 => tab.press("r")
+    2 => tab.press("p")
+    else => tab.click(buttons[rng.below(buttons.size)])
+  }
+}
+
+test "however she leaves a won sheet, and whatever she presses next, its painting can be kept" {
+  set_time_limit(480s)
+  way_out = each(0..4)
+  tab = open_room()
+  win(tab, :earth)
+  painting = sheet_on_show(tab)
+  match way_out {
+    0 => tab.click("Next mission")
+    1 => tab.click("Fly it again")
+    2 => tab.click("Mission 1: The Stragglers, brought home")
+    else => tab.press("r")
+  }
+
+  var rng = random.new(way_out), times_taken = 0
+  for _ in 0..12 {
+    wait(250ms * rng.below(4))
+    if tab.is_visible("Pause") {
+      expect offered(tab).is_empty()
+    } else {
+      expect_offer(tab, "The Stragglers", painting)
+      times_taken += 1
+    }
+
+    press_anything(tab, edit rng)
+  }
+
+  expect times_taken >= 2
 }
