@@ -15,13 +15,14 @@ It's written in Stet, whose pages are experimental. It has only been tried in Ch
 SPEC.md doesn't settle these.
 - **Should a bead that starts again have wet ink?** Now it doesn't, so it sticks at once if its mark is beside a bead that keeps pace. Wetting it would make straying cost more.
 - **Should a slip that falls on a sharpening woman go to someone else?** Now it's skipped.
-- **Should the page ask before it wipes a finished painting?** Now R, the mission buttons and the buttons that fly again all wipe it at once, as a reload does, unless it was kept.
 
 ## Playing
 
 Hold the mouse button or a finger to press the brush down, and the beads near it shy away. The arrow keys and Space work too. P pauses, R starts over and ? opens the handbook.
 
 A straggler that you chase climbs, slows and falls further behind, so press just in front of it. A pencil note beside the nearest beads says how they're doing, and a green ring means that they'll join the flock before splashdown if you leave them be. A red ring warns that they may be lost. A countdown of five seconds or less is a promise, and a longer one is an estimate. **Show me** has the supervisor fly the mission. Point at a woman, with the pointer or the arrow keys, to find her bead.
+
+**Keep the painting** saves the sheet that's on show after a flight. Starting over or changing mission wipes that sheet without asking, but **Keep your winning painting** still saves the one from your latest win, until the page is reloaded or closed.
 
 ## The rules that it keeps
 
@@ -62,12 +63,17 @@ A straggler that you chase climbs, slows and falls further behind, so press just
 - Proved: a time is only recorded for a win at which the player has the brush, and recording it never loses or worsens a best time.
 - Only tested: that the chalkboard shows that score, that taking the brush from the supervisor starts the mission over, and that the player's win does get recorded, with the right mission and time.
 
-Most of the proofs say what happens if a call returns, and don't rule out a panic. Indexes, and that a mission starts with sixty beads, are checked at run time. The proofs about the page's brush and its records rely on Stet's experimental model of a page.
+**While the page is open, the painting from your latest win can still be kept, just as you left it.**
+- The chalkboard offers it, with its mission's name, in a briefing, in a pause, and after a flight that you didn't win. Only another win of your own replaces it. It isn't stored, so a reload or closing the page loses it, and there's no offer before your first win since then.
+- Proved: a painting is only set aside at a win at which the player has the brush, so a loss, an abandoned flight or Show me never replaces it.
+- Only tested: that her win does get set aside, when it's offered, and that it's the very file that Keep the painting gave, under the same name.
+
+Most of the proofs say what happens if a call returns, and don't rule out a panic. Indexes, and that a mission starts with sixty beads, are checked at run time. The proofs about the page's brush, its records and the winning painting rely on Stet's experimental model of a page.
 
 The forecast, the seating and the controls are only tested. The forecast allows for neither slips nor meetings with other strays. Nothing is proved about the drawing. Tests read the first mission back from the canvases: its beads, wet and dry, the desks, the sharpeners, the cake going along each table, the green ring, the flying paper and the painting that's left. No test looks at the women's faces. The look of the page was checked in screenshots, and nobody has listened to its sound.
 
 ## The code
 
-In site/src, rules/ has the game, with no vars, views or drawing, and paint/ has the drawings. game.stet and hand.stet hold the state, stage.stet runs the canvases, scene.stet puts a picture together, and board.stet is the chalkboard.
+In site/src, rules/ has the game, with no vars, views or drawing, and paint/ has the drawings. game.stet and hand.stet hold the state, keepsake.stet has the winning painting, stage.stet runs the canvases, scene.stet puts a picture together, and board.stet is the chalkboard.
 
 It uses Stet's look, icons, dialog and shortcuts. The keys that move the brush are handled by hand, since they're held, and widgets/shortcuts hears only presses.

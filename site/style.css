@@ -72,6 +72,8 @@ button.primary:hover { background: #ffeab0; }
 .advice, .best { color: var(--yellow-chalk); }
 .buttons { display: flex; flex-wrap: wrap; gap: 0.5rem; }
 .buttons button { flex: 1 1 auto; }
+.buttons .keepsake { flex-basis: 100%; height: auto; padding-block: 0.15rem; line-height: 1.2; white-space: normal; }
+.keepsake i { display: block; color: var(--yellow-chalk); }
 .nearest { display: grid; }
 .nearest small { color: var(--dusty-chalk); font-size: 0.95rem; }
 
@@ -151,4 +153,7 @@ main > footer { grid-area: footer; display: grid; gap: 0.6rem; }
   .nearest, footer .buttons span { display: none; }
   main > footer { grid-template-columns: 1fr auto; }
   #stage { position: relative; height: auto; }
+
+  /* The offer goes above the other buttons, which then stay under the thumb as it comes and goes. */
+  .keepsake { order: -1; }
 }

@@ -4,6 +4,7 @@ import ./board
 import ./game
 import ./hand
 import ./help { Handbook, Shortcut }
+import ./keepsake
 import ./rules/flight { Flight }
 import ./rules/logbook { Logbook }
 import ./rules/sky { Sky }
@@ -34,6 +35,9 @@ claim before Flight.new(_, shuffle) { shuffle == 0 }
 // Only the player's own wins go in the logbook.
 claim never uses Logbook.record except [game.record_win]
 claim before game.record_win() { game.pilot == :player and game.flight.outcome() == :home }
+
+// Nor does any other flight's painting take the place of her latest win's.
+claim before keepsake.set_aside(_) { game.pilot == :player and game.flight.outcome() == :home }
 
 var is_reading = false
 var listener = shortcuts.Listener()

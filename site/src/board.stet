@@ -1,6 +1,7 @@
 // The chalkboard, which has the mission, the score and the buttons.
 import icons { Icon }
 import ./game
+import ./keepsake
 import ./rules/mission { Mission }
 import ./rules/notes { nearest_note }
 import ./rules/roster { headcount }
@@ -58,7 +59,7 @@ pub view Notice() {
         :landed => <Verdict/>
       }
     </div>
-    <div class="buttons"><Buttons/></div>
+    <div class="buttons"><Buttons/><Keepsake/></div>
     if game.phase is :flying | :paused and @nearest is some((owners, words)) {
       <div class="nearest"><small>"Nearest the brush"</small><b>{owners}</b><i>{words}</i></div>
     }
@@ -116,11 +117,23 @@ view Buttons() {
     }
     :landed => {
       <AfterLanding/>
-      <button on.click={await stage.download_painting()}>
+      <button on.click={await stage.painting_on_show().download()}>
         <Icon name={icons.download}/>"Keep the painting"
       </button>
     }
   }
+}
+
+// Just after her win, that painting is still the one on show.
+view Keepsake() {
+  if game.phase == :flying or game.is_players_win() { return }
+
+  painting = keepsake.latest_win else return
+
+  <button class="keepsake" on.click={await painting.download()}>
+    <Icon name={icons.award}/>
+    <span>"Keep your winning painting " <i>{painting.mission.title}</i></span>
+  </button>
 }
 
 view AfterLanding() {

@@ -94,7 +94,11 @@ pub fn update_remarks() {
 
 fn land() {
   @phase = :landed
-  if @pilot == :player and @flight.outcome() == :home { record_win() }
+  if is_players_win() { record_win() }
+}
+
+pub fn is_players_win() -> Bool {
+  @phase == :landed and @pilot == :player and @flight.outcome() == :home
 }
 
 fn record_win() {

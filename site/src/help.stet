@@ -37,6 +37,10 @@ pub view Handbook(on.close) {
         <b>"A lost bead,"</b>
         " off the page or in the planet, starts again once its owner has sharpened her pencil."
       </li>
+      <li>
+        <b>"Your winning painting"</b>
+        " stays on offer on the chalkboard until you win again, or the page is reloaded or closed. Keep it before then."
+      </li>
     </ul>
     <shortcuts.Sheet commands={@commands}/>
     <button class="primary" type="button" on.click={on.close()}>"Close"</button>

@@ -21,6 +21,14 @@ test "the handbook says which countdowns can be relied on" {
   )
 }
 
+test "the handbook says how long a winning painting lasts" {
+  tab = open_room()
+  tab.click("Handbook")
+  expect tab.texts(css(".handbook li")).has(
+    "Your winning painting stays on offer on the chalkboard until you win again, or the page is reloaded or closed. Keep it before then."
+  )
+}
+
 test "P pauses once however long it's held, and R starts over" {
   tab = open_room()
   tab.click("Launch")

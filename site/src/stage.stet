@@ -2,6 +2,7 @@
 import browser
 import ./game
 import ./hand
+import ./keepsake { Painting }
 import ./paint/shapes { Pen }
 import ./paint/sheet
 import ./rules/bead { page_radius }
@@ -34,6 +35,7 @@ task animate {
   painting = document.element("canvas#painting").get_context("2d") else return
   wipe(pen)
   var scene = Scene(painting, game.flight, @plan)
+  on_show = painting_on_show()
 
   // Starting half a tick in keeps a 60 Hz screen's jitter from giving some frames two ticks.
   var unspent_seconds = tick_seconds / 2.0
@@ -50,12 +52,12 @@ task animate {
     last_frame = now
     while unspent_seconds >= tick_seconds {
       unspent_seconds -= tick_seconds
-      tick(edit scene)
+      tick(edit scene, on_show)
     }
   }
 }
 
-fn tick(edit scene: Scene) {
+fn tick(edit scene: Scene, on_show: Painting) {
   if game.pilot == :player and game.phase is :flying | :paused { hand.follow_keys(@plan) }
   before = copy game.flight.sky
   if game.tick() {
@@ -65,6 +67,9 @@ fn tick(edit scene: Scene) {
     // A briefing is silent, and a whole flock that strays at once is a single note.
     if game.phase == :flying and happenings.first() is some(item) { sound.announce(item) }
     if game.phase == :landed { sound.conclude(game.flight.outcome()) }
+
+    // The scene has just finished the sheet, and paints nothing more on it.
+    if game.is_players_win() { keepsake.set_aside(on_show) }
   }
 
   scene.tick(game.flight, @plan)
@@ -83,10 +88,8 @@ fn wipe(pen: Pen) {
   pen.line_join = :round
 }
 
-pub fn download_painting() {
-  name = "{game.mission.title}.png"
-  picture = (await document.element("canvas#painting").blob("image/png")) else return
-  Files.download(File([picture], name, type: "image/png"))
+pub fn painting_on_show() -> Painting {
+  Painting { mission: game.mission, canvas: document.element("canvas#painting") }
 }
 
 fn place_of(event: PointerEvent) -> Vector {
