@@ -154,3 +154,65 @@ test "however she leaves a won sheet, and whatever she presses next, its paintin
 
   expect times_taken >= 2
 }
+
+// The offer is whole, on the screen, on the chalkboard, and clear of everything else.
+fn expect_offer_to_fit(tab: BrowserTab, width: F64, height: F64) {
+  wait(250ms)
+  (box, board) = (tab.bounding_box(css(offer)), tab.bounding_box(css(".notice-board")))
+  expect 0.0 <= board.x <= box.x and box.x + box.width <= board.x + board.width <= width
+  expect 0.0 <= board.y <= box.y and box.y + box.height <= board.y + board.height <= height
+  expect not tab.overflows_horizontally(css(offer)) and not tab.overflows_horizontally(css("html"))
+  others = css("#stage, .score, [role=status], button:not(.keepsake), .missions svg")
+  expect not tab.bounding_boxes(others).any(other => other.overlaps(box))
+  expect tab.bounding_box(css("main")).height <= height
+}
+
+// Presses Tab until the target has the focus.
+fn tab_to(tab: BrowserTab, target: Str) {
+  for _ in 0..20 {
+    if not tab.is_focused(target) { tab.press("tab") }
+  }
+
+  expect tab.is_focused(target)
+}
+
+fn taken_by_keys(tab: BrowserTab, target: Str, key: Str) -> TestFile {
+  tab_to(tab, target)
+  downloaded(tab, () => tab.press(key))
+}
+
+test "on a phone the offer fits and covers nothing, and a finger or the keys alone can take it" {
+  set_time_limit(480s)
+  tab = open_room()
+  tab.resize(390, 800)
+  wait(500ms)
+  win(tab, :earth)
+  wait(9s)
+  painting = taken_by_keys(tab, "Keep the painting", "enter")
+  tab_to(tab, "Next mission")
+  tab.press("enter")
+  expect_offer_to_fit(tab, 390.0, 800.0)
+  taken = [
+    taken_by_keys(tab, css(offer), "enter"),
+    taken_by_keys(tab, css(offer), "space"),
+    downloaded(tab, () => tab.tap(css(offer))),
+  ]
+
+  expect taken.count(file => file == painting) == 3 and tab.is_visible("Launch")
+
+  // This briefing is the longest, since it has a best time.
+  tab.click("Mission 1: The Stragglers, brought home")
+  expect_offer_to_fit(tab, 390.0, 800.0)
+
+  // A pause moves neither the room nor the buttons from under her finger.
+  tab.click("Launch")
+  (room, button) = (tab.bounding_box(css("#stage")), tab.bounding_box("Pause"))
+  tab.click("Pause")
+  expect_offer_to_fit(tab, 390.0, 800.0)
+  expect tab.bounding_box(css("#stage")) == room and tab.bounding_box("Carry on").y == button.y
+
+  watch(tab, "Carry on", lost)
+  expect_offer_to_fit(tab, 390.0, 800.0)
+  both = [taken_by_keys(tab, "Keep the painting", "enter"), taken_by_keys(tab, css(offer), "enter")]
+  expect both.map(file => file == painting) == [false, true]
+}
