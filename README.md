@@ -10,12 +10,6 @@ The simulated players take minutes. `stet test --optimized site/src/rules` runs 
 
 It's written in Stet, whose pages are experimental. It has only been tried in Chromium.
 
-## Questions for the owner
-
-SPEC.md doesn't settle these.
-- **Should a bead that starts again have wet ink?** Now it doesn't, so it sticks at once if its mark is beside a bead that keeps pace. Wetting it would make straying cost more.
-- **Should a slip that falls on a sharpening woman go to someone else?** Now it's skipped.
-
 ## Playing
 
 Hold the mouse button or a finger to press the brush down, and the beads near it shy away. The arrow keys and Space work too. P pauses, R starts over and ? opens the handbook.
@@ -33,7 +27,8 @@ A straggler that you chase climbs, slows and falls further behind, so press just
 - The proofs cover the ways to change a flight that there are now. A new method that changed one would need its own claims.
 
 **Little rounding slips keep scattering the flock.**
-- Proved: a slip is due at every beat of the mission's own interval, until it's won or its time is up. Who slips, and by how much, is drawn without a look at the sky, and its size is from 4.5 to 7, where a bead's speed is about 115. It changes one bead's velocity, never its place, and wets its ink for seven seconds. If that woman is sharpening, nothing happens.
+- Proved: a slip is due at every beat of the mission's own interval, until it's won or its time is up. Who slips, and by how much, is drawn without a look at the sky, and its size is from 4.5 to 7, where a bead's speed is about 115. It changes one bead's velocity, never its place, and wets its ink for seven seconds.
+- Proved: a slip that falls on a sharpening woman is skipped, and goes to nobody else.
 - Only tested: that a slip keeps its size when it's given a direction, since the prover can't follow a sine. That anyone may slip, too fast or too slow.
 
 **Dry beads that travel together and touch, stick.**
@@ -44,11 +39,13 @@ A straggler that you chase climbs, slows and falls further behind, so press just
 **When the pencil says that a stray joins within five seconds, and nothing disturbs it, it joins.**
 - It's at most two seconds late, unless the brush, a slip or another stray disturbs either group first. The pencil rehearses each such meeting, bead by bead, and doesn't promise one that fails there. It rehearses on copies, so a forecast never moves a bead or makes it stick.
 - A longer countdown is an estimate, which takes each group for a disc. It may change, or be withdrawn. So may a red ring, which errs on the safe side: about one in five is a false alarm.
+- It only rehearses a meeting that the estimate puts before splashdown, so a stray can also join unannounced.
 - The pencil foretells nothing after splashdown, and a warning names the danger that the dashed line runs into.
 - This is only tested, in flights of every mission and with strays that just graze the flock, the page's edge or the planet.
 
 **Each bead belongs to one woman, who starts again if it strays.**
 - Proved: there's always one bead for each of the sixty. A step that would take it off the page or into the planet sets her sharpening for three seconds, and she then starts from her own fixed mark.
+- Proved: starting again doesn't wet her bead, so it may stick at once. Straying already costs her three seconds and her place.
 - Only tested: that her mark is on a safe orbit, that her pigment is hers alone, that the page draws her bead in it, and that she's shown with a sharpener while it has strayed.
 
 **Every mission can be brought home in time.**
