@@ -1,6 +1,6 @@
 # Until All the Answers Agree
 
-A game on a 2D canvas. Sixty women are working out where one capsule will be, and each answer is a bead of paint that circles a watercolor planet. You are the checker. Herd enough of the beads into one flock before splashdown, and keep your orbits as a painting. There are six missions.
+A game on a 2D canvas. Sixty women are working out where one capsule will be, and each answer is a bead of paint that circles a watercolor planet. You are the checker. Herd enough of the beads into one flock before splashdown, and keep your orbits as a painting. There are six missions, and a launch for every day of the year.
 
     stet run --watch    # serves the page
     stet test           # needs Node 22.15 or later, and Chromium
@@ -14,9 +14,17 @@ It's written in Stet, whose pages are experimental. It has only been tried in Ch
 
 Hold the mouse button or a finger to press the brush down, and the beads near it shy away. The arrow keys and Space work too. P pauses, R starts over and ? opens the handbook.
 
-A straggler that you chase climbs, slows and falls further behind, so press just in front of it. A pencil note beside the nearest beads says how they're doing, and a green ring means that they'll join the flock before splashdown if you leave them be. A red ring warns that they may be lost. A countdown of five seconds or less is a promise, and a longer one is an estimate. **Show me** has the supervisor fly the mission. Point at a woman, with the pointer or the arrow keys, to find her bead.
+A straggler that you chase climbs, slows and falls further behind, so press just in front of it. The flock has a heavy double ring. A pencil note beside the nearest beads says how they're doing, and a green ring means that they'll join the flock before splashdown if you leave them be. A red ring warns that they may be lost. A countdown of five seconds or less is a promise, and has a solid ring. A longer one is an estimate, which has a dashed ring and says "about". **Show me** has the supervisor fly the mission. Point at a woman, with the pointer or the arrow keys, to find her bead.
 
 **Keep the painting** saves the sheet that's on show after a flight. Starting over or changing mission wipes that sheet without asking, but **Keep your winning painting** still saves the one from your latest win, until the page is reloaded or closed.
+
+### The calendar
+
+**Calendar** has 366 launches, all open, and stars the days that you've brought home. A launch is a mission in all else, and has its own best time. The arrow keys move among the days, Page Up and Page Down turn the month, and Enter opens a briefing. A launch belongs to no year, so the calendar has no weekdays, and always has 29 February. Today is the device's own date.
+
+After you win a day, **Another launch** opens the nearest earlier one without a star, and after mission 6, **Today's launch** opens today's. The page opens at the first mission that isn't home, or at today's launch once all six are.
+
+While a launch is on show, the address ends like `?day=01-08`, and anyone who opens that gets the same launch. A reload keeps to that day, even after midnight. Any other value is dropped from the address, and the chalkboard says that there's no such launch until you launch or choose something. Choosing a launch adds no step for Back to undo.
 
 ## The rules that it keeps
 
@@ -54,6 +62,14 @@ A straggler that you chase climbs, slows and falls further behind, so press just
 **In the first mission, heading off the stragglers nearly always wins, and chasing them usually loses.**
 - Its goal of 53 takes the flock and all four knots of stragglers. Chasing doesn't always lose, since a straggler that falls a whole lap behind meets the flock again.
 - This is only tested, with two simulated players who read the notes that the page shows. One does as they say, and the other does the opposite. As the page deals it, at 61 paces from one to seven seconds between strokes, the first wins 60 times and the chaser 4. In 200 deals with other slips and scatterings, they win 197 and 46. The tests allow the chaser a third, and ask nine in ten of the other.
+
+**Every day's launch can be brought home in time, with no secret help, and none comes home by itself.**
+
+**On the calendar too, following the notes usually wins, and doing the opposite usually loses.**
+
+**A day gives everyone the same launch, however they reach it.**
+
+**Your win counts for the day or mission that you flew, and no other.**
 
 **A mission is won by gathering enough before splashdown.**
 - Proved: each flying bead is in exactly one flock, one that has strayed is in none, and the score is the size of the largest. A mission is won exactly when a flock is as large as its goal, it's lost only when its time is up, and nothing in the flight changes after either.
