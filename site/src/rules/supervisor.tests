@@ -28,3 +28,19 @@ test "every mission can still be brought home after twenty seconds of just watch
 test "that doesn't depend on where the beads began or on who slipped" {
   expect flown(each(Mission.all), shuffle: each(1..=4)).outcome() == :home
 }
+
+// The tick at which a flight ended, and exactly where its flock was. The least change to a start or
+// a slip would move that.
+fn ending(flight: Flight) -> (Int, F64) { (flight.tick, flight.sky.flocks[0].motion.position.x) }
+
+test "the six missions fly exactly as they did before there was a calendar" {
+  set_time_limit(120s)
+  expect Mission.all.map(mission => ending(flown(mission))) == [
+    (1771, 214.15519127763912),
+    (1938, -176.921516924275),
+    (2756, -2.381345287387929),
+    (2918, -152.84243776727678),
+    (2979, -75.16762320391423),
+    (4543, -189.22652260277286),
+  ]
+}
