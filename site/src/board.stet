@@ -21,29 +21,29 @@ pub view Score() {
 
   <section class="score" aria-label="Score">
     <hgroup>
-      <p>"Mission {game.mission.number()}, around {stories.world(game.mission)}"</p>
-      <h2>{game.mission.title}</h2>
+      <p>"Mission {game.mission.number()}, around {game.orders.planet.title}"</p>
+      <h2>{game.orders.title}</h2>
     </hgroup>
     <dl>
       <div>
         if @is_briefing {
           <dt>"Gather"</dt>
-          <dd>"{game.mission.goal} " <small>"of {headcount}"</small></dd>
+          <dd>"{game.orders.goal} " <small>"of {headcount}"</small></dd>
         } else {
           <dt>"Agreed"</dt>
-          <dd>"{@agreed} " <small>"need {game.mission.goal}"</small></dd>
+          <dd>"{@agreed} " <small>"need {game.orders.goal}"</small></dd>
         }
       </div>
       <div>
         <dt>"Splashdown in"</dt>
         <dd class.urgent={game.phase == :flying and @seconds_left <= last_seconds}>
-          {clock_time(if @is_briefing { game.mission.seconds } else { @seconds_left })}
+          {clock_time(if @is_briefing { game.orders.seconds } else { @seconds_left })}
         </dd>
       </div>
     </dl>
     <progress
       aria-label="Answers that agree"
-      max={game.mission.goal}
+      max={game.orders.goal}
       value={if @is_briefing { 0 } else { @agreed }}
     ></progress>
   </section>
@@ -95,7 +95,7 @@ view Verdict() {
     <Best/>
   } else {
     <h3>"Too late. The capsule is waved off."</h3>
-    <p>"The largest flock had {@agreed}, and it needed {game.mission.goal}."</p>
+    <p>"The largest flock had {@agreed}, and it needed {game.orders.goal}."</p>
   }
 }
 
@@ -132,7 +132,7 @@ view Keepsake() {
 
   <button class="keepsake" on.click={await painting.download()}>
     <Icon name={icons.award}/>
-    <span>"Keep your winning painting " <i>{painting.mission.title}</i></span>
+    <span>"Keep your winning painting " <i>{painting.title}</i></span>
   </button>
 }
 

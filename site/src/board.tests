@@ -3,6 +3,7 @@ import test_tabs { BrowserTab, css, wait }
 import ./player { color_at, fly_along, launch, notice, open_room, point_at, score, win }
 import ./rules/brush { Brush }
 import ./rules/flight { Flight }
+import ./rules/mission { Mission }
 import ./rules/notes { fresh_notes }
 import ./rules/supervisor { Supervisor }
 import ./rules/vector { Vector, polar }
@@ -30,7 +31,7 @@ fn painted_sides(tab: BrowserTab) -> Int {
 
 test "the supervisor brings the first mission home, just as she does without a page" {
   set_time_limit(240s)
-  var flight = Flight(:earth), supervisor = Supervisor()
+  var flight = Flight(Mission.earth.orders()), supervisor = Supervisor()
   while flight.outcome() == :in_flight {
     supervisor.guide(flight)
     flight.advance(supervisor.brush)

@@ -17,7 +17,7 @@ pub type Pilot = player | supervisor
 live saved = storage.slot("logbook", Logbook {})
 pub live records = @saved.value
 
-pub var flight = Flight(@records.first_unflown())
+pub var flight = Flight(@records.first_unflown().orders())
 pub var phase = Phase.briefing
 pub var pilot = Pilot.player
 
@@ -30,12 +30,13 @@ pub var remarks = List<Note>()
 var supervisor = Supervisor()
 var rehearsal = Rehearsal()
 
-pub live mission = @flight.mission
+pub live orders = @flight.orders
+pub live mission = @flight.orders.mission
 pub live is_playing = @phase == :flying and @pilot == :player
 pub live brush = if @pilot == :supervisor { @supervisor.brush } else { hand.brush }
 
 pub fn brief(next: Mission) {
-  @flight = Flight(next)
+  @flight = Flight(next.orders())
   @remarks = []
   @sheet_number += 1
   @phase = :briefing
@@ -43,7 +44,7 @@ pub fn brief(next: Mission) {
 }
 
 pub fn launch(who: Pilot) {
-  brief(@flight.mission)
+  brief(@flight.orders.mission)
   @supervisor = Supervisor()
   @pilot = who
   @phase = :flying
@@ -65,7 +66,7 @@ pub fn tick() -> Bool {
   match @phase {
     :paused | :landed => return false
     :briefing if @flight.outcome() != :in_flight => {
-      brief(@flight.mission)
+      brief(@flight.orders.mission)
       return false
     }
     :briefing => fly(Brush {})
@@ -102,7 +103,7 @@ pub fn is_players_win() -> Bool {
 }
 
 fn record_win() {
-  (flown, spare) = (@flight.mission, u16(@flight.seconds_left()))
+  (flown, spare) = (@flight.orders.mission, u16(@flight.seconds_left()))
   @saved.change(it => it.record(flown, spare))
 }
 

@@ -1,8 +1,7 @@
 // The painting from the player's latest win, which outlasts its sheet until the page is reloaded.
 import browser
-import ./rules/mission { Mission }
 
-pub data Painting { mission: Mission, canvas: HTMLCanvasElement }
+pub data Painting { title: Text, canvas: HTMLCanvasElement }
 
 pub var latest_win: Painting? = none
 
@@ -15,10 +14,10 @@ pub fn set_aside(sheet: Painting) {
   // This keeps it off the GPU, where a phone may drop it while the page is in the background.
   pen = canvas.get_context("2d", will_read_frequently: true) else panic("can't copy the painting")
   pen.draw_image(sheet.canvas, 0, 0)
-  @latest_win = Painting { mission: sheet.mission, canvas }
+  @latest_win = Painting { title: sheet.title, canvas }
 }
 
 pub fn Painting.download(self) {
   picture = (await @canvas.blob("image/png")) else return
-  Files.download(File([picture], "{@mission.title}.png", type: "image/png"))
+  Files.download(File([picture], "{@title}.png", type: "image/png"))
 }

@@ -46,7 +46,7 @@ pub fn is_brush_down_at(tab: BrowserTab, tip: Vector) -> Bool {
 // Launches the first mission, and returns a copy of the page's flight.
 pub fn launch(tab: BrowserTab) -> Flight {
   tab.click("Launch")
-  Flight(:earth)
+  Flight(Mission.earth.orders())
 }
 
 // Lets some frames pass, and keeps the copy in step.
@@ -71,7 +71,7 @@ fn follow_the_pencil(tab: BrowserTab, edit flight: Flight) {
 // Launches the mission whose briefing is on show, and brings it home by hand.
 pub fn win(tab: BrowserTab, mission: Mission) {
   tab.click("Launch")
-  var flight = Flight(mission)
+  var flight = Flight(mission.orders())
   fly_along(edit flight, 12, Brush {})
   while tab.is_visible("Pause") { follow_the_pencil(tab, edit flight) }
   expect notice(tab)[0] == "Splashdown! It's home."

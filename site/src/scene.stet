@@ -35,7 +35,7 @@ pub type Scene {
 }
 
 pub fn Scene.new(painting: Pen, flight: Flight, plan: Plan) -> Scene {
-  sheet.lay_fresh(painting, flight.mission)
+  sheet.lay_fresh(painting, flight.orders)
   Scene { painting, washes: Washes(), room: Room(plan), chatter: Chatter() }
 }
 
@@ -76,7 +76,7 @@ fn Scene.finish(edit self, flight: Flight) {
 
   sheet.inscribe(
     @painting,
-    "{flight.mission.title}, in which {flight.agreed()} of {headcount} agreed",
+    "{flight.orders.title}, in which {flight.agreed()} of {headcount} agreed",
   )
   if flight.outcome() == :home {
     @party =

@@ -89,7 +89,7 @@ fn wipe(pen: Pen) {
 }
 
 pub fn painting_on_show() -> Painting {
-  Painting { mission: game.mission, canvas: document.element("canvas#painting") }
+  Painting { title: game.orders.title, canvas: document.element("canvas#painting") }
 }
 
 fn place_of(event: PointerEvent) -> Vector {

@@ -1,15 +1,6 @@
 // What the chalkboard says about each mission.
 import ./rules/mission { Mission }
 
-pub table world(mission: Mission) -> Str {
-  :earth   => "Earth"
-  :moon    => "the Moon"
-  :mars    => "Mars"
-  :venus   => "Venus"
-  :jupiter => "Jupiter"
-  :neptune => "Neptune"
-}
-
 pub table story(mission: Mission) -> Str {
   :earth   => "Sixty women are working out where one capsule will be. Each bead is an answer, and you are the checker."
   :moon    => "Everyone wants to be first to the Moon, and most of the room has run ahead of the capsule."

@@ -1,7 +1,7 @@
-// The watercolor of each mission's planet.
+// The watercolor of each planet.
 import browser
 import random { Rng }
-import ../rules/mission { Mission }
+import ../rules/orders { Planet }
 import ../rules/vector { Vector, polar }
 import ./shapes { Pen, faded, paper, polygon, stroke, xy }
 import ./watercolor { anywhere_within, blob, bloom, glaze, grain }
@@ -14,7 +14,7 @@ fn palette(ground: Str, marks: Str, accent: Str, shadow: Str, markings: Markings
   Palette { ground, marks, accent, shadow, markings }
 }
 
-table palette_of(mission: Mission) -> Palette {
+table palette_of(planet: Planet) -> Palette {
   :earth   => palette("#3d9fd6", "#6cae4e", "#e3c05a", "#1f3f8f", :continents)
   :moon    => palette("#c5c2c9", "#8d8ca3", "#e6d6b5", "#4b4a72", :craters)
   :mars    => palette("#ea8a4d", "#ad4630", "#f4c183", "#6d2a45", :continents)
@@ -24,10 +24,10 @@ table palette_of(mission: Mission) -> Palette {
 }
 
 // It's painted at a radius of 100, and scaled to fit.
-pub fn paint(pen: Pen, edit rng: Rng, mission: Mission) {
-  colors = palette_of(mission)
+pub fn paint(pen: Pen, edit rng: Rng, planet: Planet) {
+  colors = palette_of(planet)
   pen.save()
-  pen.scale(mission.planet_radius / 100.0, mission.planet_radius / 100.0)
+  pen.scale(planet.radius / 100.0, planet.radius / 100.0)
   bloom(pen, edit rng, blob(edit rng, Vector {}, 111.0, 0.06, corners: 18), colors.ground, 6)
 
   edge = blob(edit rng, Vector {}, 100.0, 0.012, corners: 90)
@@ -41,7 +41,7 @@ pub fn paint(pen: Pen, edit rng: Rng, mission: Mission) {
     :bands => bands(pen, edit rng, colors)
   }
 
-  if mission == :earth { clouds(pen, edit rng) }
+  if planet == :earth { clouds(pen, edit rng) }
   shade(pen, edit rng, colors.shadow)
   shapes.outline(pen, edge + [edge[0]])
   faded(pen, 0.4, () => stroke(pen, colors.shadow, 2.5))

@@ -3,7 +3,7 @@ import browser
 import math { tau }
 import random { Rng }
 import ../rules/bead { fresh_start, page_radius }
-import ../rules/mission { Mission }
+import ../rules/orders { Orders }
 import ../rules/roster { headcount, profile }
 import ../rules/vector { Vector, polar }
 import ./label
@@ -15,8 +15,8 @@ import ./watercolor { anywhere_within, blob, bloom, glaze, grain }
 pub const pixels = 1700
 pub const width = 2.0 * page_radius + 10.0
 
-pub fn lay_fresh(pen: Pen, mission: Mission) {
-  var rng = random.stream(7, Int(mission))
+pub fn lay_fresh(pen: Pen, orders: Orders) {
+  var rng = random.stream(7, orders.stream)
 
   // Setting its size wipes the canvas.
   pen.canvas.width = pixels
@@ -36,7 +36,7 @@ pub fn lay_fresh(pen: Pen, mission: Mission) {
   }
 
   paint_swatches(pen, edit rng)
-  planet.paint(pen, edit rng, mission)
+  planet.paint(pen, edit rng, orders.planet)
 }
 
 // The night is kept to the rim, which leaves clean paper for the orbits.

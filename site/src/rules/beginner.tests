@@ -35,7 +35,7 @@ fn hold_brush(edit flight: Flight, woman: Woman, lead: F64) {
 // With a `sense` of -1, the player trusts instinct, and does the opposite of what the notes say.
 // She rests for `rest_ticks` before each stroke.
 fn played(mission: Mission, sense: F64, shuffle: Int = 0, rest_ticks: Int = 240) -> Flight {
-  var flight = Flight(mission, shuffle: shuffle)
+  var flight = Flight(mission.orders(), shuffle: shuffle)
   while flight.outcome() == :in_flight {
     for _ in 0..rest_ticks { flight.advance(Brush {}) }
     stray = copy notes_shown(flight).first_where(note => advised_lead(note) is not none)

@@ -1,29 +1,29 @@
 // One try at a mission, from launch to splashdown.
 import random { Rng }
 import ./brush { Brush }
-import ./mission { Mission }
 import ./orbit { ticks_per_second }
+import ./orders { Orders }
 import ./sky { Sky }
 import ./slip { Slip, draw_slip }
 
 pub type Outcome = in_flight | home | too_late
 
 pub type Flight {
-  pub readonly mission: Mission,
+  pub readonly orders: Orders,
   pub readonly sky: Sky,
   pub readonly tick: Size,
   rng: Rng,
 }
-  claim @tick <= @mission.seconds * 60
+  claim @tick <= @orders.seconds * 60
 
 // The page never passes a `shuffle`. Tests do, to try a mission with other slips and scatterings.
-pub fn Flight.new(mission: Mission, shuffle: Int = 0) -> Flight {
-  claim result.mission == mission and result.tick == 0
-  claim identical(result.sky.planet_radius, mission.planet_radius)
+pub fn Flight.new(orders: Orders, shuffle: Int = 0) -> Flight {
+  claim identical(result.orders, orders) and result.tick == 0
+  claim identical(result.sky.planet_radius, orders.planet.radius)
 
-  var rng = random.stream(1962 + shuffle, Int(mission))
-  sky = Sky(mission.planet_radius, mission.starts(edit rng))
-  Flight { mission, sky, tick: 0, rng }
+  var rng = random.stream(1962 + shuffle, orders.stream)
+  sky = Sky(orders.planet.radius, orders.starts(edit rng))
+  Flight { orders, sky, tick: 0, rng }
 }
 
 // How many beads are in the largest flock.
@@ -34,24 +34,24 @@ pub fn Flight.agreed(self) -> Int {
   @sky.flocks.first()?.members.size else 0
 }
 
-pub fn Flight.ticks_left(self) -> Int { @mission.seconds * ticks_per_second - @tick }
+pub fn Flight.ticks_left(self) -> Int { @orders.seconds * ticks_per_second - @tick }
 pub fn Flight.seconds_left(self) -> Int { @ticks_left().ceil_div(ticks_per_second) }
 
 pub fn Flight.outcome(self) -> Outcome {
-  claim (result == :home) == any flock in @sky.flocks { flock.members.size >= @mission.goal }
+  claim (result == :home) == any flock in @sky.flocks { flock.members.size >= @orders.goal }
 
   // No win is padded with a bead that has strayed, or with the same bead twice.
   claim if result == :home {
     winners = @sky.flocks[0].members
-    winners.size >= @mission.goal and every woman in winners {
+    winners.size >= @orders.goal and every woman in winners {
       @sky.beads[woman] is :flying(_) and winners.count_of(woman) == 1
     }
   }
 
-  claim if result == :in_flight { @tick < @mission.seconds * 60 }
-  claim if result == :too_late { @tick == @mission.seconds * 60 }
+  claim if result == :in_flight { @tick < @orders.seconds * 60 }
+  claim if result == :too_late { @tick == @orders.seconds * 60 }
 
-  if @agreed() >= @mission.goal { return :home }
+  if @agreed() >= @orders.goal { return :home }
   if @ticks_left() == 0 { :too_late } else { :in_flight }
 }
 
@@ -59,7 +59,7 @@ pub fn Flight.advance(edit self, brush: Brush) {
   spec before = old self
 
   claim if before.outcome() == :in_flight {
-    @tick == before.tick + 1 and @mission == before.mission
+    @tick == before.tick + 1 and identical(@orders, before.orders)
   } else {
     identical(self, before)
   }
@@ -69,7 +69,7 @@ pub fn Flight.advance(edit self, brush: Brush) {
   claim if before.outcome() == :in_flight {
     stepped = after_step(before.sky, brush)
     (slip, rest) = next_slip(before.rng)
-    if is_slip_owed(@mission, @tick, stepped) {
+    if is_slip_owed(@orders, @tick, stepped) {
       identical(@sky, after_slip(stepped, slip)) and identical(@rng, rest)
     } else {
       identical(@sky, stepped) and identical(@rng, before.rng)
@@ -81,7 +81,7 @@ pub fn Flight.advance(edit self, brush: Brush) {
   @sky.advance(brush)
 
   // A slip never takes away a win that has just been earned.
-  is_slip_due = @tick % (@mission.slip_seconds * ticks_per_second) == 0
+  is_slip_due = @tick % (@orders.slip_seconds * ticks_per_second) == 0
   if not is_slip_due or @outcome() != :in_flight { return }
   slip = draw_slip(edit @rng)
   motion = @sky.motion_of(slip.woman) else return
@@ -89,10 +89,10 @@ pub fn Flight.advance(edit self, brush: Brush) {
 }
 
 // Slips keep their beat until the mission is won or its time is up.
-spec fn is_slip_owed(mission: Mission, tick: Int, sky: Sky) -> Bool {
-  tick % (mission.slip_seconds * 60) == 0
-    and tick < mission.seconds * 60
-    and every flock in sky.flocks { flock.members.size < mission.goal }
+spec fn is_slip_owed(orders: Orders, tick: Int, sky: Sky) -> Bool {
+  tick % (orders.slip_seconds * 60) == 0
+    and tick < orders.seconds * 60
+    and every flock in sky.flocks { flock.members.size < orders.goal }
 }
 
 // A claim can't call what edits a value, so it calls these three, which work on copies. The code

@@ -1,3 +1,4 @@
+import ./mission { Mission }
 import ./notes { fresh_notes }
 import ./orbit { Motion, tick_seconds }
 import ./roster { Woman, headcount }
@@ -6,7 +7,7 @@ import ./supervisor { Supervisor }
 import ./vector { Vector, polar }
 
 fn left_alone(mission: Mission, seconds: Int) -> Flight {
-  var flight = Flight(mission)
+  var flight = Flight(mission.orders())
   for _ in 0..seconds * ticks_per_second { flight.advance(Brush {}) }
   flight
 }
@@ -18,7 +19,7 @@ test "no mission comes home by itself" {
 }
 
 test "no bead strays in a mission's first lap, if it's left alone" {
-  var flight = Flight(each(Mission.all))
+  var flight = Flight(each(Mission.all).orders())
   for _ in 0..14 * ticks_per_second {
     flight.advance(Brush {})
     expect flight.sky.beads.all(bead => bead is :flying(_))
@@ -44,7 +45,7 @@ test "small slips keep their beat to the end of every mission" {
     (Mission.neptune, 30, 4),
   )
 
-  var flight = Flight(mission), slip_ticks = List<Int>()
+  var flight = Flight(mission.orders()), slip_ticks = List<Int>()
   while flight.outcome() == :in_flight {
     var plain = copy flight.sky
     plain.advance(Brush {})
@@ -71,14 +72,14 @@ test "the countdown shows a second until all of it has gone" {
 
 test "apart from its slips, a flight does nothing to the sky but pass it the brush" {
   set_time_limit(120s)
-  var flight = Flight(each(Mission.all))
+  var flight = Flight(each(Mission.all).orders())
   while flight.outcome() == :in_flight {
     brush = Brush { tip: polar(F64(flight.tick / 200), 280.0), is_down: flight.tick % 200 < 40 }
     var plain = copy flight.sky
     plain.advance(brush)
     flight.advance(brush)
     changed = List.filled_by(headcount, woman => plain.beads[woman] != flight.sky.beads[woman])
-    is_slip_due = flight.tick % (flight.mission.slip_seconds * 60) == 0
+    is_slip_due = flight.tick % (flight.orders.slip_seconds * 60) == 0
     expect changed.count(it => it) <= (if is_slip_due { 1 } else { 0 })
   }
 }
@@ -101,7 +102,7 @@ fn unexplained(members: [Woman], before: Sky, after: Sky, brush: Brush) -> F64? 
 
 test "on the way to every mission's win, only gravity and the brush steer a flock" {
   set_time_limit(120s)
-  var flight = Flight(each(Mission.all)), supervisor = Supervisor()
+  var flight = Flight(each(Mission.all).orders()), supervisor = Supervisor()
   while flight.outcome() == :in_flight {
     before = copy flight.sky
     supervisor.guide(flight)
@@ -133,7 +134,7 @@ fn resumed(mission: Mission, tick: Size, recording: Str) -> Flight {
     }
   })
 
-  Flight { ..Flight(mission), tick, sky: staged(mission.planet_radius, placed) }
+  Flight { ..Flight(mission.orders()), tick, sky: staged(mission.planet.radius, placed) }
 }
 
 // Expects the stray's note to say `words`, and flies on until it joins, which it has to by the

@@ -1,22 +1,31 @@
 // The missions, and where their answers begin. Each one starts the same way every time.
-import random { Rng }
-import ./orbit { Motion, lap_seconds, level_flight, speed_at }
+import ./knot { Knot }
+import ./orders { Orders, Planet }
 
-// `goal` answers have to agree within `seconds`, and someone slips every `slip_seconds`.
-pub table Mission | title: Str               | goal: Int | seconds: Int | slip_seconds: Int | planet_radius: F64 {
-  earth           | "The Stragglers"         | 53        | 80           | 14                | 105.0
-  moon            | "Jumping the Gun"        | 50        | 80           | 12                | 90.0
-  mars            | "Two Schools of Thought" | 50        | 120          | 12                | 100.0
-  venus           | "The Long Ellipse"       | 52        | 100          | 12                | 95.0
-  jupiter         | "Friday Afternoon"       | 50        | 110          | 7                 | 140.0
-  neptune         | "All the Answers"        | 60        | 150          | 30                | 110.0
+pub table Mission | title: Str               | goal: Int | seconds: Int | slip_seconds: Int | planet: Planet {
+  earth           | "The Stragglers"         | 53        | 80           | 14                | :earth
+  moon            | "Jumping the Gun"        | 50        | 80           | 12                | :moon
+  mars            | "Two Schools of Thought" | 50        | 120          | 12                | :mars
+  venus           | "The Long Ellipse"       | 52        | 100          | 12                | :venus
+  jupiter         | "Friday Afternoon"       | 50        | 110          | 7                 | :jupiter
+  neptune         | "All the Answers"        | 60        | 150          | 30                | :neptune
 }
 
 pub fn Mission.number(self) -> Int { Int(self) + 1 }
 pub fn Mission.next(self) -> Mission? { Mission.all.get(Int(self) + 1) }
 
-// Some beads that begin near each other, `lead` laps along an orbit from its lowest point.
-data Knot { count: Int, lead: F64, low: F64, high: F64 }
+pub fn Mission.orders(self) -> Orders {
+  Orders {
+    mission: self,
+    title: @title,
+    planet: @planet,
+    goal: @goal,
+    seconds: @seconds,
+    slip_seconds: @slip_seconds,
+    knots: @knots(),
+    stream: Int(self),
+  }
+}
 
 fn knot(count: Int, lead: F64, low: F64 = 265.0, high: F64 = 265.0) -> Knot {
   Knot { count, lead, low, high }
@@ -57,35 +66,4 @@ fn Mission.knots(self) -> List<Knot> {
       knot(8, 0.9, low: 195.0, high: 195.0),
     ]
   }
-}
-
-pub fn Mission.starts(self, edit rng: Rng) -> List<Motion> {
-  var starts = List<Motion>()
-  for group in @knots() {
-    for _ in 0..group.count { starts.push(group.scattered(edit rng)) }
-  }
-
-  starts
-}
-
-// The beads of a knot all take the same time over a lap, so they swarm about without drifting off.
-fn Knot.scattered(self, edit rng: Rng) -> Motion {
-  guide = @along(@lead + (rng.float() - 0.5) * 0.016 * F64(@count).sqrt())
-  height = guide.position.length() + (rng.float() - 0.5) * 34.0
-  Motion {
-    position: guide.position.with_length(height),
-    velocity: guide.velocity.with_length(speed_at(height, @size())),
-  }
-}
-
-fn Knot.size(self) -> F64 { (@low + @high) / 2.0 }
-
-fn Knot.along(self, laps: F64) -> Motion {
-  steps = 400
-  var motion = level_flight(0.0, @low, @size())
-  for _ in 0..steps {
-    motion = motion.fallen(laps * lap_seconds(@size()) / F64(steps))
-  }
-
-  motion
 }

@@ -13,7 +13,7 @@ pub fn fresh_notes(sky: Sky, ticks_left: Int = no_clock) -> List<Note> {
 }
 
 fn after_knots_form(mission: Mission) -> Sky {
-  var flight = Flight(mission)
+  var flight = Flight(mission.orders())
   for _ in 0..420 { flight.advance(Brush {}) }
   flight.sky
 }
@@ -100,12 +100,12 @@ test "a warning names the danger where its dashed line ends, and has the target 
   var rng = random.new(seed), warnings = 0
   for _ in 0..20 {
     placed =
-      skimming(edit rng, 0, mission.planet_radius) + skimming(edit rng, 1, mission.planet_radius)
-    for note in fresh_notes(staged(mission.planet_radius, placed)) {
+      skimming(edit rng, 0, mission.planet.radius) + skimming(edit rng, 1, mission.planet.radius)
+    for note in fresh_notes(staged(mission.planet.radius, placed)) {
       if note.prospect is not some(:strays(_)) { continue }
       warnings += 1
       height = note.course.path[note.course.path.size - 1].position.length()
-      is_at_edge = 420.0 - height < height - mission.planet_radius
+      is_at_edge = 420.0 - height < height - mission.planet.radius
       expect note.words()
         == (if is_at_edge { "leaving the page! head it off" } else { "falling in! chase it" })
       expect is_marked_in_front(note) == is_at_edge

@@ -40,7 +40,7 @@ fn expect_promises_kept(sky: Sky) -> Int {
 // The supervisor flies, but a meddler has the brush for the first `meddling_ticks` of every five
 // seconds. The promises are tried every so often, and whenever the flock has just grown.
 fn promises_in_flight(mission: Mission, shuffle: Int, meddling_ticks: Int) -> Int {
-  var flight = Flight(mission, shuffle: shuffle), supervisor = Supervisor(), promises = 0
+  var flight = Flight(mission.orders(), shuffle: shuffle), supervisor = Supervisor(), promises = 0
   while flight.outcome() == :in_flight {
     supervisor.guide(flight)
     turn = flight.tick / 300 + shuffle
@@ -145,7 +145,7 @@ test "the pencil foretells nothing after splashdown, and holds back nothing that
   mission = each(Mission.all)
   var too_late = 0
   for shuffle in 0..3 {
-    var flight = Flight(mission, shuffle: shuffle)
+    var flight = Flight(mission.orders(), shuffle: shuffle)
     while flight.outcome() == :in_flight {
       turn = flight.tick / 240
       place = flight.sky.motion_of(turn * 17 % headcount)?.position else Vector {}

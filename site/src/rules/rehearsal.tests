@@ -40,7 +40,7 @@ test "a rehearsal that's kept through brushing, slips and meetings gives the sam
   set_time_limit(120s)
   var rehearsal = Rehearsal()
   for mission in [Mission.earth, :jupiter] {
-    var flight = Flight(mission), supervisor = Supervisor()
+    var flight = Flight(mission.orders()), supervisor = Supervisor()
     while flight.outcome() == :in_flight {
       supervisor.guide(flight)
       flight.advance(supervisor.brush)

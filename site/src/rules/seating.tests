@@ -41,7 +41,7 @@ test "no two desks ever share a spot" (rounds: [[u8; 60]; 2], plan: Plan) {
 
 test "all through a mission, the owners of the largest flock are at one table" {
   var seating = Seating(each(Plan.wide, Plan.tall))
-  var flight = Flight(each(Mission.earth, Mission.neptune)), supervisor = Supervisor()
+  var flight = Flight(each(Mission.earth, Mission.neptune).orders()), supervisor = Supervisor()
   while flight.outcome() == :in_flight {
     for _ in 0..120 {
       supervisor.guide(flight)

@@ -3,7 +3,7 @@ import ./mission { Mission }
 
 // She takes over after `late_by` seconds, and flies to the end.
 fn flown(mission: Mission, shuffle: Int = 0, late_by: Int = 0) -> Flight {
-  var flight = Flight(mission, shuffle: shuffle), supervisor = Supervisor()
+  var flight = Flight(mission.orders(), shuffle: shuffle), supervisor = Supervisor()
   while flight.outcome() == :in_flight {
     tip = supervisor.brush.tip
     if flight.tick >= late_by * 60 { supervisor.guide(flight) }

@@ -1,0 +1,28 @@
+// Where answers begin.
+import random { Rng }
+import ./orbit { Motion, lap_seconds, level_flight, speed_at }
+
+// Some beads that begin near each other, `lead` laps along an orbit from its lowest point.
+pub data Knot { count: Int, lead: F64, low: F64, high: F64 }
+
+// The beads of a knot all take the same time over a lap, so they swarm about without drifting off.
+pub fn Knot.scattered(self, edit rng: Rng) -> Motion {
+  guide = @along(@lead + (rng.float() - 0.5) * 0.016 * F64(@count).sqrt())
+  height = guide.position.length() + (rng.float() - 0.5) * 34.0
+  Motion {
+    position: guide.position.with_length(height),
+    velocity: guide.velocity.with_length(speed_at(height, @size())),
+  }
+}
+
+fn Knot.size(self) -> F64 { (@low + @high) / 2.0 }
+
+fn Knot.along(self, laps: F64) -> Motion {
+  steps = 400
+  var motion = level_flight(0.0, @low, @size())
+  for _ in 0..steps {
+    motion = motion.fallen(laps * lap_seconds(@size()) / F64(steps))
+  }
+
+  motion
+}

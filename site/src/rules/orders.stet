@@ -1,0 +1,36 @@
+// All that settles how a flight starts and what it asks for.
+import random { Rng }
+import ./knot { Knot }
+import ./mission { Mission }
+import ./orbit { Motion }
+
+pub table Planet | title: Str | radius: F64 {
+  earth          | "Earth"    | 105.0
+  moon           | "the Moon" | 90.0
+  mars           | "Mars"     | 100.0
+  venus          | "Venus"    | 95.0
+  jupiter        | "Jupiter"  | 140.0
+  neptune        | "Neptune"  | 110.0
+}
+
+// `goal` answers have to agree within `seconds`, and someone slips every `slip_seconds`. The slips
+// and the scattering of the knots are drawn from the random numbers that `stream` names.
+pub data Orders {
+  mission: Mission,
+  title: Text,
+  planet: Planet,
+  goal: Int,
+  seconds: Size,
+  slip_seconds: Int,
+  knots: List<Knot>,
+  stream: Int,
+}
+
+pub fn Orders.starts(self, edit rng: Rng) -> List<Motion> {
+  var starts = List<Motion>()
+  for group in @knots {
+    for _ in 0..group.count { starts.push(group.scattered(edit rng)) }
+  }
+
+  starts
+}
