@@ -1,0 +1,40 @@
+// How many laps ahead of the flock a knot is, from -0.5 to 0.5.
+pub fn laps_ahead(knot: Knot, flock: Knot) -> F64 {
+  (knot.lead - flock.lead + 0.5).floor_mod(1.0) - 0.5
+}
+
+test "the knots share all sixty, and the flock is plainly the largest" (
+  trouble: Trouble,
+  planet: Planet,
+  seed: u32,
+) {
+  var rng = random.new(seed)
+  knots = trouble.knots(planet, edit rng)
+  expect knots.sum(knot => knot.count) == 60
+  expect knots[1..].all(knot => 5 <= knot.count <= knots[0].count - 5)
+}
+
+test "every knot's orbit is well clear of the planet and the page's edge" (
+  trouble: Trouble,
+  planet: Planet,
+  seed: u32,
+) {
+  var rng = random.new(seed)
+  knots = trouble.knots(planet, edit rng)
+  expect knots.all(knot => planet.radius + 70.0 < knot.low <= knot.high < 360.0)
+}
+
+test "the knots are on the sides that the trouble names, and only those behind are higher" (
+  trouble: Trouble,
+  planet: Planet,
+  seed: u32,
+) {
+  var rng = random.new(seed)
+  knots = trouble.knots(planet, edit rng)
+  behind = knots.filter(knot => laps_ahead(knot, knots[0]) < 0.0)
+  ahead = knots.filter(knot => laps_ahead(knot, knots[0]) > 0.0)
+  expect behind.size >= trouble.behind and behind.is_empty() == (trouble.behind == 0)
+  expect ahead.size >= trouble.ahead and ahead.is_empty() == (trouble.ahead == 0)
+  expect behind.all(knot => knot.low >= knots[0].low)
+    and ahead.all(knot => knot.low <= knots[0].low)
+}
