@@ -21,7 +21,7 @@ pub view Score() {
 
   <section class="score" aria-label="Score">
     <hgroup>
-      <p>"Mission {game.mission.number()}, around {game.orders.planet.title}"</p>
+      <p>"{stories.heading(game.assignment)}, around {game.orders.planet.title}"</p>
       <h2>{game.orders.title}</h2>
     </hgroup>
     <dl>
@@ -67,19 +67,19 @@ pub view Notice() {
 }
 
 view Briefing() {
-  <p>{stories.story(game.mission)}</p>
+  <p>{stories.story(game.assignment)}</p>
   <p>"The beads shy away from your brush. Herd them into one flock before splashdown."</p>
   <Best/>
 }
 
 view Best() {
-  spare = game.records.best(game.mission) else return
+  spare = game.records.best(game.assignment) else return
 
   <p class="best">"Your best is {clock_time(spare)} to spare."</p>
 }
 
 view Advice() {
-  <p class="advice">{stories.advice(game.mission)}</p>
+  <p class="advice">{stories.advice(game.assignment)}</p>
   match game.pilot {
     :player => <p>"Hold to press the brush down. A second is plenty."</p>
     :supervisor => <p>"The supervisor has the brush. Watch where she puts it."</p>
@@ -143,8 +143,8 @@ view AfterLanding() {
     <button class="primary" on.click={game.launch(:player)}>"Try again"</button>
     <ShowMe/>
   } else {
-    if game.mission.next() is some(next) {
-      <button class="primary" on.click={game.brief(next)}>"Next mission"</button>
+    if game.assignment is :mission(won) and won.next() is some(next) {
+      <button class="primary" on.click={game.brief(:mission(next))}>"Next mission"</button>
     }
     <button on.click={game.launch(:player)}>"Fly it again"</button>
   }
@@ -164,11 +164,11 @@ view StartOver() {
 pub view Missions() {
   <nav class="missions" aria-label="Missions">
     for mission in Mission.all {
-      is_home = game.records.best(mission) is not none
+      is_home = game.records.is_home(:mission(mission))
       <button
         aria-label="Mission {mission.number()}: {mission.title}{if is_home { ", brought home" } else { "" }}"
-        aria-current={mission == game.mission}
-        on.click={game.brief(mission)}
+        aria-current={game.assignment == :mission(mission)}
+        on.click={game.brief(:mission(mission))}
       >
         "{mission.number()}"
         if is_home { <Icon name={icons.star}/> }

@@ -1,10 +1,10 @@
-// The mission that's on the page, and who is flying it.
+// The mission or the day's launch that's on the page, and who is flying it.
 import storage
 import ./hand
+import ./rules/assignment { Assignment }
 import ./rules/brush { Brush }
 import ./rules/flight { Flight }
 import ./rules/logbook { Logbook }
-import ./rules/mission { Mission }
 import ./rules/notes { Note, notes_on }
 import ./rules/rehearsal { Rehearsal }
 import ./rules/supervisor { Supervisor }
@@ -31,11 +31,11 @@ var supervisor = Supervisor()
 var rehearsal = Rehearsal()
 
 pub live orders = @flight.orders
-pub live mission = @flight.orders.mission
+pub live assignment = @flight.orders.assignment
 pub live is_playing = @phase == :flying and @pilot == :player
 pub live brush = if @pilot == :supervisor { @supervisor.brush } else { hand.brush }
 
-pub fn brief(next: Mission) {
+pub fn brief(next: Assignment) {
   @flight = Flight(next.orders())
   @remarks = []
   @sheet_number += 1
@@ -44,7 +44,7 @@ pub fn brief(next: Mission) {
 }
 
 pub fn launch(who: Pilot) {
-  brief(@flight.orders.mission)
+  brief(@assignment)
   @supervisor = Supervisor()
   @pilot = who
   @phase = :flying
@@ -66,7 +66,7 @@ pub fn tick() -> Bool {
   match @phase {
     :paused | :landed => return false
     :briefing if @flight.outcome() != :in_flight => {
-      brief(@flight.orders.mission)
+      brief(@assignment)
       return false
     }
     :briefing => fly(Brush {})
@@ -103,7 +103,7 @@ pub fn is_players_win() -> Bool {
 }
 
 fn record_win() {
-  (flown, spare) = (@flight.orders.mission, u16(@flight.seconds_left()))
+  (flown, spare) = (@flight.orders.assignment, u16(@flight.seconds_left()))
   @saved.change(it => it.record(flown, spare))
 }
 

@@ -16,6 +16,9 @@ pub fn Knot.scattered(self, edit rng: Rng) -> Motion {
   }
 }
 
+// Whether it's less than half a lap behind.
+pub fn Knot.is_behind(self, other: Knot) -> Bool { 0.0 < (other.lead - @lead).floor_mod(1.0) < 0.5 }
+
 fn Knot.size(self) -> F64 { (@low + @high) / 2.0 }
 
 fn Knot.along(self, laps: F64) -> Motion {

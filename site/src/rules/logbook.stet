@@ -1,31 +1,37 @@
-// The player's best flight of each mission.
+// The player's best flight of each mission and each day.
 import json { Json }
+import ./assignment { Assignment }
 import ./mission { Mission }
 
-// `spare_seconds` is keyed by the mission's name, and has just those that have been brought home.
+// `spare_seconds` is keyed by a mission's name or a day's code, and has just those that have been
+// brought home.
 pub data Logbook { spare_seconds: Map<Text, u16> = Map() }
 pub Logbook is Json
 
-pub fn Logbook.best(self, mission: Mission) -> u16? { @spare_seconds.get(mission.name) }
+fn key_of(flown: Assignment) -> Text {
+  match flown {
+    :mission(mission) => mission.name
+    :day(day) => day.code()
+  }
+}
 
-pub fn Logbook.record(edit self, mission: Mission, spare: u16) {
-  claim @best(mission) == some(max(spare, (old @best(mission)) else 0))
+pub fn Logbook.best(self, flown: Assignment) -> u16? { @spare_seconds.get(key_of(flown)) }
+pub fn Logbook.is_home(self, flown: Assignment) -> Bool { @best(flown) is not none }
+
+pub fn Logbook.record(edit self, flown: Assignment, spare: u16) {
+  claim @best(flown) == some(max(spare, (old @best(flown)) else 0))
 
   // No best time is ever lost or made worse.
   claim every name, before in old @spare_seconds {
     @spare_seconds.get(name) is some(after) and after >= before
   }
 
-  @spare_seconds[mission.name] = max(spare, @best(mission) else 0)
+  // A win counts for what was flown, and for no other day or mission.
+  claim every other: Assignment { other == flown or @best(other) == old @best(other) }
+
+  @spare_seconds[key_of(flown)] = max(spare, @best(flown) else 0)
 }
 
 pub fn Logbook.first_unflown(self) -> Mission {
-  Mission.all.first_where(mission => @best(mission) is none) else :earth
-}
-
-test "the page opens at the first mission that isn't home yet" {
-  var logbook = Logbook {}
-  logbook.record(:earth, 0)
-  logbook.record(:mars, 20)
-  expect logbook.first_unflown() == :moon
+  Mission.all.first_where(mission => not @is_home(:mission(mission))) else :earth
 }

@@ -16,7 +16,7 @@ pub fn Mission.next(self) -> Mission? { Mission.all.get(Int(self) + 1) }
 
 pub fn Mission.orders(self) -> Orders {
   Orders {
-    mission: self,
+    assignment: :mission(self),
     title: @title,
     planet: @planet,
     goal: @goal,

@@ -1,7 +1,7 @@
 // All that settles how a flight starts and what it asks for.
 import random { Rng }
+import ./assignment { Assignment }
 import ./knot { Knot }
-import ./mission { Mission }
 import ./orbit { Motion }
 
 pub table Planet | title: Str | radius: F64 {
@@ -16,7 +16,7 @@ pub table Planet | title: Str | radius: F64 {
 // `goal` answers have to agree within `seconds`, and someone slips every `slip_seconds`. The slips
 // and the scattering of the knots are drawn from the random numbers that `stream` names.
 pub data Orders {
-  mission: Mission,
+  assignment: Assignment,
   title: Text,
   planet: Planet,
   goal: Int,

@@ -1,8 +1,3 @@
-// How many laps ahead of the flock a knot is, from -0.5 to 0.5.
-pub fn laps_ahead(knot: Knot, flock: Knot) -> F64 {
-  (knot.lead - flock.lead + 0.5).floor_mod(1.0) - 0.5
-}
-
 test "the knots share all sixty, and the flock is plainly the largest" (
   trouble: Trouble,
   planet: Planet,
@@ -31,8 +26,8 @@ test "the knots are on the sides that the trouble names, and only those behind a
 ) {
   var rng = random.new(seed)
   knots = trouble.knots(planet, edit rng)
-  behind = knots.filter(knot => laps_ahead(knot, knots[0]) < 0.0)
-  ahead = knots.filter(knot => laps_ahead(knot, knots[0]) > 0.0)
+  behind = knots.filter(knot => knot.is_behind(knots[0]))
+  ahead = knots.filter(knot => knots[0].is_behind(knot))
   expect behind.size >= trouble.behind and behind.is_empty() == (trouble.behind == 0)
   expect ahead.size >= trouble.ahead and ahead.is_empty() == (trouble.ahead == 0)
   expect behind.all(knot => knot.low >= knots[0].low)

@@ -1,0 +1,41 @@
+import ./day { all_days, day }
+import ./flight { Flight }
+
+pub fn all_launches() -> List<Orders> { all_days.map(launch_of) }
+
+test "every day has sixty beads, and none starts in the planet or off the page" {
+  set_time_limit(120s)
+  for launch in all_launches() {
+    heights = Flight(launch).sky.beads.filter_map(bead => bead.motion()?.position.length())
+    expect heights.size == 60 and heights.all(height => launch.planet.radius < height < 420.0)
+  }
+}
+
+test "goals are from 50 to 60, and clocks from 1:00 to 2:30" {
+  expect all_launches().all(launch => 50 <= launch.goal <= 60 and 60 <= launch.seconds <= 150)
+}
+
+test "the six planets all appear, and never on two days running, in a leap year or another" {
+  planets = all_launches().map(launch => launch.planet)
+  expect Planet.all.all(planet => planets.has(planet))
+  for index in 0..366 { expect planets[index] != planets[(index + 1) % 366] }
+  expect launch_of(day(2, 28)).planet != launch_of(day(3, 1)).planet
+}
+
+pub type Shape = one_circle | different_heights | long_ellipses | other
+
+// Different heights are four beads' widths apart, and a long ellipse rises and falls twice as far.
+pub fn shape_of(launch: Orders) -> Shape {
+  if launch.knots.all(knot => knot.high - knot.low >= 120.0) { return :long_ellipses }
+  if launch.knots.any(knot => knot.high != knot.low) { return :other }
+  heights = launch.knots.map(knot => knot.low).sorted()
+  spread = heights[heights.size - 1] - heights[0]
+  if spread == 0.0 { :one_circle } else if spread >= 60.0 { :different_heights } else { :other }
+}
+
+test "well over forty days each have one circle, different heights and long ellipses" {
+  shapes = all_launches().map(shape_of)
+  expect Shape.all.map(shape => shapes.count(it => it == shape)) == [157, 105, 104, 0]
+}
+
+expect launch_of(day(1, 8)).title == "Launch of 8 January"
