@@ -14,12 +14,12 @@ import ./roster { headcount }
 // leave little time for that.
 pub table Trouble | behind: Int | ahead: Int | nearest: F64 | furthest: F64 | size: F64 | rise: F64
     | swing: F64 | seconds: Int {
-  stragglers     | 4 | 0 | 0.12 | 0.44 | 252.0 | 0.0  | 0.0  | 70
-  staircase      | 4 | 0 | 0.12 | 0.41 | 240.0 | 62.0 | 0.0  | 60
+  stragglers     | 4 | 0 | 0.12 | 0.44 | 260.0 | 0.0  | 0.0  | 65
+  staircase      | 4 | 0 | 0.1  | 0.36 | 240.0 | 62.0 | 0.0  | 65
   strung_ellipse | 4 | 0 | 0.1  | 0.33 | 262.0 | 0.0  | 66.0 | 80
-  leaders        | 0 | 4 | 0.21 | 0.47 | 268.0 | 0.0  | 0.0  | 60
-  high_and_low   | 3 | 2 | 0.13 | 0.31 | 268.0 | 31.0 | 0.0  | 60
-  both_ways      | 3 | 2 | 0.14 | 0.35 | 252.0 | 0.0  | 0.0  | 65
+  leaders        | 0 | 4 | 0.13 | 0.42 | 285.0 | 0.0  | 0.0  | 60
+  high_and_low   | 3 | 2 | 0.11 | 0.28 | 268.0 | 31.0 | 0.0  | 60
+  both_ways      | 3 | 2 | 0.13 | 0.33 | 265.0 | 0.0  | 0.0  | 60
   split_ellipse  | 3 | 2 | 0.12 | 0.29 | 262.0 | 0.0  | 66.0 | 70
 }
 

@@ -1,0 +1,74 @@
+// What a day's launch has to pass. The programs in slow/ and the tests use this, and the page
+// doesn't.
+import ./beginner { played }
+import ./brush { Brush }
+import ./flight { Flight }
+import ./knot { Knot }
+import ./orbit { ticks_per_second }
+import ./orders { Orders }
+import ./supervisor { Supervisor }
+
+// The supervisor takes the brush after `idle_seconds`, and flies to the end.
+fn supervised(launch: Orders, idle_seconds: Int) -> Flight {
+  var flight = Flight(launch), supervisor = Supervisor()
+  while flight.outcome() == :in_flight {
+    if flight.tick >= idle_seconds * ticks_per_second { supervisor.guide(flight) }
+    flight.advance(supervisor.brush)
+  }
+
+  flight
+}
+
+pub type Flaw = strays_at_once | slow_to_show | lost_after_idling | comes_home_alone
+
+// Why a launch isn't fair, if it isn't.
+pub fn flaw_in(launch: Orders) -> Flaw? {
+  var alone = Flight(launch)
+  while alone.outcome() == :in_flight {
+    alone.advance(Brush {})
+    is_first_lap = alone.tick <= 14 * ticks_per_second
+    if is_first_lap and alone.sky.beads.any(bead => bead is :sharpening(_)) {
+      return :strays_at_once
+    }
+  }
+
+  if alone.outcome() == :home { return :comes_home_alone }
+  shown = supervised(launch, 0)
+  if shown.outcome() != :home or shown.ticks_left() * 3 < launch.seconds * ticks_per_second {
+    return :slow_to_show
+  }
+
+  if supervised(launch, 20).outcome() != :home { :lost_after_idling } else { none }
+}
+
+// The ticket's rests between strokes, of 2 to 6 seconds.
+pub const rests = [120, 180, 240, 300, 360]
+
+pub fn beginner_wins(launch: Orders, rest_ticks: Int) -> Bool {
+  played(launch, 1.0, rest_ticks: rest_ticks).outcome() == :home
+}
+
+pub fn chaser_wins(launch: Orders, rest_ticks: Int) -> Bool {
+  played(launch, -1.0, rest_ticks: rest_ticks).outcome() == :home
+}
+
+// Whether two launches have nearly the same knots, however they're turned and scattered.
+pub fn are_alike(one: Orders, other: Orders) -> Bool {
+  ours = from_the_flock(one.knots)
+  theirs = from_the_flock(other.knots)
+  ours.size == theirs.size and ours.all(knot => theirs.any(it => is_near(knot, it)))
+}
+
+// The knots, with their leads counted from the largest.
+fn from_the_flock(knots: [Knot]) -> List<Knot> {
+  flock = knots.max_by(knot => knot.count) else return []
+  knots.map(knot => Knot { ..knot, lead: knot.lead - flock.lead })
+}
+
+fn is_near(one: Knot, other: Knot) -> Bool {
+  laps_apart = ((one.lead - other.lead + 0.5).floor_mod(1.0) - 0.5).abs()
+  (one.count - other.count).abs() <= 2
+    and laps_apart < 0.03
+    and (one.low - other.low).abs() < 25.0
+    and (one.high - other.high).abs() < 25.0
+}
