@@ -25,12 +25,12 @@ pub view Handbook(on.close) {
         " is where the nearest beads are going, and the little target is a good place to press."
       </li>
       <li>
-        <b>"A thin dark ring"</b>
-        " is the flock. A green one means that a stray will join it, so lift the brush. A red one means that it's on course to be lost."
+        <b>"A heavy double ring"</b>
+        " is the flock. A thin green one means that a stray will join it, so lift the brush. A red one means that it's on course to be lost."
       </li>
       <li>
         <b>"A countdown"</b>
-        " of five seconds or less comes true, at most two seconds late, unless the brush, a slip or another stray disturbs either group. A longer one is an estimate."
+        " of five seconds or less has a solid ring. It comes true, at most two seconds late, unless the brush, a slip or another stray disturbs either group. A longer one is only an estimate, so it has a dashed ring and says “about”."
       </li>
       <li><b>"A hollow bead"</b> " has wet ink, and can't stick for a few seconds."</li>
       <li>

@@ -17,8 +17,15 @@ test "the handbook says which countdowns can be relied on" {
   tab = open_room()
   tab.click("Handbook")
   expect tab.texts(css(".handbook li")).has(
-    "A countdown of five seconds or less comes true, at most two seconds late, unless the brush, a slip or another stray disturbs either group. A longer one is an estimate."
+    "A countdown of five seconds or less has a solid ring. It comes true, at most two seconds late, unless the brush, a slip or another stray disturbs either group. A longer one is only an estimate, so it has a dashed ring and says “about”."
   )
+}
+
+test "the handbook says which ring is the flock's" {
+  tab = open_room()
+  tab.click("Handbook")
+  expect tab.texts(css(".handbook li"))
+    .any(it => it.starts_with("A heavy double ring is the flock."))
 }
 
 test "the handbook says how long a winning painting lasts" {

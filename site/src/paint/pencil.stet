@@ -1,5 +1,6 @@
 // The checker's pencil marks, which show where things are going.
 import browser
+import math { tau }
 import ../rules/forecast { step_seconds }
 import ../rules/notes { Note }
 import ../rules/vector { Vector }
@@ -19,13 +20,40 @@ fn color_of(note: Note) -> Str {
 
 // These go under the beads. The first note is the largest flock's.
 pub fn draw_courses(pen: Pen, remarks: [Note]) {
+  // The pale backings come first, so that a stray's doesn't fade the flock's ring.
   for index, note in remarks {
-    if note.is_nearest { draw_course(pen, note) }
-    if index == 0 or note.prospect is some(:joins(_)) | some(:strays(_)) {
-      disc(pen, note.flock.motion.position, note.flock.radius + 17.0, "#fdf9ee90")
-      stroke(pen, color_of(note), if note.prospect is none { 1.6 } else { 3.5 })
+    if index == 0 or is_ringed(note) {
+      disc(pen, note.flock.motion.position, ring_radius(note), "#fdf9ee90")
     }
   }
+
+  for index, note in remarks {
+    if note.is_nearest { draw_course(pen, note) }
+    if index == 0 { ring_flock(pen, note) } else if is_ringed(note) { ring_stray(pen, note) }
+  }
+}
+
+fn is_ringed(stray: Note) -> Bool { stray.prospect is some(:joins(_)) | some(:strays(_)) }
+fn ring_radius(note: Note) -> F64 { note.flock.radius + 17.0 }
+
+// It's the only ring that's heavy or double, so it can be found without its color.
+fn ring_flock(pen: Pen, note: Note) {
+  (middle, radius) = (note.flock.motion.position, ring_radius(note))
+  ring(pen, middle, radius + 5.0, paper, 22.0)
+  ring(pen, middle, radius, color_of(note), 8.0)
+  ring(pen, middle, radius + 11.0, color_of(note), 3.5)
+}
+
+fn ring_stray(pen: Pen, note: Note) {
+  if note.prospect is some(prospect) and prospect.is_estimate() {
+    // A whole number of dashes go round, and they're long enough to tell apart on a phone.
+    circumference = tau * ring_radius(note)
+    pitch = circumference / (circumference / 24.0).round()
+    pen.set_line_dash([pitch * 0.45, pitch * 0.55])
+  }
+
+  ring(pen, note.flock.motion.position, ring_radius(note), color_of(note), 3.5)
+  pen.set_line_dash(List<F64>())
 }
 
 fn draw_course(pen: Pen, note: Note) {

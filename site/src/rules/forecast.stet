@@ -105,9 +105,14 @@ table drift(is_ahead: Bool, is_quicker: Bool, is_slower: Bool) -> Prospect {
   true  | _    | _    => :ahead
 }
 
+pub fn Prospect.is_estimate(self) -> Bool { self is :joins(step) and step > promised_steps }
+
 pub fn Prospect.words(self) -> Text {
   match self {
-    :joins(step) => "joins the flock in {max((F64(step) * step_seconds).ceil(), 1.0)} s"
+    :joins(step) => {
+      seconds = max((F64(step) * step_seconds).ceil(), 1.0)
+      "joins the flock in {if @is_estimate() { "about " } else { "" }}{seconds} s"
+    }
     :strays(:edge) => "leaving the page! head it off"
     :strays(:planet) => "falling in! chase it"
     :behind => "behind: head it off"

@@ -39,7 +39,18 @@ expect words_for(-2.0, -40.0) == "falling in! chase it"
 
 // It starts 182 behind. By Hill's equations it gains about 15t - 45 sin(t / 2), which is 193 at 10
 // s.
-expect words_for(-0.7, -5.0) == "joins the flock in 10 s"
+expect words_for(-0.7, -5.0) == "joins the flock in about 10 s"
+
+// There are eight steps to a second.
+test "only a countdown of over five seconds says that it's about that long" {
+  expect [0, 32, 40, 41, 96].map(step => Prospect.joins(step).words()) == [
+    "joins the flock in 1 s",
+    "joins the flock in 4 s",
+    "joins the flock in 5 s",
+    "joins the flock in about 6 s",
+    "joins the flock in about 12 s",
+  ]
+}
 
 test "when the forecast says that a stray will join, it has by then" {
   lead = each(-1.2, -0.8, -0.4, 0.5, 0.8, 1.2)

@@ -13,7 +13,7 @@ import ./vector { Vector, polar }
 
 // The countdown as the player reads it.
 fn countdown(note: Note) -> Int? {
-  words = note.words()
+  words = note.words().replace("about ", "")
   (try (try words.strip_prefix("joins the flock in ")).strip_suffix(" s")).to_int()
 }
 
@@ -23,6 +23,7 @@ fn expect_promises_kept(sky: Sky) -> Int {
   var promises = 0
   for note in fresh_notes(sky) {
     seconds = countdown(note) else continue
+    expect note.words().contains("about") == (seconds > 5)
     if seconds > 5 { continue }
     promises += 1
     var pair = with_only(sky, [sky.flocks[0], note.flock])
