@@ -67,6 +67,9 @@ pub view Notice() {
 }
 
 view Briefing() {
+  if game.was_link_broken {
+    <p class="no-launch">"There's no such launch. Here's another."</p>
+  }
   <p>{stories.story(game.assignment)}</p>
   <p>"The beads shy away from your brush. Herd them into one flock before splashdown."</p>
   <Best/>

@@ -1,6 +1,7 @@
 // The mission or the day's launch that's on the page, and who is flying it.
 import storage
 import ./hand
+import ./link
 import ./rules/assignment { Assignment }
 import ./rules/brush { Brush }
 import ./rules/flight { Flight }
@@ -17,7 +18,7 @@ pub type Pilot = player | supervisor
 live saved = storage.slot("logbook", Logbook {})
 pub live records = @saved.value
 
-pub var flight = Flight(@records.first_unflown().orders())
+pub var flight = Flight(opening().orders())
 pub var phase = Phase.briefing
 pub var pilot = Pilot.player
 
@@ -27,6 +28,9 @@ pub var sheet_number = 1
 // The pencil's notes, for both the canvas and the chalkboard.
 pub var remarks = List<Note>()
 
+// The address named no launch, and nothing has been launched or chosen since.
+pub var was_link_broken = link.names_no_launch()
+
 var supervisor = Supervisor()
 var rehearsal = Rehearsal()
 
@@ -35,7 +39,22 @@ pub live assignment = @flight.orders.assignment
 pub live is_playing = @phase == :flying and @pilot == :player
 pub live brush = if @pilot == :supervisor { @supervisor.brush } else { hand.brush }
 
+fn opening() -> Assignment {
+  if link.day() is some(day) { :day(day) } else { :mission(@records.first_unflown()) }
+}
+
+task keep_address {
+  restart on @assignment
+
+  link.point_to(@assignment)
+}
+
 pub fn brief(next: Assignment) {
+  @was_link_broken = false
+  deal(next)
+}
+
+fn deal(next: Assignment) {
   @flight = Flight(next.orders())
   @remarks = []
   @sheet_number += 1
@@ -66,7 +85,7 @@ pub fn tick() -> Bool {
   match @phase {
     :paused | :landed => return false
     :briefing if @flight.outcome() != :in_flight => {
-      brief(@assignment)
+      deal(@assignment)
       return false
     }
     :briefing => fly(Brush {})

@@ -8,12 +8,14 @@ import ./rules/notes { fresh_notes }
 import ./rules/vector { Vector }
 
 // The page at four frames a second, each of which is then fifteen ticks.
-pub fn open_room() -> BrowserTab {
-  tab = open_tab("/")
+pub fn open_room(address: Str = "/", browser: Str = "tab") -> BrowserTab {
+  tab = open_tab(address, browser: browser)
   tab.set_frame_rate(4)
   wait(500ms)
   tab
 }
+
+pub fn title(tab: BrowserTab) -> Text { tab.texts(css(".score h2"))[0] }
 
 // How many agree, and the countdown.
 pub fn score(tab: BrowserTab) -> List<Text> { tab.texts(css(".score dd")) }
