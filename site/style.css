@@ -84,6 +84,19 @@ main > footer { grid-area: footer; display: grid; gap: 0.6rem; }
 .missions svg { position: absolute; top: -0.4rem; right: -0.2rem; color: var(--yellow-chalk); fill: currentColor; }
 .missions [aria-current="true"] { border-color: var(--yellow-chalk); background: #ffffff18; }
 
+button.open-calendar { flex-basis: 100%; }
+
+.calendar { width: 26rem; padding: 1rem; border: 5px solid var(--oak); background: var(--slate); color: var(--chalk); }
+.calendar[open] { display: grid; gap: 0.9rem; }
+.calendar .strip { display: flex; align-items: center; justify-content: space-between; }
+.calendar p { color: var(--yellow-chalk); }
+.days { display: grid; grid-template-columns: repeat(7, minmax(0, 1fr)); gap: 0.3rem; }
+.days button { position: relative; display: grid; place-content: center; gap: 0; min-width: 0; padding: 0; line-height: 1; }
+.days svg { position: absolute; top: 0.1rem; right: 0.1rem; width: 0.8rem; height: 0.8rem; color: var(--yellow-chalk); fill: currentColor; }
+.days small { color: var(--yellow-chalk); font-size: 0.7rem; }
+.days [aria-current] { border-color: var(--yellow-chalk); font-weight: 700; }
+.days .on-show { background: #ffffff30; }
+
 .handbook { width: 36rem; background: #fdf9ee; color: #3a2e2a; }
 .handbook p { color: inherit; }
 .handbook h2 { outline: none; }
@@ -120,9 +133,10 @@ main > footer { grid-area: footer; display: grid; gap: 0.6rem; }
   box-shadow: 0 3px 12px #4d301455;
 }
 
-/* A laptop has no room to repeat the pencil note on the chalkboard. */
+/* A laptop has no room to repeat the pencil note on the chalkboard, or for another row of buttons. */
 @media (max-height: 46rem) {
-  .nearest { display: none; }
+  .nearest, footer .buttons :not(.open-calendar) > span { display: none; }
+  button.open-calendar { flex-basis: auto; }
 }
 
 /* On a short screen, the chalkboard is written smaller, so that its buttons stay in sight. */
@@ -132,6 +146,8 @@ main > footer { grid-area: footer; display: grid; gap: 0.6rem; }
   h1, h2, h3 { font-size: 1.15rem; }
   .score, .notice-board { gap: 0.4rem; }
   .score dd { font-size: 1.5rem; }
+  .calendar[open] { gap: 0.4rem; padding: 0.5rem; }
+  .calendar button { height: 2.2rem; min-height: 0; }
 }
 
 /* On a tall screen, the chalkboard goes above and below the room. */
@@ -152,7 +168,11 @@ main > footer { grid-area: footer; display: grid; gap: 0.6rem; }
   .notice-board { align-content: space-between; gap: 0.4rem; padding-block: 0.9rem 0; }
   .notice-board [role="status"] { gap: 0.25rem; }
   .nearest, footer .buttons span { display: none; }
-  main > footer { grid-template-columns: 1fr auto; }
+  main > footer { grid-template-columns: 1fr auto; gap: 0.3rem; }
+
+  /* These share one row with the missions, since a second would be taken from the paper. */
+  main > footer .buttons { flex-wrap: nowrap; gap: 0.3rem; }
+  main > footer .buttons button { flex: none; width: 2.3rem; padding: 0; }
   #stage { position: relative; height: auto; }
 
   /* The offer goes above the other buttons, which then stay under the thumb as it comes and goes. */

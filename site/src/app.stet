@@ -1,10 +1,12 @@
 import icons { Icon }
 import widgets/shortcuts
 import ./board
+import ./calendar { Calendar }
 import ./game
 import ./hand
 import ./help { Handbook, Shortcut }
 import ./keepsake
+import ./rules/day { Day }
 import ./rules/flight { Flight }
 import ./rules/logbook { Logbook }
 import ./rules/sky { Sky }
@@ -40,6 +42,7 @@ claim before game.record_win() { game.pilot == :player and game.flight.outcome()
 claim before keepsake.set_aside(_) { game.pilot == :player and game.flight.outcome() == :home }
 
 var is_reading = false
+var is_choosing = false
 var listener = shortcuts.Listener()
 
 fn run(shortcut: Shortcut) {
@@ -51,6 +54,17 @@ fn run(shortcut: Shortcut) {
       @is_reading = true
     }
   }
+}
+
+fn open_calendar() {
+  game.pause()
+  @is_choosing = true
+}
+
+fn choose(day: Day) {
+  @is_choosing = false
+  game.brief(:day(day))
+  Window.focus("launch")
 }
 
 view Page() {
@@ -69,6 +83,9 @@ view Page() {
     <footer>
       <board.Missions/>
       <div class="buttons">
+        <button class="open-calendar" aria-label="Calendar" on.click={open_calendar()}>
+          <Icon name={icons.calendar_days}/><span>"Calendar"</span>
+        </button>
         <button aria-label="Handbook" on.click={run(:open_handbook)}>
           <Icon name={icons.book_open}/><span>"Handbook"</span>
         </button>
@@ -79,5 +96,8 @@ view Page() {
       </div>
     </footer>
     if @is_reading { <Handbook on.close={@is_reading = false}/> }
+    if @is_choosing {
+      <Calendar on.choose={choose(value)} on.close={@is_choosing = false}/>
+    }
   </main>
 }

@@ -105,7 +105,7 @@ view Verdict() {
 view Buttons() {
   match game.phase {
     :briefing => {
-      <button class="primary" on.click={game.launch(:player)}>
+      <button id="launch" class="primary" on.click={game.launch(:player)}>
         <Icon name={icons.paintbrush}/>"Launch"
       </button>
       <ShowMe/>

@@ -38,6 +38,10 @@ pub view Handbook(on.close) {
         " off the page or in the planet, starts again once its owner has sharpened her pencil."
       </li>
       <li>
+        <b>"The calendar"</b>
+        " has a launch for every day, which is the same for everyone. To challenge a friend, send her the page's address while it's on show."
+      </li>
+      <li>
         <b>"Your winning painting"</b>
         " stays on offer on the chalkboard until you win again, or the page is reloaded or closed. Keep it before then."
       </li>

@@ -2,6 +2,7 @@
 import test_tabs { BrowserTab, TestColor, css, open_tab, wait }
 import ./paint/sheet
 import ./rules/brush { Brush }
+import ./rules/day { Day }
 import ./rules/flight { Flight }
 import ./rules/mission { Mission }
 import ./rules/notes { fresh_notes }
@@ -21,6 +22,16 @@ pub fn title(tab: BrowserTab) -> Text { tab.texts(css(".score h2"))[0] }
 pub fn score(tab: BrowserTab) -> List<Text> { tab.texts(css(".score dd")) }
 
 pub fn notice(tab: BrowserTab) -> List<Text> { tab.texts(css(".notice-board :is(h3, p)")) }
+
+// Opens a day's briefing by the calendar.
+pub fn choose(tab: BrowserTab, day: Day) {
+  tab.click("Calendar")
+  while not tab.has_text(css(".calendar h2"), day.month_name()) { tab.click("Next month") }
+  tab.click(css("#day-{day.code()}"))
+}
+
+// What the open calendar counts.
+pub fn days_home(tab: BrowserTab) -> Text { tab.texts(css(".calendar p"))[0] }
 
 // Where a place in the room is on a canvas, in pixels from its corner.
 pub fn pixel_of(tab: BrowserTab, canvas: Str, place: Vector) -> Vector {

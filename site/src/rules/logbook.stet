@@ -1,6 +1,7 @@
 // The player's best flight of each mission and each day.
 import json { Json }
 import ./assignment { Assignment }
+import ./day { all_days }
 import ./mission { Mission }
 
 // `spare_seconds` is keyed by a mission's name or a day's code, and has just those that have been
@@ -17,6 +18,8 @@ fn key_of(flown: Assignment) -> Text {
 
 pub fn Logbook.best(self, flown: Assignment) -> u16? { @spare_seconds.get(key_of(flown)) }
 pub fn Logbook.is_home(self, flown: Assignment) -> Bool { @best(flown) is not none }
+
+pub fn Logbook.days_home(self) -> Int { all_days.count(day => @is_home(:day(day))) }
 
 pub fn Logbook.record(edit self, flown: Assignment, spare: u16) {
   claim @best(flown) == some(max(spare, (old @best(flown)) else 0))
