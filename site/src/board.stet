@@ -1,5 +1,6 @@
 // The chalkboard, which has the mission, the score and the buttons.
 import icons { Icon }
+import ./device
 import ./game
 import ./keepsake
 import ./rules/mission { Mission }
@@ -146,10 +147,21 @@ view AfterLanding() {
     <button class="primary" on.click={game.launch(:player)}>"Try again"</button>
     <ShowMe/>
   } else {
-    if game.assignment is :mission(won) and won.next() is some(next) {
-      <button class="primary" on.click={game.brief(:mission(next))}>"Next mission"</button>
-    }
+    <Onward/>
     <button on.click={game.launch(:player)}>"Fly it again"</button>
+  }
+}
+
+view Onward() {
+  match game.assignment {
+    :mission(won) => if won.next() is some(next) {
+      <button class="primary" on.click={game.brief(:mission(next))}>"Next mission"</button>
+    } else {
+      <button class="primary" on.click={game.brief(:day(device.today()))}>"Today's launch"</button>
+    }
+    :day(won) => if game.records.unflown_before(won) is some(next) {
+      <button class="primary" on.click={game.brief(:day(next))}>"Another launch"</button>
+    }
   }
 }
 

@@ -1,5 +1,6 @@
 // The mission or the day's launch that's on the page, and who is flying it.
 import storage
+import ./device
 import ./hand
 import ./link
 import ./rules/assignment { Assignment }
@@ -40,7 +41,7 @@ pub live is_playing = @phase == :flying and @pilot == :player
 pub live brush = if @pilot == :supervisor { @supervisor.brush } else { hand.brush }
 
 fn opening() -> Assignment {
-  if link.day() is some(day) { :day(day) } else { :mission(@records.first_unflown()) }
+  if link.day() is some(day) { :day(day) } else { @records.opening(device.today()) }
 }
 
 task keep_address {

@@ -1,7 +1,7 @@
 // The painting from the player's latest win can still be kept, just as she left it.
 import random { Rng }
 import test_tabs { BrowserTab, TestFile, becomes_true, css, wait }
-import ./player { notice, open_room, score, win }
+import ./player { lost, open_room, score, shown, watch, win }
 import ./rules/mission { Mission }
 
 with test_tabs
@@ -65,16 +65,6 @@ test "R in the middle of the party starts at once, and a pause offers the won fl
   wait(2s)
   expect tab.is_visible("Carry on") and score(tab)[1] == "1:17"
 }
-
-// Presses a button that launches, and leaves the brush alone until the flight is over.
-fn watch(tab: BrowserTab, button: Str, verdict: Str) {
-  tab.click(button)
-  while tab.is_visible("Pause") { wait(2s) }
-  expect notice(tab)[0] == verdict
-}
-
-const shown = "That's how it's done."
-const lost = "Too late. The capsule is waved off."
 
 test "only another win of her own replaces the offer, and Keep the painting saves the sheet on show" {
   set_time_limit(600s)

@@ -6,6 +6,8 @@ import ./rules/day { Day }
 import ./rules/flight { Flight }
 import ./rules/mission { Mission }
 import ./rules/notes { fresh_notes }
+import ./rules/orders { Orders }
+import ./rules/supervisor { Supervisor }
 import ./rules/vector { Vector }
 
 // The page at four frames a second, each of which is then fifteen ticks.
@@ -89,3 +91,39 @@ pub fn win(tab: BrowserTab, mission: Mission) {
   while tab.is_visible("Pause") { follow_the_pencil(tab, edit flight) }
   expect notice(tab)[0] == "Splashdown! It's home."
 }
+
+// Does the same for any launch, after `idle_frames`. For each frame, she holds the brush where the
+// supervisor would have it halfway through.
+pub fn win_as_shown(tab: BrowserTab, orders: Orders, idle_frames: Int = 0) {
+  tab.click("Launch")
+  var flight = Flight(orders), supervisor = Supervisor()
+  fly_along(edit flight, idle_frames, Brush {})
+  while tab.is_visible("Pause") {
+    var imagined = copy flight, held = Brush {}
+    for tick in 0..15 {
+      supervisor.guide(imagined)
+      imagined.advance(supervisor.brush)
+      if tick == 7 { held = supervisor.brush }
+    }
+
+    if held.is_down {
+      point_at(tab, held.tip)
+      tab.pointer_down()
+    }
+
+    fly_along(edit flight, 1, held)
+    if held.is_down { tab.pointer_up() }
+  }
+
+  expect notice(tab)[0] == "Splashdown! It's home."
+}
+
+// Presses a button that launches, and leaves the brush alone until the flight is over.
+pub fn watch(tab: BrowserTab, button: Str, verdict: Str) {
+  tab.click(button)
+  while tab.is_visible("Pause") { wait(2s) }
+  expect notice(tab)[0] == verdict
+}
+
+pub const shown = "That's how it's done."
+pub const lost = "Too late. The capsule is waved off."

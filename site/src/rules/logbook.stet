@@ -1,7 +1,7 @@
 // The player's best flight of each mission and each day.
 import json { Json }
 import ./assignment { Assignment }
-import ./day { all_days }
+import ./day { Day, all_days, day_count }
 import ./mission { Mission }
 
 // `spare_seconds` is keyed by a mission's name or a day's code, and has just those that have been
@@ -35,6 +35,16 @@ pub fn Logbook.record(edit self, flown: Assignment, spare: u16) {
   @spare_seconds[key_of(flown)] = max(spare, @best(flown) else 0)
 }
 
-pub fn Logbook.first_unflown(self) -> Mission {
-  Mission.all.first_where(mission => not @is_home(:mission(mission))) else :earth
+// Where the page opens if no link says otherwise.
+pub fn Logbook.opening(self, today: Day) -> Assignment {
+  unflown = Mission.all.first_where(mission => not @is_home(:mission(mission)))
+  if unflown is some(mission) { :mission(mission) } else { :day(today) }
+}
+
+// The nearest earlier day without a star, going round from 1 January to 31 December.
+pub fn Logbook.unflown_before(self, day: Day) -> Day? {
+  claim if result is some(found) { not @is_home(:day(found)) }
+
+  earlier = List.filled_by(day_count - 1, back => day.plus_days(-1 - back))
+  earlier.first_where(it => not @is_home(:day(it)))
 }

@@ -1,10 +1,26 @@
 import ./day { all_days, day }
 
-test "the page opens at the first mission that isn't home yet" {
+test "the page opens at the first mission that isn't home yet, and then at today's launch" {
   var logbook = Logbook {}
   logbook.record(:mission(:earth), 0)
   logbook.record(:mission(:mars), 20)
-  expect logbook.first_unflown() == :moon
+  for it in all_days { logbook.record(:day(it), 1) }
+  expect logbook.opening(day(1, 8)) == :mission(:moon)
+  for mission in Mission.all { logbook.record(:mission(mission), 1) }
+  expect logbook.opening(day(1, 8)) == :day(day(1, 8))
+}
+
+test "another launch is the nearest earlier day without a star, going round, until there's none" {
+  var logbook = Logbook {}, at = day(3, 1), visited = List<Day>()
+  logbook.record(:day(day(2, 29)), 1)
+  for _ in 0..366 {
+    logbook.record(:day(at), 1)
+    at = logbook.unflown_before(at) else break
+    visited.push(at)
+  }
+
+  expect visited == all_days[..59].reversed() + all_days[61..].reversed()
+  expect logbook.days_home() == 366
 }
 
 test "every day and every mission keeps a best time of its own" {
