@@ -1,4 +1,4 @@
-// Prints site/src/rules/drafts.txt, which takes about ten minutes on four cores:
+// Prints site/src/rules/drafts.txt, which takes about a quarter of an hour on four cores:
 //
 //     stet build slow/choose_drafts.stet -o tmp/choose_drafts && tmp/choose_drafts
 //

@@ -2,18 +2,32 @@ import ./rules/almanac { shape_of }
 import ./rules/day { all_days }
 import ./rules/flight { Flight }
 import ./rules/flock { mean }
+import ./rules/orbit { Motion }
 
-// How many knots start on each side of the flock, going by where their beads are.
+// How many twentieths of a second one takes to reach the other's side of the planet.
+fn time_to_reach(one: Motion, other: Motion) -> Int {
+  var motion = one, steps = 0
+  while motion.position.angle_to(other.position).abs() > 0.05 {
+    motion = motion.fallen(0.05)
+    steps += 1
+  }
+
+  steps
+}
+
+// How many knots start on each side of the flock, going by their beads. It goes by time, since a
+// third of a lap can be over half of the way round an ellipse.
 fn behind_and_ahead(day: Day) -> (Int, Int) {
   launch = launch_of(day)
   starts = Flight(launch).sky.beads.filter_map(bead => bead.motion())
   middles = List.filled_by(launch.knots.size, index => {
     first = launch.knots[..index].sum(knot => knot.count)
-    mean(starts[first..first + launch.knots[index].count]).position
+    mean(starts[first..first + launch.knots[index].count])
   })
 
-  angles = middles[1..].map(middle => middles[0].angle_to(middle))
-  (angles.count(angle => angle < 0.0), angles.count(angle => angle > 0.0))
+  (flock, strays) = (middles[0], middles[1..])
+  behind = strays.count(stray => time_to_reach(stray, flock) < time_to_reach(flock, stray))
+  (behind, strays.size - behind)
 }
 
 test "every day's briefing says where its knots are, and its advice is for just those" {

@@ -11,7 +11,11 @@ import ./trouble { Trouble }
 fn planet_of(day: Day) -> Planet { Planet.all[day.index() % Planet.all.size] }
 pub fn trouble_of(day: Day) -> Trouble { Trouble.all[day.index() % Trouble.all.size] }
 
-pub fn launch_of(day: Day) -> Orders { drafted(day, 0) }
+// Each day's draft that passed the trials, a month to a line. slow/choose_drafts.stet found them.
+const chosen: Str = embed "drafts.txt"
+const drafts: List<Int> = chosen.words().list().map(word => word.to_int() else panic("bad draft"))
+
+pub fn launch_of(day: Day) -> Orders { drafted(day, drafts[day.index()]) }
 
 // One of the endless launches that a day might have.
 pub fn drafted(day: Day, draft: Int) -> Orders {

@@ -1,5 +1,7 @@
 import ./day { all_days, day }
+import ./brush { Brush }
 import ./flight { Flight }
+import ./trials { are_alike, beginner_wins, chaser_wins, flaw_in }
 
 pub fn all_launches() -> List<Orders> { all_days.map(launch_of) }
 
@@ -39,3 +41,36 @@ test "well over forty days each have one circle, different heights and long elli
 }
 
 expect launch_of(day(1, 8)).title == "Launch of 8 January"
+
+test "no day's knots are another's or a mission's, turned round or scattered afresh" {
+  set_time_limit(120s)
+  launches = all_launches() + Mission.all.map(mission => mission.orders())
+  for index, launch in launches {
+    expect not launches[..index].any(earlier => are_alike(launch, earlier))
+  }
+}
+
+// A week has every trouble and every planet. slow/every_day.stet flies all 366.
+test "the first week's launches are fair, and the lesson counts in them" {
+  set_time_limit(120s)
+  launch = launch_of(day(1, each(1..=7)))
+  expect flaw_in(launch) is none
+  expect beginner_wins(launch, 240) and not chaser_wins(launch, 240)
+}
+
+// A sum of all that a launch asks for, where its beads start, and who slips first and how.
+fn fingerprint(launch: Orders) -> F64 {
+  var flight = Flight(Orders { ..launch, slip_seconds: 1 })
+  for _ in 0..60 { flight.advance(Brush {}) }
+  motions = flight.sky.beads.filter_map(bead => bead.motion())
+  F64(launch.goal * launch.seconds * launch.slip_seconds)
+    + launch.planet.radius
+    + motions.sum(motion => motion.position.x + motion.velocity.y)
+}
+
+// If this fails, players' records and links now mean other launches. Should that be intended, run
+// slow/every_day.stet before you change the number.
+test "the 366 launches are still those that were flown and found fair" {
+  set_time_limit(120s)
+  expect all_launches().sum(fingerprint) == 22433535.813749067
+}

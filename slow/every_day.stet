@@ -1,0 +1,37 @@
+// Flies all 366 launches as the page deals them, and fails unless each is fair and the lesson
+// counts. It takes about five minutes on four cores:
+//
+//     stet build slow/every_day.stet -o tmp/every_day && tmp/every_day
+import parallel
+import /site/src/rules/assignment { Assignment }
+import /site/src/rules/day { all_days }
+import /site/src/rules/trials { beginner_wins, chaser_wins, flaw_in, rests }
+
+const fewest_beginner_wins = 275
+const most_chaser_wins = 146
+
+// The drafts were chosen by how the players did at `rests`, so these others are the sterner test.
+const other_rests = [150, 210, 270, 330]
+
+fn main() -> u8 {
+  launches = all_days.map(day => Assignment.day(day).orders())
+  flaws = parallel.map(launches, launch => flaw_in(launch))
+  for index, flaw in flaws {
+    if flaw is some(found) { Console.print("{launches[index].title}: {found.name}") }
+  }
+
+  fair = flaws.count(flaw => flaw is none)
+  Console.print("{fair} of {launches.size} launches are fair.")
+  var has_passed = fair == launches.size
+  for rest in rests[..] + other_rests {
+    wins = parallel.map(launches, it => (beginner_wins(it, rest), chaser_wins(it, rest)))
+    (beginner, chaser) = (wins.count(it => it.0), wins.count(it => it.1))
+    Console.print(
+      "Resting {F64(rest) / 60.0} s, the beginner wins {beginner} and the chaser {chaser}."
+    )
+    if beginner < fewest_beginner_wins or chaser > most_chaser_wins { has_passed = false }
+  }
+
+  Console.print(if has_passed { "Passed." } else { "FAILED." })
+  if has_passed { 0 } else { 1 }
+}
