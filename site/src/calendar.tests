@@ -4,7 +4,7 @@ import ./player { choose, days_home, notice, open_room, score, title }
 with test_tabs
 
 fn month(tab: BrowserTab) -> Text { tab.texts(css(".calendar h2"))[0] }
-fn marked_today(tab: BrowserTab) -> Text { tab.name_of(css(".days [aria-current=date]")) }
+pub fn marked_today(tab: BrowserTab) -> Text { tab.name_of(css(".days [aria-current=date]")) }
 fn focused(tab: BrowserTab) -> Text { tab.name_of(css(":focus")) }
 
 test "at 09:00 UTC on 1 March, it opens at 1 March in London, and 28 February in Honolulu" {

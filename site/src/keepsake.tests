@@ -9,7 +9,7 @@ with test_tabs
 const offer = ".notice-board .keepsake"
 
 // The mission that the chalkboard's offer names, if there's an offer.
-fn offered(tab: BrowserTab) -> List<Text> { tab.texts(css("{offer} i")) }
+pub fn offered(tab: BrowserTab) -> List<Text> { tab.texts(css("{offer} i")) }
 
 // The one file that `press` downloads.
 fn downloaded(tab: BrowserTab, press: fn()) -> TestFile {
@@ -19,12 +19,12 @@ fn downloaded(tab: BrowserTab, press: fn()) -> TestFile {
   tab.downloads()[before]
 }
 
-fn sheet_on_show(tab: BrowserTab) -> TestFile {
+pub fn sheet_on_show(tab: BrowserTab) -> TestFile {
   downloaded(tab, () => tab.click("Keep the painting"))
 }
 
 // The files are too long to print when they differ.
-fn expect_offer(tab: BrowserTab, title: Str, painting: TestFile) {
+pub fn expect_offer(tab: BrowserTab, title: Str, painting: TestFile) {
   expect offered(tab) == [title]
   taken = downloaded(tab, () => tab.click(css(offer)))
   is_same_picture = taken.body == painting.body

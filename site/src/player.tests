@@ -93,7 +93,8 @@ pub fn win(tab: BrowserTab, mission: Mission) {
 }
 
 // Does the same for any launch, after `idle_frames`. For each frame, she holds the brush where the
-// supervisor would have it halfway through.
+// supervisor would have it halfway through. She goes by the copy, so if the pointer's rounding
+// tips a close meeting and she loses, try other `idle_frames`.
 pub fn win_as_shown(tab: BrowserTab, orders: Orders, idle_frames: Int = 0) {
   tab.click("Launch")
   var flight = Flight(orders), supervisor = Supervisor()

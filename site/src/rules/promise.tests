@@ -1,11 +1,14 @@
 // When the pencil says that a stray joins within five seconds, and nothing disturbs it, it joins.
 import math { tau }
 import random { Rng }
+import ./almanac { launch_of }
 import ./brush { Brush }
+import ./day { day }
 import ./flight { Flight }
 import ./mission { Mission }
 import ./notes { Note, fresh_notes }
 import ./orbit { Motion, level_flight }
+import ./orders { Orders }
 import ./roster { headcount }
 import ./sky { Placed, Sky, any_spin, coast, knot, staged, with_only }
 import ./supervisor { Supervisor }
@@ -40,8 +43,8 @@ fn expect_promises_kept(sky: Sky) -> Int {
 
 // The supervisor flies, but a meddler has the brush for the first `meddling_ticks` of every five
 // seconds. The promises are tried every so often, and whenever the flock has just grown.
-fn promises_in_flight(mission: Mission, shuffle: Int, meddling_ticks: Int) -> Int {
-  var flight = Flight(mission.orders(), shuffle: shuffle), supervisor = Supervisor(), promises = 0
+fn promises_in_flight(orders: Orders, shuffle: Int, meddling_ticks: Int) -> Int {
+  var flight = Flight(orders, shuffle: shuffle), supervisor = Supervisor(), promises = 0
   while flight.outcome() == :in_flight {
     supervisor.guide(flight)
     turn = flight.tick / 300 + shuffle
@@ -63,12 +66,17 @@ fn promises_in_flight(mission: Mission, shuffle: Int, meddling_ticks: Int) -> In
 
 test "the short countdowns come true while the supervisor flies" {
   set_time_limit(120s)
-  expect promises_in_flight(each(Mission.all), 0, 0) >= 20
+  expect promises_in_flight(each(Mission.all).orders(), 0, 0) >= 20
 }
 
 test "the short countdowns come true while someone meddles" {
   set_time_limit(120s)
-  expect promises_in_flight(each(Mission.all), 1, each(30, 90)) >= 10
+  expect promises_in_flight(each(Mission.all).orders(), 1, each(30, 90)) >= 10
+}
+
+test "the short countdowns come true in a week of days' launches, which has every trouble" {
+  set_time_limit(120s)
+  expect promises_in_flight(launch_of(day(1, each(1..=7))), 0, each(0, 30)) >= 10
 }
 
 // Where something was, `seconds` before it has this motion.
