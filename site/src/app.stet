@@ -31,14 +31,20 @@ claim before game.fly(held) {
   if game.phase == :flying and game.pilot == :player { identical(held, hand.brush) }
 }
 
-// The page deals each mission the one way that the supervisor is tested to win.
-claim before Flight.new(_, shuffle) { shuffle == 0 }
+// However it's reached, the page deals each mission and each day the one way that the supervisor is
+// tested to win.
+claim before Flight.new(orders, shuffle) {
+  shuffle == 0 and identical(orders, orders.assignment.orders())
+}
 
 // Only the player's own wins go in the logbook.
 claim never uses Logbook.record except [game.record_win]
-claim before game.record_win() { game.pilot == :player and game.flight.outcome() == :home }
+claim before game.record_win(_, _) { game.pilot == :player and game.flight.outcome() == :home }
 
-// Nor does any other flight's painting take the place of her latest win's.
+// A win goes under what was flown, whatever the date or the address is by then.
+claim before game.record_win(credited, _) { credited == game.flight.orders.assignment }
+
+// No other flight's painting takes the place of her latest win's.
 claim before keepsake.set_aside(_) { game.pilot == :player and game.flight.outcome() == :home }
 
 var is_reading = false

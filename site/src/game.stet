@@ -115,17 +115,16 @@ pub fn update_remarks() {
 
 fn land() {
   @phase = :landed
-  if is_players_win() { record_win() }
+  if is_players_win() {
+    record_win(@flight.orders.assignment, u16(@flight.seconds_left()))
+  }
 }
 
 pub fn is_players_win() -> Bool {
   @phase == :landed and @pilot == :player and @flight.outcome() == :home
 }
 
-fn record_win() {
-  (flown, spare) = (@flight.orders.assignment, u16(@flight.seconds_left()))
-  @saved.change(it => it.record(flown, spare))
-}
+fn record_win(flown: Assignment, spare: u16) { @saved.change(it => it.record(flown, spare)) }
 
 // A key or a button that's let go in another window is never reported.
 task pause_when_away {

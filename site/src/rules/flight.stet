@@ -1,6 +1,7 @@
 // One try at a mission, from launch to splashdown.
 import random { Rng }
 import ./brush { Brush }
+import ./mission { Mission }
 import ./orbit { ticks_per_second }
 import ./orders { Orders }
 import ./sky { Sky }
@@ -114,3 +115,6 @@ fn after_slip(take sky: Sky, slip: Slip) -> Sky {
 
   sky
 }
+
+// This shows the prover that there is such a thing as a flight.
+pub spec fn any_flight() -> Flight { Flight(Mission.earth.orders()) }

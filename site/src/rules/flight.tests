@@ -1,4 +1,3 @@
-import ./mission { Mission }
 import ./notes { fresh_notes }
 import ./orbit { Motion, tick_seconds }
 import ./roster { Woman, headcount }

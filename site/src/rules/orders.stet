@@ -3,6 +3,7 @@ import random { Rng }
 import ./assignment { Assignment }
 import ./knot { Knot }
 import ./orbit { Motion }
+import ./roster { headcount }
 
 pub table Planet | title: Str | radius: F64 {
   earth          | "Earth"    | 105.0
@@ -13,13 +14,15 @@ pub table Planet | title: Str | radius: F64 {
   neptune        | "Neptune"  | 110.0
 }
 
+pub type Goal = Int where 1 <= it <= headcount
+
 // `goal` answers have to agree within `seconds`, and someone slips every `slip_seconds`. The slips
 // and the scattering of the knots are drawn from the random numbers that `stream` names.
 pub data Orders {
   assignment: Assignment,
   title: Text,
   planet: Planet,
-  goal: Int,
+  goal: Goal,
   seconds: Size,
   slip_seconds: Int,
   knots: List<Knot>,
