@@ -6,7 +6,9 @@ A game on a 2D canvas. Sixty women are working out where one capsule will be, an
     stet test           # needs Node 22.15 or later, and Chromium
     stet prove
 
-The simulated players take minutes. `stet test --optimized site/src/rules` runs the rules' tests many times faster.
+The simulated players take minutes. `stet test --optimized site/src/rules` runs the rules' tests many times faster. All 366 launches are flown apart from the tests, so run this too after any change to the rules. It takes about three minutes on four cores.
+
+    stet build slow/every_day.stet -o tmp/every_day && tmp/every_day
 
 It's written in Stet, whose pages are experimental. It has only been tried in Chromium.
 
@@ -49,7 +51,7 @@ While a launch is on show, the address ends like `?day=01-08`, and anyone who op
 - A longer countdown is an estimate, which takes each group for a disc. It may change, or be withdrawn. So may a red ring, which errs on the safe side: about one in five is a false alarm.
 - It only rehearses a meeting that the estimate puts before splashdown, so a stray can also join unannounced.
 - The pencil foretells nothing after splashdown, and a warning names the danger that the dashed line runs into.
-- This is only tested, in flights of every mission and with strays that just graze the flock, the page's edge or the planet.
+- This is only tested, in flights of every mission and a week of launches, and with strays that just graze the flock, the page's edge or the planet.
 
 **Each bead belongs to one woman, who starts again if it strays.**
 - Proved: there's always one bead for each of the sixty. A step that would take it off the page or into the planet sets her sharpening for three seconds, and she then starts from her own fixed mark.
@@ -64,12 +66,20 @@ While a launch is on show, the address ends like `?day=01-08`, and anyone who op
 - This is only tested, with two simulated players who read the notes that the page shows. One does as they say, and the other does the opposite. As the page deals it, at 61 paces from one to seven seconds between strokes, the first wins 60 times and the chaser 4. In 200 deals with other slips and scatterings, they win 197 and 46. The tests allow the chaser a third, and ask nine in ten of the other.
 
 **Every day's launch can be brought home in time, with no secret help, and none comes home by itself.**
+- Proved: a launch runs on the same ticks as a mission, so all that's proved above about gravity, slips, sticking and starting again holds for it too.
+- Only tested, by slow/every_day.stet, for all 366: the supervisor wins with a third of the time to spare, and after idling for twenty seconds, and a flight that's left alone is too late. The everyday tests fly the first week, and fail if any day's start, goal or clock has changed since.
+- Only tested, for all 366: that the briefing and its advice match where the knots are, that no planet comes two days running, and that no two days have nearly the same knots, however they're turned. 157 days are on one circle, 105 at different heights, and 104 on a long ellipse.
 
 **On the calendar too, following the notes usually wins, and doing the opposite usually loses.**
+- This is only tested, by the same program, with the same two players. Each day's launch was chosen from random drafts so that the beginner wins and the chaser loses with rests of 2, 3, 4, 5 and 6 seconds, so there they win 366 days and none. Rests of 2.5, 3.5, 4.5 and 5.5 seconds had no part in the choice, and are a better guide to a person's luck: the beginner wins from 300 to 314 days, and the chaser from 41 to 76. At all nine rests, the check asks at least 275 of her, and allows the chaser 146.
 
 **A day gives everyone the same launch, however they reach it.**
+- Proved: every flight that the page starts, by any way in, gets the orders of its own day or mission, which depend on nothing else. A link's value is only ever read as the day whose code it is.
+- Only tested: that the calendar, the link and the buttons ask for the right day, and that today is the device's date. The same strokes leave the very same painting by the calendar, by a link in another year, and by starting over.
 
 **Your win counts for the day or mission that you flew, and no other.**
+- Proved: a win is handed in under the day or mission of the flight that won it, and recording it under one changes no other's best time or star.
+- Only tested: that it's then saved, and that the calendar's stars and count show it. That Another launch is the nearest earlier day, though it's proved to be one without a star.
 
 **A mission is won by gathering enough before splashdown.**
 - Proved: each flying bead is in exactly one flock, one that has strayed is in none, and the score is the size of the largest. A mission is won exactly when a flock is as large as its goal, it's lost only when its time is up, and nothing in the flight changes after either.
@@ -77,16 +87,18 @@ While a launch is on show, the address ends like `?day=01-08`, and anyone who op
 - Only tested: that the chalkboard shows that score, that taking the brush from the supervisor starts the mission over, and that the player's win does get recorded, with the right mission and time.
 
 **While the page is open, the painting from your latest win can still be kept, just as you left it.**
-- The chalkboard offers it, with its mission's name, in a briefing, in a pause, and after a flight that you didn't win. Only another win of your own replaces it. It isn't stored, so a reload or closing the page loses it, and there's no offer before your first win since then.
+- The chalkboard offers it, with its mission's or launch's title, in a briefing, in a pause, and after a flight that you didn't win. Only another win of your own replaces it. It isn't stored, so a reload or closing the page loses it, and there's no offer before your first win since then.
 - Proved: a painting is only set aside at a win at which the player has the brush, so a loss, an abandoned flight or Show me never replaces it.
 - Only tested: that her win does get set aside, when it's offered, and that it's the very file that Keep the painting gave, under the same name.
 
-Most of the proofs say what happens if a call returns, and don't rule out a panic. Indexes, and that a mission starts with sixty beads, are checked at run time. The proofs about the page's brush, its records and the winning painting rely on Stet's experimental model of a page.
+Most of the proofs say what happens if a call returns, and don't rule out a panic. Indexes, and that a mission starts with sixty beads, are checked at run time. The proofs about the page's brush, its orders, its records and the winning painting rely on Stet's experimental model of a page.
 
-The forecast, the seating and the controls are only tested. The forecast allows for neither slips nor meetings with other strays. Nothing is proved about the drawing. Tests read the first mission back from the canvases: its beads, wet and dry, the desks, the sharpeners, the cake going along each table, the green ring, the flying paper and the painting that's left. No test looks at the women's faces. The look of the page was checked in screenshots, and nobody has listened to its sound.
+The forecast, the seating and the controls are only tested. The forecast allows for neither slips nor meetings with other strays. Nothing is proved about the drawing. Tests read the first mission back from the canvases: its beads, wet and dry, the desks, the sharpeners, the cake going along each table, the three kinds of ring, the flying paper and the painting that's left. No test looks at the women's faces. The look of the page was checked in screenshots, and nobody has listened to its sound.
 
 ## The code
 
-In site/src, rules/ has the game, with no vars, views or drawing, and paint/ has the drawings. game.stet and hand.stet hold the state, keepsake.stet has the winning painting, stage.stet runs the canvases, scene.stet puts a picture together, and board.stet is the chalkboard.
+In site/src, rules/ has the game, with no vars, views or drawing, and paint/ has the drawings. game.stet and hand.stet hold the state, keepsake.stet has the winning painting, stage.stet runs the canvases, scene.stet puts a picture together, board.stet is the chalkboard, calendar.stet the calendar, and link.stet the address.
 
-It uses Stet's look, icons, dialog and shortcuts. The keys that move the brush are handled by hand, since they're held, and widgets/shortcuts hears only presses.
+A flight is flown to its orders, which come from rules/mission.stet or, for a day, from rules/almanac.stet. That drafts a launch from the day's trouble and a number in rules/drafts.txt, which slow/choose_drafts.stet found by putting drafts through rules/trials.stet. Records and links rely on a day's launch never changing.
+
+It uses Stet's look, icons, dialog, shortcuts and list_keys. The calendar isn't an extra/data_table, since it's a grid of buttons with no rows to sort or filter. The keys that move the brush are handled by hand, since they're held, and widgets/shortcuts hears only presses.
