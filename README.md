@@ -93,7 +93,7 @@ While a launch is on show, the address ends like `?day=01-08`, and anyone who op
 
 Most of the proofs say what happens if a call returns, and don't rule out a panic. Indexes, and that a mission starts with sixty beads, are checked at run time. The proofs about the page's brush, its orders, its records and the winning painting rely on Stet's experimental model of a page.
 
-The forecast, the seating and the controls are only tested. The forecast allows for neither slips nor meetings with other strays. Nothing is proved about the drawing. Tests read the first mission back from the canvases: its beads, wet and dry, the desks, the sharpeners, the cake going along each table, the three kinds of ring, the flying paper and the painting that's left. No test looks at the women's faces. The look of the page was checked in screenshots, and nobody has listened to its sound.
+The forecast, the seating and the controls are only tested. The forecast allows for neither slips nor meetings with other strays. Nothing is proved about the drawing. Tests read the first mission back from the canvases: its beads, wet and dry, the desks, the sharpeners, the cake going along each table, the flock's ring, the solid and dashed green ones, the flying paper and the painting that's left. No test looks at the women's faces. The look of the page was checked in screenshots, and nobody has listened to its sound.
 
 ## The code
 
