@@ -14,11 +14,19 @@ It's written in Stet, whose pages are experimental. It has only been tried in Ch
 
 ## Playing
 
-Hold the mouse button or a finger to press the brush down, and the beads near it shy away. The arrow keys and Space work too. P pauses, R starts over and ? opens the handbook.
+Hold the mouse button or a finger to press the brush down, and the beads near it shy away. The arrow keys and Space work too. P pauses, B passes the brush, R starts over and ? opens the handbook.
 
 A straggler that you chase climbs, slows and falls further behind, so press just in front of it. The flock has a heavy double ring. A pencil note beside the nearest beads says how they're doing, and a green ring means that they'll join the flock before splashdown if you leave them be. A red ring warns that they may be lost. A countdown of five seconds or less is a promise, and has a solid ring. A longer one is an estimate, which has a dashed ring and says "about". **Show me** has the supervisor fly the mission. Point at a woman, with the pointer or the arrow keys, to find her bead.
 
 **Keep the painting** saves the sheet that's on show after a flight. Starting over or changing mission wipes that sheet without asking, but **Keep your winning painting** still saves the one from your latest win, until the page is reloaded or closed.
+
+### Passing the brush
+
+In flight or in a pause, **Help me** gives the supervisor the brush, and **Take the brush** takes it back, in Show me too. B does both, but nothing in a briefing, after a flight, or while the calendar or the handbook is open. The flight goes on from where it is, on the same sheet, and a pause stays a pause. **Start over** always gives you a fresh sheet and the brush.
+
+The supervisor works with the beads as she finds them, and may run out of time. She only carries on with an unfinished stroke if the clock hasn't run since she lost the brush. While she has it, your pointer and keys push nothing, and the arrow keys leave your place as it was. When you take it, it's where your own pointer or keys have put it, and is down only while you hold it.
+
+**A win is your own only if you have the brush at the end, and the supervisor never pressed it down in that flight.** Only your own win earns a best time or a star, or replaces your winning painting. If you finish a flight that she helped with, it's still home and you can keep its painting, and the chalkboard says why it set no record. The ticket for passing the brush didn't mention records, so this keeps the older rule that her work earns none.
 
 ### The calendar
 
