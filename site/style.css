@@ -73,6 +73,13 @@ button.primary:hover { background: #ffeab0; }
 .no-launch { color: var(--pink-chalk); }
 .buttons { display: flex; flex-wrap: wrap; gap: 0.5rem; }
 .buttons button { flex: 1 1 auto; }
+
+/* Either label fits this width, so no button moves as the brush is passed. */
+.buttons .pass-brush { flex-basis: 7.5rem; }
+
+/* The three buttons of a flight share a row on a phone, where a second would be taken from the paper. */
+.buttons:has(.pass-brush) button { padding-inline: 0.3rem; }
+
 .buttons .keepsake { flex-basis: 100%; height: auto; padding-block: 0.15rem; line-height: 1.2; white-space: normal; }
 .keepsake i { display: block; color: var(--yellow-chalk); }
 .nearest { display: grid; }
@@ -133,6 +140,11 @@ button.open-calendar { flex-basis: 100%; }
   box-shadow: 0 3px 12px #4d301455;
 }
 
+/* Beside the room, a flight's buttons take two rows, and the margins make way for the second. */
+@media (max-height: 52rem) {
+  h1, .score, .notice-board, main > footer { padding-block: 0.55rem; }
+}
+
 /* A laptop has no room to repeat the pencil note on the chalkboard, or for another row of buttons. */
 @media (max-height: 46rem) {
   .nearest, footer .buttons :not(.open-calendar) > span { display: none; }
@@ -165,7 +177,7 @@ button.open-calendar { flex-basis: 100%; }
   .score hgroup p, .score dt, .score small { font-size: 0.8rem; }
   .score dd { font-size: 1.5rem; }
   .score progress { grid-column: 1 / -1; }
-  .notice-board { align-content: space-between; gap: 0.4rem; padding-block: 0.9rem 0; }
+  .notice-board { align-content: space-between; gap: 0.4rem; padding-block: 0.7rem 0; }
   .notice-board [role="status"] { gap: 0.25rem; }
   .nearest, footer .buttons span { display: none; }
   main > footer { grid-template-columns: 1fr auto; gap: 0.3rem; }

@@ -25,7 +25,8 @@ test "the countdown runs from launch, stops for a pause, and begins again on sta
   expect score(tab)[1] == "1:17"
   tab.click("Pause")
   wait(3s)
-  expect score(tab)[1] == "1:17" and notice(tab) == ["Pencils down. The clock is stopped."]
+  expect score(tab)[1] == "1:17"
+  expect notice(tab) == ["Pencils down. The clock is stopped.", "You have the brush."]
   tab.click("Carry on")
   wait(1s)
   expect score(tab)[1] == "1:16"
@@ -53,17 +54,17 @@ test "choosing another mission in mid-flight gives its briefing" {
   expect tab.texts(css("hgroup > *")) == ["Mission 6, around Neptune", "All the Answers"]
   expect score(tab) == ["60 of 60", "2:30"]
   tab.click("Launch")
-  expect tab.is_visible("Start over")
+  expect tab.is_visible("Help me")
 }
 
-test "taking the brush from the supervisor starts the mission over, so her work earns no record" {
+test "starting over during Show me gives the player the brush, and none of the supervisor's work" {
   set_time_limit(120s)
   tab = open_room()
   tab.click("Show me")
   wait(7s)
   expect score(tab)[0] != "1 need 53" and score(tab)[1] == "1:13"
-  tab.click("My turn")
-  expect score(tab) == ["1 need 53", "1:20"] and tab.is_visible("Start over")
+  if each(true, false) { tab.click("Start over") } else { tab.press("r") }
+  expect score(tab) == ["1 need 53", "1:20"] and tab.is_visible("Help me")
 }
 
 // Holds the brush `lead` in front of Ada's knot for a second. A second flight is flown in step with

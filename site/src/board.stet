@@ -56,12 +56,12 @@ pub view Notice() {
       match game.phase {
         :briefing => <Briefing/>
         :flying => <Advice/>
-        :paused => <h3>"Pencils down. The clock is stopped."</h3>
+        :paused => <Paused/>
         :landed => <Verdict/>
       }
     </div>
     <div class="buttons"><Buttons/><Keepsake/></div>
-    if game.phase is :flying | :paused and @nearest is some((owners, words)) {
+    if game.is_under_way and @nearest is some((owners, words)) {
       <div class="nearest"><small>"Nearest the brush"</small><b>{owners}</b><i>{words}</i></div>
     }
   </section>
@@ -85,8 +85,16 @@ view Best() {
 view Advice() {
   <p class="advice">{stories.advice(game.assignment)}</p>
   match game.pilot {
-    :player => <p>"Hold to press the brush down. A second is plenty."</p>
+    :player => <p>"You have the brush. Hold to press. A second is plenty."</p>
     :supervisor => <p>"The supervisor has the brush. Watch where she puts it."</p>
+  }
+}
+
+view Paused() {
+  <h3>"Pencils down. The clock is stopped."</h3>
+  match game.pilot {
+    :player => <p>"You have the brush."</p>
+    :supervisor => <p>"The supervisor has the brush."</p>
   }
 }
 
@@ -114,10 +122,12 @@ view Buttons() {
     :flying => {
       <button on.click={game.pause()}><Icon name={icons.pause}/>"Pause"</button>
       <StartOver/>
+      <PassBrush/>
     }
     :paused => {
       <button class="primary" on.click={game.resume()}><Icon name={icons.play}/>"Carry on"</button>
       <StartOver/>
+      <PassBrush/>
     }
     :landed => {
       <AfterLanding/>
@@ -170,9 +180,12 @@ view ShowMe() {
 }
 
 view StartOver() {
-  <button on.click={game.launch(:player)}>
-    <Icon name={icons.rotate_ccw}/>
-    if game.pilot == :player { "Start over" } else { "My turn" }
+  <button on.click={game.launch(:player)}><Icon name={icons.rotate_ccw}/>"Start over"</button>
+}
+
+view PassBrush() {
+  <button class="pass-brush" on.click={game.pass_brush()}>
+    if game.pilot == :player { "Help me" } else { "Take the brush" }
   </button>
 }
 

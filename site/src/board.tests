@@ -24,7 +24,7 @@ fn is_painted(tab: BrowserTab, place: Vector) -> Bool {
 }
 
 // On how many of twelve sides of the planet there's paint, at about the first mission's height.
-fn painted_sides(tab: BrowserTab) -> Int {
+pub fn painted_sides(tab: BrowserTab) -> Int {
   sides = List.filled_by(12, index => polar(F64(index) / 2.0, 1.0))
   sides.filter(side => is_painted(tab, side * 265.0) or is_painted(tab, side * 245.0)).size
 }

@@ -103,7 +103,7 @@ test "on a phone, the paper in flight is no smaller for a long title or for any 
   tab.resize(390, 800)
   for date in 22..=28 {
     choose(tab, Day { month: 9, date })
-    for button in ["Show me", "My turn"] {
+    for button in ["Show me", "Start over"] {
       tab.click(button)
       wait(250ms)
       expect tab.bounding_box(css("#painting")).width >= 311.0

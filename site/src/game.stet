@@ -37,6 +37,7 @@ var rehearsal = Rehearsal()
 
 pub live orders = @flight.orders
 pub live assignment = @flight.orders.assignment
+pub live is_under_way = @phase is :flying | :paused
 pub live is_playing = @phase == :flying and @pilot == :player
 pub live brush = if @pilot == :supervisor { @supervisor.brush } else { hand.brush }
 
@@ -81,6 +82,14 @@ pub fn resume() {
   Window.focus("stage")
 }
 
+pub fn pass_brush() {
+  if not @is_under_way { return }
+  @pilot = if @pilot == :player { :supervisor } else { :player }
+
+  // Left on a button, the focus would keep the arrows and Space from the brush.
+  Window.focus("stage")
+}
+
 // Returns whether the beads moved.
 pub fn tick() -> Bool {
   match @phase {
@@ -91,7 +100,13 @@ pub fn tick() -> Bool {
     }
     :briefing => fly(Brush {})
     :flying => {
-      if @pilot == :supervisor { @supervisor.guide(@flight) }
+      match @pilot {
+        :supervisor => @supervisor.guide(@flight)
+
+        // Her plans go stale once the beads move without her, and not when the brush is passed.
+        :player => @supervisor = Supervisor()
+      }
+
       fly(@brush)
       if @flight.outcome() != :in_flight { land() }
     }

@@ -46,7 +46,7 @@ test "the arrows move the brush and Space presses it, until the focus leaves" {
 }
 
 // An arrow takes the brush 70 across the room in each frame.
-fn hold(tab: BrowserTab, arrow: Str, frames: Int) {
+pub fn hold(tab: BrowserTab, arrow: Str, frames: Int) {
   tab.key_down(arrow)
   wait(250ms * frames)
   tab.key_up(arrow)

@@ -2,10 +2,11 @@
 import widgets/dialog
 import widgets/shortcuts
 
-pub type Shortcut = pause_or_resume | start_over | open_handbook
+pub type Shortcut = pause_or_resume | pass_brush | start_over | open_handbook
 
 pub live commands = [
   shortcuts.Command { id: Shortcut.pause_or_resume, label: "Pause, or carry on", keys: "p" },
+  shortcuts.Command { id: Shortcut.pass_brush, label: "Pass the brush, or take it", keys: "b" },
   shortcuts.Command { id: Shortcut.start_over, label: "Start the mission over", keys: "r" },
   shortcuts.Command { id: Shortcut.open_handbook, label: "Open this handbook", keys: "?" },
 ]
@@ -36,6 +37,10 @@ pub view Handbook(on.close) {
       <li>
         <b>"A lost bead,"</b>
         " off the page or in the planet, starts again once its owner has sharpened her pencil."
+      </li>
+      <li>
+        <b>"Help me"</b>
+        " passes the brush to the supervisor, in flight or in a pause, and you can take it back whenever you like."
       </li>
       <li>
         <b>"The calendar"</b>

@@ -36,6 +36,14 @@ test "the handbook says how long a winning painting lasts" {
   )
 }
 
+test "the handbook says how to pass the brush" {
+  tab = open_room()
+  tab.click("Handbook")
+  expect tab.texts(css(".handbook li")).any(it => it.starts_with("Help me passes the brush"))
+  expect tab.texts(css(".handbook dt"))[1] == "Pass the brush, or take it"
+  expect tab.texts(css(".handbook dd"))[1] == "B"
+}
+
 test "P pauses once however long it's held, and R starts over" {
   tab = open_room()
   tab.click("Launch")

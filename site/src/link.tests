@@ -21,7 +21,7 @@ test "a link gives its day's briefing whatever is saved, and 29 February's in 20
 test "the address keeps its day through a flight and a reload, until a mission is chosen" {
   set_time_limit(120s)
   tab = open_room(address: "/?day=01-08&from=friend")
-  for button in ["Show me", "My turn", "Pause"] {
+  for button in ["Show me", "Start over", "Pause"] {
     tab.click(button)
     expect tab.address() == "/?day=01-08" and title(tab) == "Launch of 8 January"
   }

@@ -42,7 +42,7 @@ task animate {
   var last_frame = await Window.next_frame()
   loop {
     wipe(pen)
-    brush = if game.phase is :flying | :paused { some(game.brush) } else { none }
+    brush = if game.is_under_way { some(game.brush) } else { none }
     if brush is not none { game.update_remarks() }
     viewer = Viewer { brush, pointer: hand.hovering, text_size: @text_size }
     scene.draw(pen, game.flight, game.remarks, viewer)
@@ -58,7 +58,7 @@ task animate {
 }
 
 fn tick(edit scene: Scene, on_show: Painting) {
-  if game.pilot == :player and game.phase is :flying | :paused { hand.follow_keys(@plan) }
+  if game.pilot == :player and game.is_under_way { hand.follow_keys(@plan) }
   before = copy game.flight.sky
   if game.tick() {
     happenings = news_between(before, game.flight.sky)
