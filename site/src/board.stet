@@ -104,7 +104,11 @@ view Verdict() {
       if game.pilot == :player { "Splashdown! It's home." } else { "That's how it's done." }
     </h3>
     <p>"{@agreed} answers agreed, with {clock_time(@seconds_left)} to spare."</p>
-    <Best/>
+    if game.pilot == :player and game.was_helped {
+      <p>"The supervisor helped, so it sets no record."</p>
+    } else {
+      <Best/>
+    }
   } else {
     <h3>"Too late. The capsule is waved off."</h3>
     <p>"The largest flock had {@agreed}, and it needed {game.orders.goal}."</p>
@@ -138,7 +142,7 @@ view Buttons() {
   }
 }
 
-// Just after her win, that painting is still the one on show.
+// Just after her own win, that painting is still the one on show.
 view Keepsake() {
   if game.phase == :flying or game.is_players_win() { return }
 

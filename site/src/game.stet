@@ -23,6 +23,9 @@ pub var flight = Flight(opening().orders())
 pub var phase = Phase.briefing
 pub var pilot = Pilot.player
 
+// The supervisor has pressed the brush down in this flight, so a win won't be the player's own.
+pub var was_helped = false
+
 // This goes up whenever a flight begins, which tells the stage to lay a fresh sheet.
 pub var sheet_number = 1
 
@@ -62,6 +65,7 @@ fn deal(next: Assignment) {
   @sheet_number += 1
   @phase = :briefing
   @pilot = :player
+  @was_helped = false
 }
 
 pub fn launch(who: Pilot) {
@@ -101,7 +105,10 @@ pub fn tick() -> Bool {
     :briefing => fly(Brush {})
     :flying => {
       match @pilot {
-        :supervisor => @supervisor.guide(@flight)
+        :supervisor => {
+          @supervisor.guide(@flight)
+          if @supervisor.brush.is_down { @was_helped = true }
+        }
 
         // Her plans go stale once the beads move without her, and not when the brush is passed.
         :player => @supervisor = Supervisor()
@@ -136,7 +143,7 @@ fn land() {
 }
 
 pub fn is_players_win() -> Bool {
-  @phase == :landed and @pilot == :player and @flight.outcome() == :home
+  @phase == :landed and @pilot == :player and not @was_helped and @flight.outcome() == :home
 }
 
 fn record_win(flown: Assignment, spare: u16) { @saved.change(it => it.record(flown, spare)) }

@@ -40,7 +40,7 @@ pub view Handbook(on.close) {
       </li>
       <li>
         <b>"Help me"</b>
-        " passes the brush to the supervisor, in flight or in a pause, and you can take it back whenever you like."
+        " passes the brush to the supervisor, in flight or in a pause, and you can take it back whenever you like. Once she has pressed it down, that flight earns no best time, star or winning painting."
       </li>
       <li>
         <b>"The calendar"</b>

@@ -36,10 +36,12 @@ test "the handbook says how long a winning painting lasts" {
   )
 }
 
-test "the handbook says how to pass the brush" {
+test "the handbook says how to pass the brush, and what help costs" {
   tab = open_room()
   tab.click("Handbook")
-  expect tab.texts(css(".handbook li")).any(it => it.starts_with("Help me passes the brush"))
+  expect tab.texts(css(".handbook li")).has(
+    "Help me passes the brush to the supervisor, in flight or in a pause, and you can take it back whenever you like. Once she has pressed it down, that flight earns no best time, star or winning painting."
+  )
   expect tab.texts(css(".handbook dt"))[1] == "Pass the brush, or take it"
   expect tab.texts(css(".handbook dd"))[1] == "B"
 }

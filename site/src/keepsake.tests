@@ -146,7 +146,7 @@ test "however she leaves a won sheet, and whatever she presses next, its paintin
 }
 
 // The offer is whole, on the screen, on the chalkboard, and clear of everything else.
-fn expect_offer_to_fit(tab: BrowserTab, width: F64, height: F64) {
+pub fn expect_offer_to_fit(tab: BrowserTab, width: F64, height: F64) {
   wait(250ms)
   (box, board) = (tab.bounding_box(css(offer)), tab.bounding_box(css(".notice-board")))
   expect 0.0 <= board.x <= box.x and box.x + box.width <= board.x + board.width <= width

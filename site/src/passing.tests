@@ -14,7 +14,7 @@ import ./rules/vector { Vector }
 
 with test_tabs
 
-fn buttons(tab: BrowserTab) -> List<Text> { tab.texts(css(".notice-board button")) }
+pub fn buttons(tab: BrowserTab) -> List<Text> { tab.texts(css(".notice-board button")) }
 
 // Who has the brush, on which the chalkboard's words and its button have to agree.
 fn holder(tab: BrowserTab) -> Text {

@@ -88,6 +88,10 @@ pub fn win(tab: BrowserTab, mission: Mission) {
   tab.click("Launch")
   var flight = Flight(mission.orders())
   fly_along(edit flight, 12, Brush {})
+  finish_by_hand(tab, edit flight)
+}
+
+pub fn finish_by_hand(tab: BrowserTab, edit flight: Flight) {
   while tab.is_visible("Pause") { follow_the_pencil(tab, edit flight) }
   expect notice(tab)[0] == "Splashdown! It's home."
 }

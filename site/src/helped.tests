@@ -1,0 +1,60 @@
+// Only the player's own win counts, however the brush was passed.
+import test_tabs { BrowserTab, css, wait }
+import ./keepsake { expect_offer, expect_offer_to_fit, offered, sheet_on_show }
+import ./passing { buttons }
+import ./player { finish_by_hand, fly_along, launch, notice, open_room, score, win }
+import ./rules/brush { Brush }
+
+with test_tabs
+
+// She wins Show me at 29.5 seconds, so the beads are about to coast home.
+fn take_the_brush_at_the_last(tab: BrowserTab) {
+  tab.click("Show me")
+  wait(29s)
+  tab.click("Take the brush")
+  wait(1s)
+  expect notice(tab) == [
+    "Splashdown! It's home.",
+    "58 answers agreed, with 0:51 to spare.",
+    "The supervisor helped, so it sets no record.",
+  ]
+}
+
+test "taking the brush just before her win earns nothing, and the next flight counts again" {
+  set_time_limit(480s)
+  tab = open_room()
+  tab.resize(390, 800)
+  take_the_brush_at_the_last(tab)
+  expect buttons(tab) == ["Next mission", "Fly it again", "Keep the painting"]
+  expect tab.stored(:local, "logbook") is none and tab.count(css(".missions svg")) == 0
+  tab.click("Mission 1: The Stragglers")
+  expect offered(tab).is_empty()
+
+  win(tab, :earth)
+  (saved, own) = (tab.stored(:local, "logbook"), sheet_on_show(tab))
+  expect saved is not none and score(tab)[1] < "0:51"
+
+  // A quicker win that she helped with takes the place of neither the best time nor the painting.
+  tab.click("Mission 1: The Stragglers, brought home")
+  take_the_brush_at_the_last(tab)
+  is_new_sheet = sheet_on_show(tab) != own
+  expect is_new_sheet and tab.stored(:local, "logbook") == saved
+  expect_offer(tab, "The Stragglers", own)
+  expect_offer_to_fit(tab, 390.0, 800.0)
+}
+
+test "a win is still her own if the supervisor had the brush, but never pressed it down" {
+  set_time_limit(240s)
+  tab = open_room()
+  var flight = launch(tab)
+  fly_along(edit flight, 11, Brush {})
+
+  // The supervisor has it for a pause, and then for less time than she takes to think.
+  for key in ["p", "b", "b", "p", "b"] { tab.press(key) }
+  fly_along(edit flight, 1, Brush {})
+  tab.click("Take the brush")
+  finish_by_hand(tab, edit flight)
+  expect notice(tab)[2] == "Your best is {score(tab)[1]} to spare."
+  tab.click("Next mission")
+  expect offered(tab) == ["The Stragglers"] and tab.count(css(".missions svg")) == 1
+}
