@@ -31,6 +31,13 @@ claim before game.fly(held) {
   if game.phase == :flying and game.pilot == :player { identical(held, hand.brush) }
 }
 
+// While the supervisor has the brush, the player's pushes nothing, and hers never goes unnoticed.
+claim before game.fly(held) {
+  if game.phase == :flying and game.pilot == :supervisor {
+    identical(held, game.supervisor.brush) and (game.was_helped or not held.is_down)
+  }
+}
+
 // However it's reached, the page deals each mission and each day the one way that the supervisor is
 // tested to win.
 claim before Flight.new(orders, shuffle) {
@@ -40,12 +47,14 @@ claim before Flight.new(orders, shuffle) {
 // Only the player's own wins go in the logbook.
 claim never uses Logbook.record except [game.record_win]
 claim before game.record_win(_, _) { game.pilot == :player and game.flight.outcome() == :home }
+claim before game.record_win(_, _) { not game.was_helped }
 
 // A win goes under what was flown, whatever the date or the address is by then.
 claim before game.record_win(credited, _) { credited == game.flight.orders.assignment }
 
 // No other flight's painting takes the place of her latest win's.
 claim before keepsake.set_aside(_) { game.pilot == :player and game.flight.outcome() == :home }
+claim before keepsake.set_aside(_) { not game.was_helped }
 
 var is_reading = false
 var is_choosing = false

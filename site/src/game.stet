@@ -35,7 +35,7 @@ pub var remarks = List<Note>()
 // The address named no launch, and nothing has been launched or chosen since.
 pub var was_link_broken = link.names_no_launch()
 
-var supervisor = Supervisor()
+pub var supervisor = Supervisor()
 var rehearsal = Rehearsal()
 
 pub live orders = @flight.orders
@@ -60,6 +60,8 @@ pub fn brief(next: Assignment) {
 }
 
 fn deal(next: Assignment) {
+  claim @flight.tick == 0 and not @was_helped
+
   @flight = Flight(next.orders())
   @remarks = []
   @sheet_number += 1
@@ -88,14 +90,32 @@ pub fn resume() {
 
 pub fn pass_brush() {
   if not @is_under_way { return }
-  @pilot = if @pilot == :player { :supervisor } else { :player }
+  change_pilot()
 
   // Left on a button, the focus would keep the arrows and Space from the brush.
   Window.focus("stage")
 }
 
+// This is apart from moving the focus, which runs handlers that a claim can't see past.
+fn change_pilot() {
+  claim @pilot != old @pilot
+
+  // The flight holds the beads, the clock and the slips to come.
+  claim identical(@flight, old @flight) and @phase == old @phase
+  claim @sheet_number == old @sheet_number
+
+  // So passing it there and back changes nothing, and can't hide her help.
+  claim identical(@supervisor, old @supervisor) and @was_helped == old @was_helped
+
+  @pilot = if @pilot == :player { :supervisor } else { :player }
+}
+
 // Returns whether the beads moved.
 pub fn tick() -> Bool {
+  claim if old @phase == :paused {
+    identical(@flight, old @flight) and identical(@supervisor, old @supervisor)
+  }
+
   match @phase {
     :paused | :landed => return false
     :briefing if @flight.outcome() != :in_flight => {
@@ -104,22 +124,31 @@ pub fn tick() -> Bool {
     }
     :briefing => fly(Brush {})
     :flying => {
-      match @pilot {
-        :supervisor => {
-          @supervisor.guide(@flight)
-          if @supervisor.brush.is_down { @was_helped = true }
-        }
-
-        // Her plans go stale once the beads move without her, and not when the brush is passed.
-        :player => @supervisor = Supervisor()
-      }
-
+      ready_supervisor()
       fly(@brush)
       if @flight.outcome() != :in_flight { land() }
     }
   }
 
   true
+}
+
+// Call this before each tick of a flight, whoever has the brush.
+fn ready_supervisor() {
+  claim identical(@flight, old @flight) and @phase == old @phase and @pilot == old @pilot
+
+  // Her help is never forgotten, and nothing else is taken for it.
+  claim @was_helped == (old @was_helped or (@pilot == :supervisor and @supervisor.brush.is_down))
+
+  match @pilot {
+    :supervisor => {
+      @supervisor.guide(@flight)
+      if @supervisor.brush.is_down { @was_helped = true }
+    }
+
+    // Her plans go stale once the beads move without her, and not when the brush is passed.
+    :player => @supervisor = Supervisor()
+  }
 }
 
 // The claims in app.stet name this and `record_win`, to say when each may be called.
