@@ -86,7 +86,7 @@ fn brush_adas_knot(lead: F64) -> List<Text> {
   tab.texts(css(".nearest :is(b, i)"))
 }
 
-fn beside_ada(flight: Flight, lead: F64) -> Vector {
+pub fn beside_ada(flight: Flight, lead: F64) -> Vector {
   motion = flight.sky.flock_of(0)?.motion else panic("her bead has strayed")
   motion.position + motion.velocity.with_length(lead)
 }

@@ -1,5 +1,6 @@
 // The player and the supervisor pass the brush in mid-flight.
 import test_tabs { BrowserTab, css, wait }
+import ./app { beside_ada }
 import ./board { painted_sides }
 import ./hand { hold }
 import ./keepsake { sheet_on_show }
@@ -11,6 +12,7 @@ import ./rules/flight { Flight }
 import ./rules/mission { Mission }
 import ./rules/supervisor { Supervisor }
 import ./rules/vector { Vector }
+import ./stories { clock_time }
 
 with test_tabs
 
@@ -109,6 +111,9 @@ test "the player's brush is where she has pointed meanwhile, and is down only wh
   place = Vector { x: 60.0, y: 60.0 }
   _ = show_for(tab, 32)
   point_at(tab, place)
+
+  // The arrows don't steer a brush that she can't see.
+  hold(tab, "left", 3)
   tab.pointer_down()
   expect not is_brush_down_at(tab, place)
   tab.press("b")
@@ -158,17 +163,12 @@ test "passing the brush there and back within a pause changes nothing, even in m
   expect is_same and notice(tab)[1] == "58 answers agreed, with 0:51 to spare."
 }
 
-fn place_beside(flight: Flight, woman: Int, lead: F64) -> Vector {
-  motion = flight.sky.flock_of(woman)?.motion else panic("her bead has strayed")
-  motion.position + motion.velocity.with_length(lead)
-}
-
 // Heads Ada off, and presses B in mid-stroke.
 fn painting_after_b(tab: BrowserTab, keeps_holding: Bool) -> List<u8> {
   tab.click("Mission 1: The Stragglers")
   var flight = launch(tab)
   fly_along(edit flight, 28, Brush {})
-  tip = place_beside(flight, 0, 60.0)
+  tip = beside_ada(flight, 60.0)
   point_at(tab, tip)
   tab.pointer_down()
   fly_along(edit flight, 2, Brush { tip, is_down: true })
@@ -192,6 +192,39 @@ test "a pointer that's still held and dragged through the flock pushes nothing, 
   tab = open_room()
   is_same = painting_after_b(tab, true) == painting_after_b(tab, false)
   expect is_same and notice(tab)[0] == shown
+}
+
+// A supervisor who is new to the flight has the copy of it for some frames. Returns whether her
+// brush is then down.
+fn supervise_along(edit flight: Flight, frames: Int) -> Bool {
+  wait(250ms * frames)
+  var supervisor = Supervisor()
+  for _ in 0..frames * 15 {
+    supervisor.guide(flight)
+    flight.advance(supervisor.brush)
+  }
+
+  supervisor.brush.is_down
+}
+
+test "however often the brush is passed, she starts afresh from the beads as she finds them" {
+  set_time_limit(240s)
+  tab = open_room()
+  var flight = launch(tab), cut_strokes = 0
+  for (players_frames, supervisors_frames) in [(4, 14), (1, 9), (8, 1), (2, 12), (3, 10)] {
+    fly_along(edit flight, players_frames, Brush {})
+    tab.press("b")
+    if supervise_along(edit flight, supervisors_frames) { cut_strokes += 1 }
+    tab.click("Take the brush")
+    expect score(tab) == ["{flight.agreed()} need 53", clock_time(flight.seconds_left())]
+  }
+
+  fly_along(edit flight, 4, Brush {})
+  tab.click("Help me")
+  _ = supervise_along(edit flight, 160)
+  spare = clock_time(flight.seconds_left())
+  expect notice(tab) == [shown, "{flight.agreed()} answers agreed, with {spare} to spare."]
+  expect cut_strokes >= 2
 }
 
 fn expect_b_to_do_nothing(tab: BrowserTab) {
