@@ -40,7 +40,7 @@ While a launch is on show, the address ends like `?day=01-08`, and anyone who op
 
 **Every bead obeys the same gravity, with no secret help.**
 - Proved: at each tick, every bead takes the same step, which is a push and then a fall. Only the brush and its own flock push it, so a bead that's alone and out of the brush's reach goes where gravity alone takes it.
-- Proved: a tick of any mission is that one step, then a slip if one is due, and nothing else. The page only runs a tick with the player's brush, with the supervisor's during Show me, or with none during a briefing.
+- Proved: a tick of any mission is that one step, then a slip if one is due, and nothing else. The page only runs a tick with the brush of whoever has it, the player or the supervisor, or with none during a briefing.
 - Only tested: that the fall is true gravity, under which a push forward loses ground. That the brush pushes beads away. That the pulls within a flock add up to nothing, which is tried at every tick of the supervisor's six wins. That the brush is where the pointer and the keys put it.
 - The proofs cover the ways to change a flight that there are now. A new method that changed one would need its own claims.
 
@@ -89,14 +89,22 @@ While a launch is on show, the address ends like `?day=01-08`, and anyone who op
 - Proved: a win is handed in under the day or mission of the flight that won it, and recording it under one changes no other's best time or star.
 - Only tested: that it's then saved, and that the calendar's stars and count show it. That Another launch is the nearest earlier day, though it's proved to be one without a star.
 
+**Passing the brush never moves a bead, and never changes the clock or the slips to come.**
+- Proved: handing it over leaves the flight, the sheet's number, the pause and the supervisor's plans just as they were, and a tick during a pause changes neither the flight nor her plans.
+- Only tested: that the button and B do no more than that and move the focus, and that B does nothing at other times. Passing it there and back in a pause leaves the very same painting as Show me with no pause.
+
+**Only one brush pushes the beads at a time. It's the one on show, and the chalkboard says whose it is.**
+- Proved: each tick of a flight gets one brush, which is the player's while she has it, and the supervisor's otherwise.
+- Only tested: that the page draws that brush, that the chalkboard and the button name its holder, and that the supervisor starts afresh once the player has flown.
+
 **A mission is won by gathering enough before splashdown.**
 - Proved: each flying bead is in exactly one flock, one that has strayed is in none, and the score is the size of the largest. A mission is won exactly when a flock is as large as its goal, it's lost only when its time is up, and nothing in the flight changes after either.
-- Proved: a time is only recorded for a win at which the player has the brush, and recording it never loses or worsens a best time.
-- Only tested: that the chalkboard shows that score, that taking the brush from the supervisor starts the mission over, and that the player's win does get recorded, with the right mission and time.
+- Proved: a flight is marked as helped before any tick in which the supervisor's brush is down, and handing the brush over doesn't clear the mark. A time is only recorded for an unmarked win at which the player has the brush, and recording it never loses or worsens a best time.
+- Only tested: that the chalkboard shows that score, that nothing else clears the mark before the flight is over, and that the player's win does get recorded, with the right mission and time.
 
 **While the page is open, the painting from your latest win can still be kept, just as you left it.**
-- The chalkboard offers it, with its mission's or launch's title, in a briefing, in a pause, and after a flight that you didn't win. Only another win of your own replaces it. It isn't stored, so a reload or closing the page loses it, and there's no offer before your first win since then.
-- Proved: a painting is only set aside at a win at which the player has the brush, so a loss, an abandoned flight or Show me never replaces it.
+- The chalkboard offers it, with its mission's or launch's title, in a briefing, in a pause, and after a flight that wasn't your own win. Only another win of your own replaces it. It isn't stored, so a reload or closing the page loses it, and there's no offer before your first win since then.
+- Proved: a painting is only set aside at a win at which the player has the brush, and which isn't marked as helped. So a loss, an abandoned flight or a win by the supervisor never replaces it.
 - Only tested: that her win does get set aside, when it's offered, and that it's the very file that Keep the painting gave, under the same name.
 
 Most of the proofs say what happens if a call returns, and don't rule out a panic. Indexes, and that a mission starts with sixty beads, are checked at run time. The proofs about the page's brush, its orders, its records and the winning painting rely on Stet's experimental model of a page.
