@@ -51,8 +51,8 @@ While a launch is on show, the address ends like `?day=01-08`, and anyone who op
 
 **Dry beads that travel together and touch, stick.**
 - Two groups travel together if they keep pace as wholes, however either one spins. Groups that cross at speed pass each other.
-- Proved: wet ink sticks to nothing, and dries a tick at a time. Two dry beads that each find the other near enough, and its group keeping pace, are in one flock after that tick. Each bead in a flock is within three and a half beads' widths of a flockmate.
-- Only tested: the sums for nearness and pace, which that proof shares with the code, and that they come out the same from both sides. That strangers don't stick until they touch, that groups which cross at speed pass, that flockmates stay stuck until they're pulled well apart, and that a flock is a single chain of stuck beads. These are tried with strays and flocks of all sizes, sides and spins.
+- Proved: wet ink sticks to nothing, and dries a tick at a time. Two dry beads that are near enough, and whose groups keep pace, join one flock at once. A bead in company is always within three and a half beads' widths of a flockmate.
+- Only tested: how nearness and pace are measured, and that they're the same from either bead. That strangers don't stick until they nearly touch, that groups which cross at speed pass, that flockmates stay stuck until they're pulled well apart, and that a flock is a single chain of stuck beads. These are tried with strays and flocks of all sizes, sides and spins.
 
 **When the pencil says that a stray joins within five seconds, and nothing disturbs it, it joins.**
 - It's at most two seconds late, unless the brush, a slip or another stray disturbs either group first. The pencil rehearses each such meeting, bead by bead, and doesn't promise one that fails there. It rehearses on copies, so a forecast never moves a bead or makes it stick.
@@ -82,32 +82,34 @@ While a launch is on show, the address ends like `?day=01-08`, and anyone who op
 - This is only tested, by the same program, with the same two players. Each day's launch was chosen from random drafts so that the beginner wins and the chaser loses with rests of 2, 3, 4, 5 and 6 seconds, so there they win 366 days and none. Rests of 2.5, 3.5, 4.5 and 5.5 seconds had no part in the choice, and are a better guide to a person's luck: the beginner wins from 300 to 314 days, and the chaser from 41 to 76. At all nine rests, the check asks at least 275 of her, and allows the chaser 146.
 
 **A day gives everyone the same launch, however they reach it.**
-- Proved: every flight that the page starts, by any way in, gets the orders of its own day or mission, which depend on nothing else. A link's value is only ever read as the day whose code it is.
-- Only tested: that the calendar, the link and the buttons ask for the right day, and that today is the device's date. The same strokes leave the very same painting by the calendar, by a link in another year, and by starting over.
+- Proved: a flight's start, goal, clock and slips depend only on which day or mission it is, however it's reached.
+- Only tested: that the calendar, a link and the buttons open the right day, and that today is the device's date. The same strokes leave the very same painting by the calendar, by a link in another year, and by starting over.
 
 **Your win counts for the day or mission that you flew, and no other.**
-- Proved: a win is handed in under the day or mission of the flight that won it, and recording it under one changes no other's best time or star.
-- Only tested: that it's then saved, and that the calendar's stars and count show it. That Another launch is the nearest earlier day, though it's proved to be one without a star.
+- Proved: the page asks to record a win only for the day or mission that was flown. Recording a time changes no other day's or mission's best time or star, and never loses or worsens a best time.
+- Only tested: that your win really is saved, under that day or mission and with the right time. That the stars and the calendar's count show it. That Another launch opens the nearest earlier day without a star.
 
 **Passing the brush never moves a bead, and never changes the clock or the slips to come.**
-- Proved: handing it over leaves the flight, the sheet's number, the pause and the supervisor's plans just as they were, and a tick during a pause changes neither the flight nor her plans.
-- Only tested: that the button and B do no more than that and move the focus, and that B does nothing at other times. Passing it there and back in a pause leaves the very same painting as Show me with no pause.
+- Proved: changing who has the brush leaves the flight and the supervisor's plans as they were, lays no fresh sheet, and neither starts nor ends a pause. Time that passes in a pause changes neither the flight nor her plans.
+- Only tested: that the button and B just make that change and move the focus, and that B does nothing at other times. Passing it there and back in a pause leaves the very same painting as Show me with no pause.
 
 **Only one brush pushes the beads at a time. It's the one on show, and the chalkboard says whose it is.**
 - Proved: each tick of a flight gets one brush, which is the player's while she has it, and the supervisor's otherwise.
 - Only tested: that the page draws that brush, that the chalkboard and the button name its holder, and that the supervisor starts afresh once the player has flown.
 
 **A mission is won by gathering enough before splashdown.**
-- Proved: each flying bead is in exactly one flock, one that has strayed is in none, and the score is the size of the largest. A mission is won exactly when a flock is as large as its goal, it's lost only when its time is up, and nothing in the flight changes after either.
-- Proved: a flight is marked as helped before any tick in which the supervisor's brush is down, and handing the brush over doesn't clear the mark. A time is only recorded for an unmarked win at which the player has the brush, and recording it never loses or worsens a best time.
-- Only tested: that the chalkboard shows that score, that nothing else clears the mark before the flight is over, and that the player's win does get recorded, with the right mission and time.
+- Proved: each flying bead is in exactly one flock, one that has strayed is in none, and the score is the size of the largest. The rules call a mission won exactly when a flock is as large as its goal, and lost only when its time is up. Nothing in the flight changes after either.
+- Only tested: that the page ends the flight just then, and that the chalkboard shows that score and verdict.
+
+**Only your own win earns a best time or a star, or becomes your winning painting.**
+- Proved: a flight is marked as helped as soon as the supervisor presses the brush down, and passing the brush doesn't clear the mark. A time is recorded, or a painting set aside, only for a win that has no such mark, and only if you have the brush at the end.
+- Only tested: that nothing else clears the mark before the flight is over. That's tried in flights with no pause after her help.
 
 **While the page is open, the painting from your latest win can still be kept, just as you left it.**
 - The chalkboard offers it, with its mission's or launch's title, in a briefing, in a pause, and after a flight that wasn't your own win. Only another win of your own replaces it. It isn't stored, so a reload or closing the page loses it, and there's no offer before your first win since then.
-- Proved: a painting is only set aside at a win at which the player has the brush, and which isn't marked as helped. So a loss, an abandoned flight or a win by the supervisor never replaces it.
-- Only tested: that her win does get set aside, when it's offered, and that it's the very file that Keep the painting gave, under the same name.
+- Only tested: that your win's painting does get set aside, that it's still there after a loss, an abandoned flight or the supervisor's win, and when it's offered. That it's the very file that Keep the painting gave, under the same name.
 
-Most of the proofs say what happens if a call returns, and don't rule out a panic. Indexes, and that a mission starts with sixty beads, are checked at run time. The proofs about the page's brush, its orders, its records and the winning painting rely on Stet's experimental model of a page.
+Most of the proofs say what happens if a call returns, and don't rule out a panic. Indexes, and that a mission starts with sixty beads, are checked at run time. The proofs about passing and using the brush, which launch is dealt, records and the winning painting rely on Stet's experimental model of a page.
 
 The forecast, the seating and the controls are only tested. The forecast allows for neither slips nor meetings with other strays. Nothing is proved about the drawing. Tests read the first mission back from the canvases: its beads, wet and dry, the desks, the sharpeners, the cake going along each table, the flock's ring, the solid and dashed green ones, the flying paper and the painting that's left. No test looks at the women's faces. The look of the page was checked in screenshots, and nobody has listened to its sound.
 
