@@ -1,8 +1,10 @@
 // The pencil's rings, as they look on a phone.
 import math { tau }
 import test_tabs { BrowserTab, css, wait }
-import ./player { color_at, fly_along, launch, open_room, point_at }
+import ./player { color_at, fly_along, launch, open_room, point_at, score }
+import ./rules/almanac { launch_of }
 import ./rules/brush { Brush }
+import ./rules/day { day }
 import ./rules/flight { Flight }
 import ./rules/flock { Flock }
 import ./rules/vector { Vector, polar }
@@ -79,4 +81,65 @@ test "an estimate's ring is dashed, a promise's is solid, and the flock's is hea
   (heavy, thin) = (across_ring(tab, flock), across_ring(tab, promised))
   expect heavy.sum() > 2.0 * thin.sum()
   expect [heavy, thin].map(line => runs(line.map(it => it > 0.4))) == [2, 1]
+}
+
+// What the pencil says of her bead, if it says anything.
+fn said_of(tab: BrowserTab, flight: Flight, woman: Int) -> List<Text> {
+  point_at(tab, flock_of(flight, woman).motion.position)
+  tab.texts(css(".nearest i"))
+}
+
+// Pauses, and moves the brush to a corner, where it hides nothing.
+fn pause_and_expect_ring(tab: BrowserTab, flock: Flock) {
+  tab.press("p")
+  point_at(tab, Vector { x: 420.0, y: -420.0 })
+  wait(250ms)
+  outer_ring = List.filled_by(
+    12,
+    index => darkness(tab, flock.motion.position + polar(F64(index) / 2.0, flock.radius + 28.0)),
+  )
+
+  // A label or another knot's beads may lie over a little of it.
+  expect outer_ring.count(it => it > 0.6) >= 9
+}
+
+// The first 35 beads are the four knots of stragglers, and Nadia's is in the yellow one.
+test "mission 1 never opens by saying to chase a straggler, or by taking one for the flock" {
+  set_time_limit(240s)
+  tab = open_room()
+  var flight = launch(tab)
+  for _ in 0..4 {
+    fly_along(edit flight, 2, Brush {})
+    tab.press("p")
+    said = List.filled_by(35, woman => said_of(tab, flight, woman)).flat_map(it => it)
+    expect not said.has("ahead: chase it") and not said.has("the flock")
+    tab.press("p")
+  }
+
+  fly_along(edit flight, 8, Brush {})
+  foremost = flight.sky.flocks.first_where(it => it.members[0] >= 35) else panic("it has strayed")
+  pause_and_expect_ring(tab, foremost)
+  expect said_of(tab, flight, 13) == ["behind: head it off"]
+}
+
+// The first 19 beads are the hindmost knot, which is in two halves for a good while.
+test "25 July's ring stays on the hindmost knot, and no leader is said to be behind" {
+  set_time_limit(240s)
+  tab = open_room(address: "/?day=07-25")
+  tab.click("Launch")
+  var flight = Flight(launch_of(day(7, 25)))
+  expect flight.orders.knots[0].count == 19
+  for second in [6, 10, 16] {
+    fly_along(edit flight, (second * 60 - flight.tick) / 15, Brush {})
+    hindmost = flight.sky.flocks.first_where(it => it.members[0] < 19) else panic("it has strayed")
+    pause_and_expect_ring(tab, hindmost)
+    expect said_of(tab, flight, hindmost.members[0]) == ["the flock"]
+    for woman in 19..60 {
+      said = said_of(tab, flight, woman)
+      expect said.size == 1 and said != ["behind: head it off"]
+    }
+
+    if second == 10 { expect score(tab)[0] == "12 need {flight.orders.goal}" }
+    tab.press("p")
+  }
 }
