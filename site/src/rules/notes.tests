@@ -1,15 +1,21 @@
 import math { tau }
 import random { Rng }
+import ./almanac { all_launches }
 import ./brush { Brush }
 import ./flight { Flight }
 import ./forecast { no_clock }
 import ./mission { Mission }
 import ./orbit { circling, level_flight }
+import ./orders { Orders }
 import ./sky { Placed, any_spin, knot, staged }
 
 pub fn fresh_notes(sky: Sky, ticks_left: Int = no_clock) -> List<Note> {
   var rehearsal = Rehearsal()
   notes_on(sky, ticks_left, Vector {}, edit rehearsal)
+}
+
+pub fn notes_shown(flight: Flight) -> List<Note> {
+  fresh_notes(flight.sky, ticks_left: flight.ticks_left())
 }
 
 fn after_knots_form(mission: Mission) -> Sky {
@@ -121,4 +127,62 @@ test "a meeting is never put past the end of a stray's dashed line, where it cou
   placed = pairs.map(((flock, angle, height)) => Placed { flock, motion: circling(angle, height) })
   note = copy fresh_notes(staged(100.0, placed))[1]
   expect note.course.path.size == 1 and note.prospect is some(:strays(_))
+}
+
+// A twelfth of the six missions and the 366 launches.
+fn share_of_flights(share: Int) -> List<Orders> {
+  flights = Mission.all.map(mission => mission.orders()) + all_launches()
+  flights[share * 31..(share + 1) * 31]
+}
+
+// Leaves a flight alone for twenty seconds, and follows each bead round. What's right goes by how
+// the knots were dealt and how far they've really gone, and not by the pencil's own reckoning.
+fn first_fault(orders: Orders) -> Text? {
+  knots = orders.knots.flat_map(it => List.filled(it.count, it))
+  largest = orders.knots.max_by(it => it.count) else panic("there are no knots")
+  var flight = Flight(orders)
+
+  // How many laps each bead is from the angle 0, counting so that the largest knot is in the
+  // middle.
+  var laps = knots.map(it => {
+    it.turn / tau + largest.lead + (it.lead - largest.lead + 0.5).floor_mod(1.0) - 0.5
+  })
+
+  for half_seconds in 0..40 {
+    for woman, bead in flight.sky.beads {
+      angle = bead.motion()?.position.angle() else continue
+      laps[woman] += (angle / tau - laps[woman] + 0.5).floor_mod(1.0) - 0.5
+    }
+
+    notes = notes_shown(flight)
+    for _ in 0..30 { flight.advance(Brush {}) }
+    if notes.is_empty() and half_seconds < 6 { continue }
+    ringed = notes[0].flock.members
+    when = "{orders.title}, after {F64(half_seconds) / 2.0} s"
+    if not ringed.any(woman => knots[woman] == largest) and ringed.size <= largest.count {
+      return "{when}: the ring is on {notes[0].owners()}"
+    }
+
+    for note in notes[1..] {
+      members = note.flock.members
+      dealt = knots[members[0]]
+      if dealt == largest or members.any(it => knots[it] != dealt) { continue }
+      if note.prospect is some(:strays(_)) { continue }
+      is_headed_off = is_marked_in_front(note) else continue
+      lead = members.sum(it => laps[it]) / F64(members.size)
+        - ringed.sum(it => laps[it]) / F64(ringed.size)
+
+      // One that has passed the flock, or is well on its way round to it, may be sent either way.
+      is_straggler = dealt.is_behind(largest)
+      if not (0.02 < (if is_straggler { -lead } else { lead }) < 0.6) { continue }
+      if is_headed_off != is_straggler { return "{when}: {note.owners()}, {note.words()}" }
+    }
+  }
+
+  none
+}
+
+test "every flight opens with the ring on its largest knot, and sends no knot away from it" {
+  set_time_limit(5m)
+  expect share_of_flights(each(0..12)).filter_map(orders => first_fault(orders)) == []
 }
