@@ -18,6 +18,8 @@ Hold the mouse button or a finger to press the brush down, and the beads near it
 
 A straggler that you chase climbs, slows and falls further behind, so press just in front of it. The flock has a heavy double ring. A pencil note beside the nearest beads says how they're doing, and a green ring means that they'll join the flock before splashdown if you leave them be. A red ring warns that they may be lost. A countdown of five seconds or less is a promise, and has a solid ring. A longer one is an estimate, which has a dashed ring and says "about". **Show me** has the supervisor fly the mission. Point at a woman, with the pointer or the arrow keys, to find her bead.
 
+**Which group is the flock.** The pencil waits three seconds for the knots to start forming, with no ring or advice. Until twenty seconds have passed, the flock is the group that has most of the knot that was largest at launch. From then on, it's the largest group. **Agreed** always counts the largest group. In those twenty seconds, a stray that's within an eighth of a lap of the planet's far side from the flock is still behind or ahead as its knot was at launch.
+
 **Keep the painting** saves the sheet that's on show after a flight. Starting over or changing mission wipes that sheet without asking, but **Keep your winning painting** still saves the one from your latest win, until the page is reloaded or closed.
 
 ### Passing the brush
@@ -54,6 +56,10 @@ While a launch is on show, the address ends like `?day=01-08`, and anyone who op
 - Proved: wet ink sticks to nothing, and dries a tick at a time. Two dry beads that are near enough, and whose groups keep pace, join one flock at once. A bead in company is always within three and a half beads' widths of a flockmate.
 - Only tested: how nearness and pace are measured, and that they're the same from either bead. That strangers don't stick until they nearly touch, that groups which cross at speed pass, that flockmates stay stuck until they're pulled well apart, and that a flock is a single chain of stuck beads. These are tried with strays and flocks of all sizes, sides and spins.
 
+**The pencil never opens a flight by telling you to push a knot the wrong way.**
+- This is only tested, at every half second of the first twenty, in all six missions and 366 launches, left alone. The ring is on beads of the largest knot, or on a group that's larger than all of it. No straggler's target is behind it, and no leader's in front.
+- That leaves out red warnings, pieces of the largest knot itself, and a knot that has passed the flock or drifted over 0.6 of a lap from it.
+
 **When the pencil says that a stray joins within five seconds, and nothing disturbs it, it joins.**
 - It's at most two seconds late, unless the brush, a slip or another stray disturbs either group first. The pencil rehearses each such meeting, bead by bead, and doesn't promise one that fails there. It rehearses on copies, so a forecast never moves a bead or makes it stick.
 - A longer countdown is an estimate, which takes each group for a disc. It may change, or be withdrawn. So may a red ring, which errs on the safe side: about one in five is a false alarm.
@@ -71,7 +77,7 @@ While a launch is on show, the address ends like `?day=01-08`, and anyone who op
 
 **In the first mission, heading off the stragglers nearly always wins, and chasing them usually loses.**
 - Its goal of 53 takes the flock and all four knots of stragglers. Chasing doesn't always lose, since a straggler that falls a whole lap behind meets the flock again.
-- This is only tested, with two simulated players who read the notes that the page shows. One does as they say, and the other does the opposite. As the page deals it, at 61 paces from one to seven seconds between strokes, the first wins 60 times and the chaser 4. In 200 deals with other slips and scatterings, they win 197 and 46. The tests allow the chaser a third, and ask nine in ten of the other.
+- This is only tested, with two simulated players who read the notes that the page shows. One does as they say, and the other does the opposite. As the page deals it, at 61 paces from one to seven seconds between strokes, the first wins 60 times and the chaser 8. In 200 deals with other slips and scatterings, they win 197 and 46. The tests allow the chaser a third, and ask nine in ten of the other.
 
 **Every day's launch can be brought home in time, with no secret help, and none comes home by itself.**
 - Proved: a launch runs on the same ticks as a mission, so all that's proved above about gravity, slips, sticking and starting again holds for it too.
@@ -79,7 +85,7 @@ While a launch is on show, the address ends like `?day=01-08`, and anyone who op
 - Only tested, for all 366: that the briefing and its advice match where the knots are, that no planet comes two days running, and that no two days have nearly the same knots, however they're turned. 157 days are on one circle, 105 at different heights, and 104 on a long ellipse.
 
 **On the calendar too, following the notes usually wins, and doing the opposite usually loses.**
-- This is only tested, by the same program, with the same two players. Each day's launch was chosen from random drafts so that the beginner wins and the chaser loses with rests of 2, 3, 4, 5 and 6 seconds, so there they win 366 days and none. Rests of 2.5, 3.5, 4.5 and 5.5 seconds had no part in the choice, and are a better guide to a person's luck: the beginner wins from 300 to 314 days, and the chaser from 41 to 76. At all nine rests, the check asks at least 275 of her, and allows the chaser 146.
+- This is only tested, by the same program, with the same two players. Each day's launch was chosen from random drafts by how they did with rests of 2, 3, 4, 5 and 6 seconds, and there the beginner wins from 315 to 358 days, and the chaser from 12 to 71. Rests of 2.5, 3.5, 4.5 and 5.5 seconds had no part in the choice, and are a better guide to a person's luck: the beginner wins from 297 to 319 days, and the chaser from 46 to 61. At all nine rests, the check asks at least 275 of her, and allows the chaser 146.
 
 **A day gives everyone the same launch, however they reach it.**
 - Proved: a flight's start, goal, clock and slips depend only on which day or mission it is, however it's reached.
@@ -117,6 +123,6 @@ The forecast, the seating and the controls are only tested. The forecast allows 
 
 In site/src, rules/ has the game, with no vars, views or drawing, and paint/ has the drawings. game.stet and hand.stet hold the state, keepsake.stet has the winning painting, stage.stet runs the canvases, scene.stet puts a picture together, board.stet is the chalkboard, calendar.stet the calendar, and link.stet the address.
 
-A flight is flown to its orders, which come from rules/mission.stet or, for a day, from rules/almanac.stet. That drafts a launch from the day's trouble and a number in rules/drafts.txt, which slow/choose_drafts.stet found by putting drafts through rules/trials.stet. Records and links rely on a day's launch never changing.
+A flight is flown to its orders, which come from rules/mission.stet or, for a day, from rules/almanac.stet. That drafts a launch from the day's trouble and a number in rules/drafts.txt, which slow/choose_drafts.stet found by putting drafts through rules/trials.stet. Records and links rely on a day's launch never changing, so don't run that again: the trials read the pencil, and would now choose other drafts.
 
 It uses Stet's look, icons, dialog, shortcuts and list_keys. The calendar isn't an extra/data_table, since it's a grid of buttons with no rows to sort or filter. The keys that move the brush are handled by hand, since they're held, and widgets/shortcuts hears only presses.

@@ -1,8 +1,10 @@
-// Prints site/src/rules/drafts.txt, which takes about a quarter of an hour on four cores:
+// Chooses drafts for site/src/rules/drafts.txt, which takes about a quarter of an hour on four
+// cores:
 //
 //     stet build slow/choose_drafts.stet -o tmp/choose_drafts && tmp/choose_drafts
 //
-// Players' records and links depend on that file, so don't change it without good reason.
+// Players' records and links depend on that file, so don't change it without good reason. The
+// trials read the pencil's notes, so any change to those makes this choose other drafts.
 import parallel
 import /site/src/rules/almanac { drafted, trouble_of }
 import /site/src/rules/day { Day, all_days }

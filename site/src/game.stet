@@ -160,9 +160,7 @@ fn fly(held: Brush) {
 }
 
 // Call this once a frame, after its ticks.
-pub fn update_remarks() {
-  @remarks = notes_on(@flight.sky, @flight.ticks_left(), @brush.tip, edit @rehearsal)
-}
+pub fn update_remarks() { @remarks = notes_on(@flight, @brush.tip, edit @rehearsal) }
 
 fn land() {
   @phase = :landed

@@ -5,7 +5,7 @@ import ./rules/brush { Brush }
 import ./rules/day { Day }
 import ./rules/flight { Flight }
 import ./rules/mission { Mission }
-import ./rules/notes { fresh_notes }
+import ./rules/notes { notes_shown }
 import ./rules/orders { Orders }
 import ./rules/supervisor { Supervisor }
 import ./rules/vector { Vector }
@@ -74,7 +74,7 @@ pub fn fly_along(edit flight: Flight, frames: Int, brush: Brush) {
 fn follow_the_pencil(tab: BrowserTab, edit flight: Flight) {
   fly_along(edit flight, 12, Brush {})
   for _ in 0..4 {
-    notes = fresh_notes(flight.sky, ticks_left: flight.ticks_left())
+    notes = notes_shown(flight)
     tip = notes.filter_map(note => note.place_to_press()).first() else break
     point_at(tab, tip)
     tab.pointer_down()

@@ -18,7 +18,7 @@ fn color_of(note: Note) -> Str {
   }
 }
 
-// These go under the beads. The first note is the largest flock's.
+// These go under the beads. The first note is the flock's.
 pub fn draw_courses(pen: Pen, remarks: [Note]) {
   // The pale backings come first, so that a stray's doesn't fade the flock's ring.
   for index, note in remarks {

@@ -13,7 +13,7 @@ const reaction_ticks = 20
 
 fn notes_shown(flight: Flight) -> List<Note> {
   var rehearsal = Rehearsal()
-  notes_on(flight.sky, flight.ticks_left(), Vector {}, edit rehearsal)
+  notes_on(flight, Vector {}, edit rehearsal)
 }
 
 // How far in front of a stray the notes say to put the brush. They push until it's due to join.

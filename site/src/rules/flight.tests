@@ -1,3 +1,4 @@
+import ./forecast { no_clock }
 import ./notes { fresh_notes }
 import ./orbit { Motion, tick_seconds }
 import ./roster { Woman, headcount }
@@ -134,6 +135,12 @@ fn resumed(mission: Mission, tick: Size, recording: Str) -> Flight {
   })
 
   Flight { ..Flight(mission.orders()), tick, sky: staged(mission.planet.radius, placed) }
+}
+
+// A flight that's well past its opening, and has this sky and no clock to speak of.
+pub fn well_under_way(sky: Sky) -> Flight {
+  orders = Orders { ..Mission.earth.orders(), seconds: 600 }
+  Flight { orders, sky, tick: 600 * 60 - no_clock, rng: random.new(0) }
 }
 
 // Expects the stray's note to say `words`, and flies on until it joins, which it has to by the

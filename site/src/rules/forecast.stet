@@ -1,4 +1,5 @@
 // Where a flock will go if it's left alone. This is only ever shown, and moves no bead.
+import math { tau }
 import ./bead { page_radius }
 import ./cling { bead_width, keep_pace }
 import ./flock { Flock }
@@ -65,7 +66,7 @@ pub fn Course.meeting(self, other: Course) -> Int? {
   none
 }
 
-// How a stray is doing against the largest flock.
+// How a stray is doing against the flock.
 pub type Prospect =
   | joins(step: Int)
   | strays(Danger)
@@ -79,9 +80,19 @@ pub type Prospect =
 // A drift of less than this many laps a second would get nowhere in the length of a mission.
 const least_drift = 0.003
 
+pub type Side = behind | ahead
+
+// A stray that's this far round from the flock may be seen on either side of it.
+const far_angle = 0.375 * tau
+
 // A promise is only made if `rehearse` finds the tick at which they stick, by the tick that it's
-// given.
-pub fn Course.prospect(self, flock: Course, rehearse: fn(Int) -> Int?) -> Prospect {
+// given. A stray on the far side of the planet keeps its `starting_side`, if it has one.
+pub fn Course.prospect(
+  self,
+  flock: Course,
+  starting_side: Side?,
+  rehearse: fn(Int) -> Int?,
+) -> Prospect {
   if @meeting(flock) is some(step) {
     if step > promised_steps { return :joins(step) }
     last_step = min(step + grace_steps, @path.size - 1)
@@ -91,7 +102,13 @@ pub fn Course.prospect(self, flock: Course, rehearse: fn(Int) -> Int?) -> Prospe
   }
 
   if @danger is some(danger) { return :strays(danger) }
-  is_ahead = flock.path[0].position.angle_to(@path[0].position) > 0.0
+  lead = flock.path[0].position.angle_to(@path[0].position)
+  is_ahead = if starting_side is some(side) and lead.abs() > far_angle {
+    side == :ahead
+  } else {
+    lead > 0.0
+  }
+
   gain = @path[0].laps_per_second() - flock.path[0].laps_per_second()
   drift(is_ahead, gain > least_drift, gain < -least_drift)
 }

@@ -25,7 +25,7 @@ fn course_from(motion: Motion) -> Course {
 }
 
 fn words_for(lead: F64, push: F64) -> Text {
-  course_from(pushed(lead, push)).prospect(course_from(pushed(0.0, 0.0)), _ => none).words()
+  course_from(pushed(lead, push)).prospect(course_from(pushed(0.0, 0.0)), none, _ => none).words()
 }
 
 expect words_for(-2.0, 0.0) == "behind: head it off"

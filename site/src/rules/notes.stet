@@ -1,22 +1,42 @@
 // What's pencilled beside each flock.
+import ./flight { Flight }
 import ./flock { Flock }
 import ./forecast { Course, Prospect, course_of }
+import ./opening { ringed_index, starting_side }
 import ./rehearsal { Rehearsal }
 import ./roster { profile }
-import ./sky { Sky }
 import ./vector { Vector }
 
-// The largest flock has no `prospect` unless it's straying, since the rest are measured against it.
+// The ringed flock has no `prospect` unless it's straying, since the rest are measured against it.
 pub data Note { flock: Flock, course: Course, prospect: Prospect?, is_nearest: Bool }
 
-// A note for each flock, beginning with the largest.
-pub fn notes_on(sky: Sky, ticks_left: Int, tip: Vector, edit rehearsal: Rehearsal) -> List<Note> {
-  nearest = nearest_index(sky.flocks, tip) else return []
-  home = course_of(sky.flocks[0], sky, ticks_left)
-  List.filled_by(
-    sky.flocks.size,
-    index => note_at(sky, ticks_left, index, home, edit rehearsal, index == nearest),
-  )
+// A note for each flock, or none yet. The ringed one comes first, and then the rest by size.
+pub fn notes_on(flight: Flight, tip: Vector, edit rehearsal: Rehearsal) -> List<Note> {
+  ringed = ringed_index(flight) else return []
+  sky = flight.sky
+  nearest = nearest_index(sky.flocks, tip)
+  home = course_of(sky.flocks[ringed], sky, flight.ticks_left())
+  var notes: List<Note> = [
+    Note {
+      flock: sky.flocks[ringed],
+      course: home,
+      prospect: home.danger.map(danger => Prospect.strays(danger)),
+      is_nearest: nearest == ringed,
+    },
+  ]
+
+  for index, flock in sky.flocks {
+    if index == ringed { continue }
+    course = course_of(flock, sky, flight.ticks_left())
+    prospect = course.prospect(
+      home,
+      starting_side(flight, flock),
+      last_tick => rehearsal.meeting(flock, sky.flocks[ringed], sky, last_tick),
+    )
+    notes.push(Note { flock, prospect, course, is_nearest: nearest == index })
+  }
+
+  notes
 }
 
 pub fn nearest_note(notes: [Note], tip: Vector) -> read Note? {
@@ -26,29 +46,6 @@ pub fn nearest_note(notes: [Note], tip: Vector) -> read Note? {
 fn nearest_index(flocks: [Flock], tip: Vector) -> Int? {
   gaps = flocks.map(flock => flock.motion.position.distance_to(tip) - flock.radius)
   gaps.find(try gaps.min())
-}
-
-fn note_at(
-  sky: Sky,
-  ticks_left: Int,
-  index: Int,
-  home: Course,
-  edit rehearsal: Rehearsal,
-  is_nearest: Bool,
-) -> Note {
-  flock = sky.flocks[index]
-  if index == 0 {
-    return Note {
-      flock,
-      course: home,
-      prospect: home.danger.map(danger => Prospect.strays(danger)),
-      is_nearest,
-    }
-  }
-
-  course = course_of(flock, sky, ticks_left)
-  prospect = course.prospect(home, last_tick => rehearsal.meeting(flock, sky, last_tick))
-  Note { flock, prospect, course, is_nearest }
 }
 
 pub fn Note.words(self) -> Text { @prospect?.words() else "the flock" }

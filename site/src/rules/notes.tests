@@ -1,22 +1,21 @@
 import math { tau }
 import random { Rng }
-import ./almanac { all_launches }
+import ./almanac { all_launches, launch_of }
 import ./brush { Brush }
-import ./flight { Flight }
-import ./forecast { no_clock }
+import ./day { day }
+import ./flight { Flight, well_under_way }
 import ./mission { Mission }
 import ./orbit { circling, level_flight }
 import ./orders { Orders }
-import ./sky { Placed, any_spin, knot, staged }
-
-pub fn fresh_notes(sky: Sky, ticks_left: Int = no_clock) -> List<Note> {
-  var rehearsal = Rehearsal()
-  notes_on(sky, ticks_left, Vector {}, edit rehearsal)
-}
+import ./sky { Placed, Sky, any_spin, knot, staged }
 
 pub fn notes_shown(flight: Flight) -> List<Note> {
-  fresh_notes(flight.sky, ticks_left: flight.ticks_left())
+  var rehearsal = Rehearsal()
+  notes_on(flight, Vector {}, edit rehearsal)
 }
+
+// The notes on a sky in mid-flight, with splashdown a long way off.
+pub fn fresh_notes(sky: Sky) -> List<Note> { notes_shown(well_under_way(sky)) }
 
 fn after_knots_form(mission: Mission) -> Sky {
   var flight = Flight(mission.orders())
@@ -127,6 +126,20 @@ test "a meeting is never put past the end of a stray's dashed line, where it cou
   placed = pairs.map(((flock, angle, height)) => Placed { flock, motion: circling(angle, height) })
   note = copy fresh_notes(staged(100.0, placed))[1]
   expect note.course.path.size == 1 and note.prospect is some(:strays(_))
+}
+
+// The largest knot of 16 December is still in pieces after twenty seconds.
+test "the pencil waits three seconds, and its ring moves to the largest group after twenty" {
+  var flight = Flight(launch_of(day(12, 16)))
+  while flight.tick < 25 * 60 {
+    notes = notes_shown(flight)
+    expect notes.size == (if flight.tick < 180 { 0 } else { flight.sky.flocks.size })
+    if flight.tick >= 1200 {
+      expect (notes[0].flock == flight.sky.flocks[0]) == (flight.tick > 1200)
+    }
+
+    for _ in 0..10 { flight.advance(Brush {}) }
+  }
 }
 
 // A twelfth of the six missions and the 366 launches.

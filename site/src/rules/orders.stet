@@ -3,7 +3,7 @@ import random { Rng }
 import ./assignment { Assignment }
 import ./knot { Knot }
 import ./orbit { Motion }
-import ./roster { headcount }
+import ./roster { Woman, headcount }
 
 pub table Planet | title: Str | radius: F64 {
   earth          | "Earth"    | 105.0
@@ -36,4 +36,19 @@ pub fn Orders.starts(self, edit rng: Rng) -> List<Motion> {
   }
 
   starts
+}
+
+// The knot that her bead starts in.
+pub fn Orders.knot_of(self, woman: Woman) -> Knot {
+  var dealt = 0
+  for knot in @knots {
+    dealt += knot.count
+    if woman < dealt { return knot }
+  }
+
+  panic("there are too few beads")
+}
+
+pub fn Orders.largest_knot(self) -> Knot {
+  @knots.max_by(knot => knot.count) else panic("there are no knots")
 }

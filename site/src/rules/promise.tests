@@ -6,7 +6,7 @@ import ./brush { Brush }
 import ./day { day }
 import ./flight { Flight }
 import ./mission { Mission }
-import ./notes { Note, fresh_notes }
+import ./notes { Note, fresh_notes, notes_shown }
 import ./orbit { Motion, level_flight }
 import ./orders { Orders }
 import ./roster { headcount }
@@ -22,19 +22,19 @@ fn countdown(note: Note) -> Int? {
 
 // Leaves each stray that's due within five seconds alone with the flock, and expects them to become
 // one, with no bead lost, at most two seconds late. Returns how many there were.
-fn expect_promises_kept(sky: Sky) -> Int {
+fn expect_promises_kept(sky: Sky, notes: [Note]) -> Int {
   var promises = 0
-  for note in fresh_notes(sky) {
+  for note in notes {
     seconds = countdown(note) else continue
     expect note.words().contains("about") == (seconds > 5)
     if seconds > 5 { continue }
     promises += 1
-    var pair = with_only(sky, [sky.flocks[0], note.flock])
+    var pair = with_only(sky, [notes[0].flock, note.flock])
     for _ in 0..(seconds + 2) * 60 {
       if pair.flocks.size > 1 { coast(edit pair) }
     }
 
-    everyone = sky.flocks[0].members.size + note.flock.members.size
+    everyone = notes[0].flock.members.size + note.flock.members.size
     expect pair.flocks.map(flock => flock.members.size) == [everyone]
   }
 
@@ -57,7 +57,7 @@ fn promises_in_flight(orders: Orders, shuffle: Int, meddling_ticks: Int) -> Int 
     }
 
     if flight.tick % 47 == 0 or flight.agreed() > before {
-      promises += expect_promises_kept(flight.sky)
+      promises += expect_promises_kept(flight.sky, notes_shown(flight))
     }
   }
 
@@ -77,6 +77,20 @@ test "the short countdowns come true while someone meddles" {
 test "the short countdowns come true in a week of days' launches, which has every trouble" {
   set_time_limit(120s)
   expect promises_in_flight(launch_of(day(1, each(1..=7))), 0, each(0, 30)) >= 10
+}
+
+test "the short countdowns come true while the ring is on a group that isn't the largest" {
+  set_time_limit(120s)
+  var flight = Flight(launch_of(day(7, 25))), promises = 0
+  while flight.tick <= 20 * 60 {
+    for _ in 0..5 { flight.advance(Brush {}) }
+    notes = notes_shown(flight)
+    if notes.first() is some(ringed) and ringed.flock != flight.sky.flocks[0] {
+      promises += expect_promises_kept(flight.sky, notes)
+    }
+  }
+
+  expect promises >= 10
 }
 
 // Where something was, `seconds` before it has this motion.
@@ -120,7 +134,11 @@ pub fn near_thing(edit rng: Rng) -> Sky {
 test "a stray that only grazes the flock is either not promised, or joins" (seed: u32) {
   set_time_limit(120s)
   var rng = random.new(seed), promises = 0
-  for _ in 0..40 { promises += expect_promises_kept(near_thing(edit rng)) }
+  for _ in 0..40 {
+    sky = near_thing(edit rng)
+    promises += expect_promises_kept(sky, fresh_notes(sky))
+  }
+
   expect promises >= 5
 }
 
@@ -137,7 +155,7 @@ fn foretold(note: Note) -> F64? {
 fn expect_notes_to_heed_the_clock(flight: Flight) -> Int {
   seconds_left = F64(flight.ticks_left()) / 60.0
   with_no_clock = fresh_notes(flight.sky)
-  for index, note in fresh_notes(flight.sky, ticks_left: flight.ticks_left()) {
+  for index, note in notes_shown(flight) {
     if foretold(note) is some(seconds) { expect seconds <= seconds_left }
     if countdown(note) is some(seconds) { expect seconds <= flight.seconds_left() }
     if foretold(with_no_clock[index]) is some(seconds) and seconds < seconds_left - 2.0 {

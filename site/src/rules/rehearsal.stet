@@ -14,10 +14,9 @@ pub type Rehearsal { poses: List<Pose> }
 
 pub fn Rehearsal.new() -> Rehearsal { Rehearsal { poses: [] } }
 
-// The tick at which a stray sticks to the largest flock, if that's by `last_tick` and before either
-// loses a bead.
-pub fn Rehearsal.meeting(edit self, stray: Flock, sky: Sky, last_tick: Int) -> Int? {
-  home = sky.flocks[0]
+// The tick at which a stray sticks to `home`, if that's by `last_tick` and before either loses a
+// bead.
+pub fn Rehearsal.meeting(edit self, stray: Flock, home: Flock, sky: Sky, last_tick: Int) -> Int? {
   var other = Rehearsal()
   @start_from(home, sky)
   other.start_from(stray, sky)

@@ -1,7 +1,7 @@
 import random
 import ./flight { Flight }
 import ./mission { Mission }
-import ./notes { fresh_notes, notes_on }
+import ./notes { notes_on, notes_shown }
 import ./orbit { circling }
 import ./promise { near_thing }
 import ./sky { coast, knot, staged }
@@ -24,7 +24,7 @@ test "a rehearsal agrees with the sky on whether two flocks stick, and at which 
   set_time_limit(120s)
   var rng = random.new(seed), rehearsal = Rehearsal()
   sky = near_thing(edit rng)
-  expect rehearsal.meeting(sky.flocks[1], sky, 420) == real_meeting(sky, 420)
+  expect rehearsal.meeting(sky.flocks[1], sky.flocks[0], sky, 420) == real_meeting(sky, 420)
 }
 
 test "an undisturbed flock goes exactly as rehearsed, so its ticks needn't be flown again" {
@@ -45,8 +45,8 @@ test "a rehearsal that's kept through brushing, slips and meetings gives the sam
       supervisor.guide(flight)
       flight.advance(supervisor.brush)
       if flight.tick % 11 == 0 {
-        kept = notes_on(flight.sky, flight.ticks_left(), Vector {}, edit rehearsal)
-        expect kept == fresh_notes(flight.sky, ticks_left: flight.ticks_left())
+        kept = notes_on(flight, Vector {}, edit rehearsal)
+        expect kept == notes_shown(flight)
       }
     }
   }

@@ -16,7 +16,7 @@ pub type Sky {
   // A first answer or a slip can't stick until its ink has dried, which gives a slip time to leave
   // its flock. Starting again after straying doesn't wet it.
   pub readonly wet_ticks: List<Size>,
-  // The largest comes first, and that one is "the flock" to the player.
+  // The largest comes first.
   pub readonly flocks: List<Flock>,
 }
   claim @beads.size == 60 and @wet_ticks.size == 60
