@@ -3,7 +3,7 @@
 A game on a 2D canvas. Sixty women are working out where one capsule will be, and each answer is a bead of paint that circles a watercolor planet. You are the checker. Herd enough of the beads into one flock before splashdown, and keep your orbits as a painting. There are six missions, and a launch for every day of the year.
 
     stet run --watch    # serves the page
-    stet test           # needs Node 22.15 or later, and Chromium
+    stet test --scripts # needs Node 22.15 or later, and Chromium
     stet prove
 
 The simulated players take minutes. `stet test --optimized site/src/rules` runs the rules' tests many times faster. All 366 launches are flown apart from the tests, so run this too after any change to the rules. It takes about three minutes on four cores.
@@ -21,6 +21,8 @@ A straggler that you chase climbs, slows and falls further behind, so press just
 **Which group is the flock.** The pencil waits three seconds for the knots to start forming, with no ring or advice. Until twenty seconds have passed, the flock is the group that has most of the knot that was largest at launch. From then on, it's the largest group. **Agreed** always counts the largest group. In those twenty seconds, a stray that's within an eighth of a lap of the planet's far side from the flock is still behind or ahead as its knot was at launch.
 
 **Keep the painting** saves the sheet that's on show after a flight. Starting over or changing mission wipes that sheet without asking, but **Keep your winning painting** still saves the one from your latest win, until the page is reloaded or closed.
+
+If the browser's graphics restart, a finished painting is unharmed. In a briefing or a flight, the paper and the planet come back by themselves and the painting goes on, but **the washes from before the restart are lost**, and so are those of the moment that it takes. If the browser can't make the picture when you ask for it, the chalkboard says so, no file is saved, and you can ask again.
 
 ### Passing the brush
 
@@ -115,13 +117,17 @@ While a launch is on show, the address ends like `?day=01-08`, and anyone who op
 - The chalkboard offers it, with its mission's or launch's title, in a briefing, in a pause, and after a flight that wasn't your own win. Only another win of your own replaces it. It isn't stored, so a reload or closing the page loses it, and there's no offer before your first win since then.
 - Only tested: that your win's painting does get set aside, that it's still there after a loss, an abandoned flight or the supervisor's win, and when it's offered. That it's the very file that Keep the painting gave, under the same name.
 
+**The page never saves a blank painting.**
+- This is checked on every save, by a look at the middle of the picture.
+- Only tested, by ending Chromium's graphics process in a briefing, a flight, a pause, the winning frame and after a landing: that the sheet comes back, that each saved file is whole, and that your winning painting stays the very same file.
+
 Most of the proofs say what happens if a call returns, and don't rule out a panic. Indexes, and that a mission starts with sixty beads, are checked at run time. The proofs about passing and using the brush, which launch is dealt, records and the winning painting rely on Stet's experimental model of a page.
 
 The forecast, the seating and the controls are only tested. The forecast allows for neither slips nor meetings with other strays. Nothing is proved about the drawing. Tests read the first mission back from the canvases: its beads, wet and dry, the desks, the sharpeners, the cake going along each table, the flock's ring, the solid and dashed green ones, the flying paper and the painting that's left. No test looks at the women's faces. The look of the page was checked in screenshots, and nobody has listened to its sound.
 
 ## The code
 
-In site/src, rules/ has the game, with no vars, views or drawing, and paint/ has the drawings. game.stet and hand.stet hold the state, keepsake.stet has the winning painting, stage.stet runs the canvases, scene.stet puts a picture together, board.stet is the chalkboard, calendar.stet the calendar, and link.stet the address.
+In site/src, rules/ has the game, with no vars, views or drawing, and paint/ has the drawings. game.stet and hand.stet hold the state, keepsake.stet has the winning painting, stage.stet runs the canvases, scene.stet puts a picture together, board.stet is the chalkboard, calendar.stet the calendar, and link.stet the address. The scripts in site/test drive the built page in Chromium, for what a page test can't do.
 
 A flight is flown to its orders, which come from rules/mission.stet or, for a day, from rules/almanac.stet. That drafts a launch from the day's trouble and a number in rules/drafts.txt, which slow/choose_drafts.stet found by putting drafts through rules/trials.stet. Records and links rely on a day's launch never changing, so don't run that again: the trials read the pencil, and would now choose other drafts.
 

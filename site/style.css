@@ -70,7 +70,7 @@ button.primary:hover { background: #ffeab0; }
 .notice-board { grid-area: notice; display: grid; align-content: start; gap: 1.1rem; }
 .notice-board [role="status"] { display: grid; gap: 0.6rem; }
 .advice, .best { color: var(--yellow-chalk); }
-.no-launch { color: var(--pink-chalk); }
+.no-launch, .not-saved { color: var(--pink-chalk); }
 .buttons { display: flex; flex-wrap: wrap; gap: 0.5rem; }
 .buttons button { flex: 1 1 auto; }
 

@@ -56,6 +56,9 @@ claim before game.record_win(credited, _) { credited == game.flight.orders.assig
 claim before keepsake.set_aside(_) { game.pilot == :player and game.flight.outcome() == :home }
 claim before keepsake.set_aside(_) { not game.was_helped }
 
+// A file is only saved by way of the check that its painting isn't blank.
+claim never uses Files.download except [keepsake.download]
+
 var is_reading = false
 var is_choosing = false
 var listener = shortcuts.Listener()

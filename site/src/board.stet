@@ -61,6 +61,11 @@ pub view Notice() {
       }
     </div>
     <div class="buttons"><Buttons/><Keepsake/></div>
+    if keepsake.has_failed {
+      <p class="not-saved" role="alert">
+        "That painting couldn't be saved. Try again in a moment."
+      </p>
+    }
     if game.is_under_way and @nearest is some((owners, words)) {
       <div class="nearest"><small>"Nearest the brush"</small><b>{owners}</b><i>{words}</i></div>
     }
@@ -135,9 +140,11 @@ view Buttons() {
     }
     :landed => {
       <AfterLanding/>
-      <button on.click={await stage.painting_on_show().download()}>
-        <Icon name={icons.download}/>"Keep the painting"
-      </button>
+      if stage.finished is some(painting) {
+        <button on.click={await keepsake.download(painting)}>
+          <Icon name={icons.download}/>"Keep the painting"
+        </button>
+      }
     }
   }
 }
@@ -148,9 +155,9 @@ view Keepsake() {
 
   painting = keepsake.latest_win else return
 
-  <button class="keepsake" on.click={await painting.download()}>
+  <button class="keepsake" on.click={await keepsake.download(painting)}>
     <Icon name={icons.award}/>
-    <span>"Keep your winning painting " <i>{painting.title}</i></span>
+    <span>"Keep your winning painting " <i>{painting.title()}</i></span>
   </button>
 }
 

@@ -2,6 +2,7 @@
 import ./paint/beads
 import ./paint/chatter { Chatter }
 import ./paint/paintbrush
+import ./paint/painting { Painting }
 import ./paint/party { Party }
 import ./paint/pencil
 import ./paint/portrait { Mood }
@@ -30,13 +31,26 @@ pub type Scene {
   washes: Washes,
   room: Room,
   chatter: Chatter,
+  pub readonly finished: Painting? = none,
   party: Party? = none,
   ticks: Int = 0,
 }
 
 pub fn Scene.new(painting: Pen, flight: Flight, plan: Plan) -> Scene {
-  sheet.lay_fresh(painting, flight.orders)
-  Scene { painting, washes: Washes(), room: Room(plan), chatter: Chatter() }
+  sheet.wipe(painting)
+  scene = Scene { painting, washes: Washes(), room: Room(plan), chatter: Chatter() }
+  scene.lay_missing_sheet(flight)
+  scene
+}
+
+// Call this before each frame's ticks, in case the browser's graphics have restarted.
+pub fn Scene.lay_missing_sheet(self, flight: Flight) {
+  if not sheet.is_wanted_on(@painting) { return }
+  if @finished is some(done) {
+    done.lay(@painting)
+  } else {
+    sheet.lay_fresh(@painting, flight.orders)
+  }
 }
 
 // Call this after each tick in which the beads moved, with the sky as it was `before`.
@@ -66,18 +80,8 @@ pub fn Scene.tick(edit self, flight: Flight, plan: Plan) {
   @chatter.tick()
 }
 
-// The beads dry where they are, and the sheet is left as a painting.
 fn Scene.finish(edit self, flight: Flight) {
-  for woman in 0..headcount {
-    if flight.sky.motion_of(woman) is some(motion) {
-      @washes.blot(@painting, woman, motion.position, 10.0)
-    }
-  }
-
-  sheet.inscribe(
-    @painting,
-    "{flight.orders.title}, in which {flight.agreed()} of {headcount} agreed",
-  )
+  @finished = Painting(@painting, flight, edit @washes)
   if flight.outcome() == :home {
     @party =
       Party(@room.places, @seconds(), Window.matches_media("(prefers-reduced-motion: reduce)"))

@@ -2,7 +2,8 @@
 import browser
 import ./game
 import ./hand
-import ./keepsake { Painting }
+import ./keepsake
+import ./paint/painting { Painting }
 import ./paint/shapes { Pen }
 import ./paint/sheet
 import ./rules/bead { page_radius }
@@ -27,15 +28,18 @@ live scale = @plan.scale_to_fit(@size.0, @size.1)
 // Labels stay large enough to read when the room is small.
 live text_size = max(20.0, 13.0 / @scale)
 
+// The sheet that's on show, once its flight is over.
+pub var finished: Painting? = none
+
 task animate {
   restart on game.sheet_number
 
+  @finished = none
   await next_draw()
   pen = document.element("canvas#room").get_context("2d") else return
   painting = document.element("canvas#painting").get_context("2d") else return
   wipe(pen)
   var scene = Scene(painting, game.flight, @plan)
-  on_show = painting_on_show()
 
   // Starting half a tick in keeps a 60 Hz screen's jitter from giving some frames two ticks.
   var unspent_seconds = tick_seconds / 2.0
@@ -48,16 +52,17 @@ task animate {
     scene.draw(pen, game.flight, game.remarks, viewer)
 
     now = await Window.next_frame()
+    scene.lay_missing_sheet(game.flight)
     unspent_seconds += min((now - last_frame) / 1000.0, longest_frame_seconds)
     last_frame = now
     while unspent_seconds >= tick_seconds {
       unspent_seconds -= tick_seconds
-      tick(edit scene, on_show)
+      tick(edit scene)
     }
   }
 }
 
-fn tick(edit scene: Scene, on_show: Painting) {
+fn tick(edit scene: Scene) {
   if game.pilot == :player and game.is_under_way { hand.follow_keys(@plan) }
   before = copy game.flight.sky
   if game.tick() {
@@ -68,8 +73,8 @@ fn tick(edit scene: Scene, on_show: Painting) {
     if game.phase == :flying and happenings.first() is some(item) { sound.announce(item) }
     if game.phase == :landed { sound.conclude(game.flight.outcome()) }
 
-    // The scene has just finished the sheet, and paints nothing more on it.
-    if game.is_players_win() { keepsake.set_aside(on_show) }
+    @finished = scene.finished
+    if game.is_players_win() and @finished is some(won) { keepsake.set_aside(won) }
   }
 
   scene.tick(game.flight, @plan)
@@ -86,10 +91,6 @@ fn wipe(pen: Pen) {
   pen.scale(@scale * density, @scale * density)
   pen.line_cap = :round
   pen.line_join = :round
-}
-
-pub fn painting_on_show() -> Painting {
-  Painting { title: game.orders.title, canvas: document.element("canvas#painting") }
 }
 
 fn place_of(event: PointerEvent) -> Vector {
