@@ -28,6 +28,8 @@ If the browser's graphics restart, a finished painting is unharmed. In a briefin
 
 In flight or in a pause, **Help me** gives the supervisor the brush, and **Take the brush** takes it back, in Show me too. B does both, but nothing in a briefing, after a flight, or while the calendar or the handbook is open. The flight goes on from where it is, on the same sheet, and a pause stays a pause. **Start over** always gives you a fresh sheet and the brush.
 
+A flight's three buttons keep their places until it's over. Start over and the button that passes the brush ignore a click that comes within a second of the one that launched, on the same spot, so a double click on Show me shows the flight.
+
 The supervisor works with the beads as she finds them, and may run out of time. She only carries on with an unfinished stroke if the clock hasn't run since she lost the brush. While she has it, your pointer and keys push nothing, and the arrow keys leave your place as it was. When you take it, it's where your own pointer or keys have put it, and is down only while you hold it.
 
 **A win is your own only if you have the brush at the end, and the supervisor never pressed it down in that flight.** Only your own win earns a best time or a star, or replaces your winning painting. If you finish a flight that she helped with, it's still home and you can keep its painting, and the chalkboard says why it set no record. The ticket for passing the brush didn't mention records, so this keeps the older rule that her work earns none.

@@ -69,18 +69,27 @@ button.primary:hover { background: #ffeab0; }
 
 .notice-board { grid-area: notice; display: grid; align-content: start; gap: 1.1rem; }
 .notice-board [role="status"] { display: grid; gap: 0.6rem; }
+.overlaid { grid-area: 1 / 1; display: grid; align-content: start; gap: inherit; }
+.overlaid:not(.seen) { visibility: hidden; }
 .advice, .best { color: var(--yellow-chalk); }
 .no-launch, .not-saved { color: var(--pink-chalk); }
 .buttons { display: flex; flex-wrap: wrap; gap: 0.5rem; }
 .buttons button { flex: 1 1 auto; }
 
-/* Either label fits this width, so no button moves as the brush is passed. */
-.buttons .pass-brush { flex-basis: 7.5rem; }
+/* Either label fits these widths, so no button moves in a pause or as the brush is passed. */
+.buttons .pause { flex-basis: 6.25rem; min-width: 0; }
+.buttons .pass-brush { flex-basis: 7.5rem; min-width: 0; }
 
 /* The three buttons of a flight share a row on a phone, where a second would be taken from the paper. */
-.buttons:has(.pass-brush) button { padding-inline: 0.3rem; }
+.in-flight button { padding-inline: 0.3rem; }
 
 .buttons .keepsake { flex-basis: 100%; height: auto; padding-block: 0.15rem; line-height: 1.2; white-space: normal; }
+
+/* In a pause the offer lies above the buttons, in room that's always kept for it. */
+.overlaid.paused { padding-bottom: 3rem; }
+.in-flight { position: relative; }
+.in-flight .keepsake { position: absolute; inset: auto 0 calc(100% + 0.4rem); }
+
 .keepsake i { display: block; color: var(--yellow-chalk); }
 .nearest { display: grid; }
 .nearest small { color: var(--dusty-chalk); font-size: 0.95rem; }

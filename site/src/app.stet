@@ -65,7 +65,7 @@ var listener = shortcuts.Listener()
 
 fn run(shortcut: Shortcut) {
   match shortcut {
-    :pause_or_resume => if game.phase == :paused { game.resume() } else { game.pause() }
+    :pause_or_resume => game.pause_or_resume()
     :pass_brush => if not @is_reading and not @is_choosing { game.pass_brush() }
     :start_over => game.launch(:player)
     :open_handbook => {

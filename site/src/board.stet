@@ -1,7 +1,7 @@
 // The chalkboard, which has the mission, the score and the buttons.
 import icons { Icon }
 import ./device
-import ./game
+import ./game { Pilot }
 import ./keepsake
 import ./rules/mission { Mission }
 import ./rules/notes { nearest_note }
@@ -12,10 +12,31 @@ import ./stories { clock_time }
 // The countdown turns red with this many seconds left.
 const last_seconds = 15
 
+// A click that's this soon after another, and this near it, is the same press.
+const second_click_ms = 1000.0
+const second_click_pixels = 16.0
+
 live agreed = game.flight.agreed()
 live seconds_left = game.flight.seconds_left()
 
 live nearest = nearest_note(game.remarks, game.brush.tip).map(note => (note.owners(), note.words()))
+
+// The click that began the flight, whose buttons then came under the pointer.
+var launching_click: PointerEvent? = none
+
+fn launch_by(click: PointerEvent, who: Pilot) {
+  @launching_click = click
+  game.launch(who)
+}
+
+// A page drops the second half of a double click by itself, but not if the browser counts the two
+// clicks apart, as it does when they're a little slow. A key's click has no count, and no place.
+fn is_second_click(click: PointerEvent) -> Bool {
+  first = @launching_click else return false
+  click.click_count > 0
+    and click.time_stamp - first.time_stamp < second_click_ms
+    and (click.client_x - first.client_x).hypot(click.client_y - first.client_y) < second_click_pixels
+}
 
 pub view Score() {
   live is_briefing = game.phase == :briefing
@@ -55,12 +76,11 @@ pub view Notice() {
     <div role="status">
       match game.phase {
         :briefing => <Briefing/>
-        :flying => <Advice/>
-        :paused => <Paused/>
+        :flying | :paused => <UnderWay/>
         :landed => <Verdict/>
       }
     </div>
-    <div class="buttons"><Buttons/><Keepsake/></div>
+    <div class="buttons" class.in-flight={game.is_under_way}><Buttons/><Keepsake/></div>
     if keepsake.has_failed {
       <p class="not-saved" role="alert">
         "That painting couldn't be saved. Try again in a moment."
@@ -87,17 +107,29 @@ view Best() {
   <p class="best">"Your best is {clock_time(spare)} to spare."</p>
 }
 
-view Advice() {
+// All that the chalkboard may say in a flight lies in one place, and just one is seen. So it always
+// takes the same room, and the buttons don't move.
+view UnderWay() {
+  for pilot in Pilot.all {
+    is_hers = game.pilot == pilot
+    <div class="overlaid" class.seen={is_hers and game.phase == :flying}><Advice pilot={pilot}/></div>
+    <div class="overlaid paused" class.seen={is_hers and game.phase == :paused}>
+      <Paused pilot={pilot}/>
+    </div>
+  }
+}
+
+view Advice(pilot: Pilot) {
   <p class="advice">{stories.advice(game.assignment)}</p>
-  match game.pilot {
+  match pilot {
     :player => <p>"You have the brush. Hold to press. A second is plenty."</p>
     :supervisor => <p>"The supervisor has the brush. Watch where she puts it."</p>
   }
 }
 
-view Paused() {
+view Paused(pilot: Pilot) {
   <h3>"Pencils down. The clock is stopped."</h3>
-  match game.pilot {
+  match pilot {
     :player => <p>"You have the brush."</p>
     :supervisor => <p>"The supervisor has the brush."</p>
   }
@@ -123,18 +155,13 @@ view Verdict() {
 view Buttons() {
   match game.phase {
     :briefing => {
-      <button id="launch" class="primary" on.click={game.launch(:player)}>
+      <button id="launch" class="primary" on.click={launch_by(event, :player)}>
         <Icon name={icons.paintbrush}/>"Launch"
       </button>
       <ShowMe/>
     }
-    :flying => {
-      <button on.click={game.pause()}><Icon name={icons.pause}/>"Pause"</button>
-      <StartOver/>
-      <PassBrush/>
-    }
-    :paused => {
-      <button class="primary" on.click={game.resume()}><Icon name={icons.play}/>"Carry on"</button>
+    :flying | :paused => {
+      <PauseOrResume/>
       <StartOver/>
       <PassBrush/>
     }
@@ -163,13 +190,13 @@ view Keepsake() {
 
 view AfterLanding() {
   if game.pilot == :supervisor {
-    <button class="primary" on.click={game.launch(:player)}>"My turn"</button>
+    <button class="primary" on.click={launch_by(event, :player)}>"My turn"</button>
   } else if game.flight.outcome() == :too_late {
-    <button class="primary" on.click={game.launch(:player)}>"Try again"</button>
+    <button class="primary" on.click={launch_by(event, :player)}>"Try again"</button>
     <ShowMe/>
   } else {
     <Onward/>
-    <button on.click={game.launch(:player)}>"Fly it again"</button>
+    <button on.click={launch_by(event, :player)}>"Fly it again"</button>
   }
 }
 
@@ -187,15 +214,27 @@ view Onward() {
 }
 
 view ShowMe() {
-  <button on.click={game.launch(:supervisor)}><Icon name={icons.glasses}/>"Show me"</button>
+  <button on.click={launch_by(event, :supervisor)}><Icon name={icons.glasses}/>"Show me"</button>
+}
+
+// It's one button, since a page drops a double click's second half if that lands on another.
+view PauseOrResume() {
+  live is_paused = game.phase == :paused
+
+  <button class="pause" class.primary={@is_paused} on.click={game.pause_or_resume()}>
+    <Icon name={if @is_paused { icons.play } else { icons.pause }}/>
+    if @is_paused { "Carry on" } else { "Pause" }
+  </button>
 }
 
 view StartOver() {
-  <button on.click={game.launch(:player)}><Icon name={icons.rotate_ccw}/>"Start over"</button>
+  <button on.click={if not is_second_click(event) { game.launch(:player) }}>
+    <Icon name={icons.rotate_ccw}/>"Start over"
+  </button>
 }
 
 view PassBrush() {
-  <button class="pass-brush" on.click={game.pass_brush()}>
+  <button class="pass-brush" on.click={if not is_second_click(event) { game.pass_brush() }}>
     if game.pilot == :player { "Help me" } else { "Take the brush" }
   </button>
 }

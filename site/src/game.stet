@@ -88,6 +88,10 @@ pub fn resume() {
   Window.focus("stage")
 }
 
+pub fn pause_or_resume() {
+  if @phase == :paused { resume() } else { pause() }
+}
+
 pub fn pass_brush() {
   if not @is_under_way { return }
   change_pilot()
