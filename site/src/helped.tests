@@ -2,8 +2,11 @@
 import test_tabs { BrowserTab, css, wait }
 import ./keepsake { expect_offer, expect_offer_to_fit, offered, sheet_on_show }
 import ./passing { buttons }
-import ./player { finish_by_hand, fly_along, launch, notice, open_room, score, win }
+import ./player {
+  finish_by_hand, fly_along, launch, notice, open_room, press_on_targets, score, win,
+}
 import ./rules/brush { Brush }
+import ./rules/flight { Flight }
 
 with test_tabs
 
@@ -57,4 +60,37 @@ test "a win is still her own if the supervisor had the brush, but never pressed 
   expect notice(tab)[2] == "Your best is {score(tab)[1]} to spare."
   tab.click("Next mission")
   expect offered(tab) == ["The Stragglers"] and tab.count(css(".missions svg")) == 1
+}
+
+// The supervisor thinks for half a second before she presses.
+fn coasts_home_before_she_presses(take flight: Flight) -> Bool {
+  for _ in 0..25 { flight.advance(Brush {}) }
+  flight.outcome() == :home
+}
+
+test "a win is her own if the supervisor has the brush at the end, but never pressed it down" {
+  set_time_limit(600s)
+  tab = open_room()
+  var flight = launch(tab), rested = -12
+  while not coasts_home_before_she_presses(flight) {
+    fly_along(edit flight, 1, Brush {})
+    rested += 1
+    if rested == 12 {
+      press_on_targets(tab, edit flight)
+      rested = 0
+    }
+
+    expect flight.outcome() == :in_flight
+  }
+
+  tab.click("Help me")
+  expect buttons(tab)[2] == "Take the brush"
+  wait(500ms)
+  expect notice(tab)[0] == "Splashdown! It's home."
+  expect notice(tab)[2] == "Your best is {score(tab)[1]} to spare."
+  expect tab.is_visible("Mission 1: The Stragglers, brought home")
+  expect buttons(tab) == ["Next mission", "Fly it again", "Keep the painting"]
+  own = sheet_on_show(tab)
+  tab.click("Next mission")
+  expect_offer(tab, "The Stragglers", own)
 }

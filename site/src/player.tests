@@ -73,6 +73,10 @@ pub fn fly_along(edit flight: Flight, frames: Int, brush: Brush) {
 // Presses on a stray's pencilled target for up to a second, and then waits for three.
 fn follow_the_pencil(tab: BrowserTab, edit flight: Flight) {
   fly_along(edit flight, 12, Brush {})
+  press_on_targets(tab, edit flight)
+}
+
+pub fn press_on_targets(tab: BrowserTab, edit flight: Flight) {
   for _ in 0..4 {
     notes = notes_shown(flight)
     tip = notes.filter_map(note => note.place_to_press()).first() else break
