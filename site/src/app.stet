@@ -2,6 +2,7 @@ import icons { Icon }
 import widgets/shortcuts
 import ./board
 import ./calendar { Calendar }
+import ./credit
 import ./game
 import ./hand
 import ./help { Handbook, Shortcut }
@@ -34,9 +35,13 @@ claim before game.fly(held) {
 // While the supervisor has the brush, the player's pushes nothing, and hers never goes unnoticed.
 claim before game.fly(held) {
   if game.phase == :flying and game.pilot == :supervisor {
-    identical(held, game.supervisor.brush) and (game.was_helped or not held.is_down)
+    identical(held, game.supervisor.brush) and (credit.was_helped or not held.is_down)
   }
 }
+
+// Nothing else counts as her help, and only a new flight forgets it.
+claim before credit.note_help() { game.pilot == :supervisor and game.supervisor.brush.is_down }
+claim before credit.forget_help() { game.flight.tick == 0 }
 
 // However it's reached, the page deals each mission and each day the one way that the supervisor is
 // tested to win.
@@ -47,14 +52,14 @@ claim before Flight.new(orders, shuffle) {
 // Only the player's own wins go in the logbook.
 claim never uses Logbook.record except [game.record_win]
 claim before game.record_win(_, _) { game.pilot == :player and game.flight.outcome() == :home }
-claim before game.record_win(_, _) { not game.was_helped }
+claim before game.record_win(_, _) { not credit.was_helped }
 
 // A win goes under what was flown, whatever the date or the address is by then.
 claim before game.record_win(credited, _) { credited == game.flight.orders.assignment }
 
 // No other flight's painting takes the place of her latest win's.
 claim before keepsake.set_aside(_) { game.pilot == :player and game.flight.outcome() == :home }
-claim before keepsake.set_aside(_) { not game.was_helped }
+claim before keepsake.set_aside(_) { not credit.was_helped }
 
 // A file is only saved by way of the check that its painting isn't blank.
 claim never uses Files.download except [keepsake.download]

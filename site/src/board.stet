@@ -1,5 +1,6 @@
 // The chalkboard, which has the mission, the score and the buttons.
 import icons { Icon }
+import ./credit
 import ./device
 import ./game { Pilot }
 import ./keepsake
@@ -35,7 +36,8 @@ fn is_second_click(click: PointerEvent) -> Bool {
   first = @launching_click else return false
   click.click_count > 0
     and click.time_stamp - first.time_stamp < second_click_ms
-    and (click.client_x - first.client_x).hypot(click.client_y - first.client_y) < second_click_pixels
+    and (click.client_x - first.client_x).hypot(click.client_y - first.client_y)
+      < second_click_pixels
 }
 
 pub view Score() {
@@ -112,7 +114,9 @@ view Best() {
 view UnderWay() {
   for pilot in Pilot.all {
     is_hers = game.pilot == pilot
-    <div class="overlaid" class.seen={is_hers and game.phase == :flying}><Advice pilot={pilot}/></div>
+    <div class="overlaid" class.seen={is_hers and game.phase == :flying}>
+      <Advice pilot={pilot}/>
+    </div>
     <div class="overlaid paused" class.seen={is_hers and game.phase == :paused}>
       <Paused pilot={pilot}/>
     </div>
@@ -141,7 +145,7 @@ view Verdict() {
       if game.pilot == :player { "Splashdown! It's home." } else { "That's how it's done." }
     </h3>
     <p>"{@agreed} answers agreed, with {clock_time(@seconds_left)} to spare."</p>
-    if game.pilot == :player and game.was_helped {
+    if game.pilot == :player and credit.was_helped {
       <p>"The supervisor helped, so it sets no record."</p>
     } else {
       <Best/>

@@ -1,5 +1,6 @@
 // The mission or the day's launch that's on the page, and who is flying it.
 import storage
+import ./credit
 import ./device
 import ./hand
 import ./link
@@ -22,9 +23,6 @@ pub live records = @saved.value
 pub var flight = Flight(opening().orders())
 pub var phase = Phase.briefing
 pub var pilot = Pilot.player
-
-// The supervisor has pressed the brush down in this flight, so a win won't be the player's own.
-pub var was_helped = false
 
 // This goes up whenever a flight begins, which tells the stage to lay a fresh sheet.
 pub var sheet_number = 1
@@ -60,14 +58,14 @@ pub fn brief(next: Assignment) {
 }
 
 fn deal(next: Assignment) {
-  claim @flight.tick == 0 and not @was_helped
+  claim @flight.tick == 0 and not credit.was_helped
 
   @flight = Flight(next.orders())
   @remarks = []
   @sheet_number += 1
   @phase = :briefing
   @pilot = :player
-  @was_helped = false
+  credit.forget_help()
 }
 
 pub fn launch(who: Pilot) {
@@ -109,7 +107,7 @@ fn change_pilot() {
   claim @sheet_number == old @sheet_number
 
   // So passing it there and back changes nothing, and can't hide her help.
-  claim identical(@supervisor, old @supervisor) and @was_helped == old @was_helped
+  claim identical(@supervisor, old @supervisor) and credit.was_helped == old credit.was_helped
 
   @pilot = if @pilot == :player { :supervisor } else { :player }
 }
@@ -142,12 +140,13 @@ fn ready_supervisor() {
   claim identical(@flight, old @flight) and @phase == old @phase and @pilot == old @pilot
 
   // Her help is never forgotten, and nothing else is taken for it.
-  claim @was_helped == (old @was_helped or (@pilot == :supervisor and @supervisor.brush.is_down))
+  claim credit.was_helped
+    == (old credit.was_helped or (@pilot == :supervisor and @supervisor.brush.is_down))
 
   match @pilot {
     :supervisor => {
       @supervisor.guide(@flight)
-      if @supervisor.brush.is_down { @was_helped = true }
+      if @supervisor.brush.is_down { credit.note_help() }
     }
 
     // Her plans go stale once the beads move without her, and not when the brush is passed.
@@ -167,6 +166,9 @@ fn fly(held: Brush) {
 pub fn update_remarks() { @remarks = notes_on(@flight, @brush.tip, edit @rehearsal) }
 
 fn land() {
+  // No win that's all the player's work goes without its record, whoever has the brush.
+  claim if old @flight.outcome() == :home and not old credit.was_helped { record_win called }
+
   @phase = :landed
   if is_players_win() {
     record_win(@flight.orders.assignment, u16(@flight.seconds_left()))
@@ -174,7 +176,7 @@ fn land() {
 }
 
 pub fn is_players_win() -> Bool {
-  @phase == :landed and @pilot == :player and not @was_helped and @flight.outcome() == :home
+  @phase == :landed and @pilot == :player and not credit.was_helped and @flight.outcome() == :home
 }
 
 fn record_win(flown: Assignment, spare: u16) { @saved.change(it => it.record(flown, spare)) }

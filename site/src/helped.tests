@@ -3,7 +3,7 @@ import test_tabs { BrowserTab, css, wait }
 import ./keepsake { expect_offer, expect_offer_to_fit, offered, sheet_on_show }
 import ./passing { buttons }
 import ./player {
-  finish_by_hand, fly_along, launch, notice, open_room, press_on_targets, score, win,
+  finish_by_hand, fly_along, launch, notice, open_room, press_on_targets, score, watch, win,
 }
 import ./rules/brush { Brush }
 import ./rules/flight { Flight }
@@ -93,4 +93,22 @@ test "a win is her own if the supervisor has the brush at the end, but never pre
   own = sheet_on_show(tab)
   tab.click("Next mission")
   expect_offer(tab, "The Stragglers", own)
+}
+
+test "her help outlasts pauses, whether they come by a button, the handbook or the calendar" {
+  set_time_limit(240s)
+  pausing = each("Pause", "Handbook", "Calendar")
+  tab = open_room()
+  tab.click("Show me")
+  wait(28s)
+  tab.click("Pause")
+  for button in ["Take the brush", "Carry on", pausing] { tab.click(button) }
+  if pausing != "Pause" { tab.click("Close") }
+  wait(500ms)
+  watch(tab, "Carry on", "Splashdown! It's home.")
+  expect notice(tab)[1..]
+    == ["58 answers agreed, with 0:51 to spare.", "The supervisor helped, so it sets no record."]
+  expect tab.stored(:local, "logbook") is none and tab.count(css(".missions svg")) == 0
+  tab.click("Next mission")
+  expect offered(tab).is_empty()
 }
