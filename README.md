@@ -32,7 +32,7 @@ A flight's three buttons keep their places until it's over. Start over and the b
 
 The supervisor works with the beads as she finds them, and may run out of time. She only carries on with an unfinished stroke if the clock hasn't run since she lost the brush. While she has it, your pointer and keys push nothing, and the arrow keys leave your place as it was. When you take it, it's where your own pointer or keys have put it, and is down only while you hold it.
 
-**A win is your own only if you have the brush at the end, and the supervisor never pressed it down in that flight.** Only your own win earns a best time or a star, or replaces your winning painting. If you finish a flight that she helped with, it's still home and you can keep its painting, and the chalkboard says why it set no record. The ticket for passing the brush didn't mention records, so this keeps the older rule that her work earns none.
+**A win is your own if the supervisor never pressed the brush down in that flight, whoever has it at the end.** Only your own win earns a best time or a star, or replaces your winning painting. If you finish a flight that she helped with, it's still home and you can keep its painting, and the chalkboard says why it set no record.
 
 ### The calendar
 
@@ -112,8 +112,8 @@ While a launch is on show, the address ends like `?day=01-08`, and anyone who op
 - Only tested: that the page ends the flight just then, and that the chalkboard shows that score and verdict.
 
 **Only your own win earns a best time or a star, or becomes your winning painting.**
-- Proved: a flight is marked as helped as soon as the supervisor presses the brush down, and passing the brush doesn't clear the mark. A time is recorded, or a painting set aside, only for a win that has no such mark, and only if you have the brush at the end.
-- Only tested: that nothing else clears the mark before the flight is over. That's tried in flights with no pause after her help.
+- Proved: a flight is marked as helped as soon as the supervisor presses the brush down, and at no other time. Only a new flight clears the mark, so no pause or pass of the brush does.
+- Proved: a time is recorded, or a painting set aside, only for a win that has no such mark. When such a win lands, the page always asks to record it, whoever has the brush.
 
 **While the page is open, the painting from your latest win can still be kept, just as you left it.**
 - The chalkboard offers it, with its mission's or launch's title, in a briefing, in a pause, and after a flight that wasn't your own win. Only another win of your own replaces it. It isn't stored, so a reload or closing the page loses it, and there's no offer before your first win since then.

@@ -51,15 +51,13 @@ claim before Flight.new(orders, shuffle) {
 
 // Only the player's own wins go in the logbook.
 claim never uses Logbook.record except [game.record_win]
-claim before game.record_win(_, _) { game.pilot == :player and game.flight.outcome() == :home }
-claim before game.record_win(_, _) { not credit.was_helped }
+claim before game.record_win(_, _) { game.flight.outcome() == :home and not credit.was_helped }
 
 // A win goes under what was flown, whatever the date or the address is by then.
 claim before game.record_win(credited, _) { credited == game.flight.orders.assignment }
 
 // No other flight's painting takes the place of her latest win's.
-claim before keepsake.set_aside(_) { game.pilot == :player and game.flight.outcome() == :home }
-claim before keepsake.set_aside(_) { not credit.was_helped }
+claim before keepsake.set_aside(_) { game.flight.outcome() == :home and not credit.was_helped }
 
 // A file is only saved by way of the check that its painting isn't blank.
 claim never uses Files.download except [keepsake.download]

@@ -20,6 +20,9 @@ const second_click_pixels = 16.0
 live agreed = game.flight.agreed()
 live seconds_left = game.flight.seconds_left()
 
+// The supervisor finished the flight, and it isn't a win that was all the player's work.
+live is_supervisors = game.pilot == :supervisor and not game.is_players_win()
+
 live nearest = nearest_note(game.remarks, game.brush.tip).map(note => (note.owners(), note.words()))
 
 // The click that began the flight, whose buttons then came under the pointer.
@@ -142,7 +145,7 @@ view Paused(pilot: Pilot) {
 view Verdict() {
   if game.flight.outcome() == :home {
     <h3>
-      if game.pilot == :player { "Splashdown! It's home." } else { "That's how it's done." }
+      if @is_supervisors { "That's how it's done." } else { "Splashdown! It's home." }
     </h3>
     <p>"{@agreed} answers agreed, with {clock_time(@seconds_left)} to spare."</p>
     if game.pilot == :player and credit.was_helped {
@@ -193,7 +196,7 @@ view Keepsake() {
 }
 
 view AfterLanding() {
-  if game.pilot == :supervisor {
+  if @is_supervisors {
     <button class="primary" on.click={launch_by(event, :player)}>"My turn"</button>
   } else if game.flight.outcome() == :too_late {
     <button class="primary" on.click={launch_by(event, :player)}>"Try again"</button>

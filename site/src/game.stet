@@ -175,8 +175,9 @@ fn land() {
   }
 }
 
+// It doesn't matter who has the brush at the end.
 pub fn is_players_win() -> Bool {
-  @phase == :landed and @pilot == :player and not credit.was_helped and @flight.outcome() == :home
+  @phase == :landed and not credit.was_helped and @flight.outcome() == :home
 }
 
 fn record_win(flown: Assignment, spare: u16) { @saved.change(it => it.record(flown, spare)) }
