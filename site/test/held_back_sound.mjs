@@ -40,3 +40,32 @@ const tapped = await notesAfterTouch(0), held = await notesAfterTouch(16);
 assert(tapped.early.length > 20 && tapped.late.length > 5);
 assert.equal(held.early.length, 0, `${held.early.length} notes were kept for the lift`);
 assert.deepEqual(held.late, tapped.late);
+
+// Whatever launches a flight, and whenever the browser silences it, as a phone call does, no note is
+// started that can't sound then. None that could is dropped, and a gesture brings the sound back.
+const pressKey = async (page, key) => {
+  for (const type of ["keyDown", "keyUp"]) await page.send("Input.dispatchKeyEvent", { type, key });
+};
+
+for (const launch of [
+  page => page.click("Launch"),
+  page => pressKey(page, "r"),
+  async page => page.mouse("mousePressed", await page.pixelOf(0, 0)),
+]) {
+  await withPage({ flags, prepare }, async page => {
+    await launch(page);
+    await sleep(3000);
+    await page.frames(17);
+    assert.deepEqual(await takeNotes(page), tapped.early);
+
+    await page.run(() => audio.suspend());
+    await page.frames(8);
+    assert.deepEqual(await takeNotes(page), []);
+
+    await pressKey(page, "x");
+    await page.until("the sound is back", () => page.run(() => audio.state == "running"));
+    await page.frames(40);
+    const later = await takeNotes(page);
+    assert(later.length > 0 && later.every(note => note.canSound));
+  });
+}
