@@ -22,6 +22,8 @@ A straggler that you chase climbs, slows and falls further behind, so press just
 
 **Keep the painting** saves the sheet that's on show after a flight. Starting over or changing mission wipes that sheet without asking, but **Keep your winning painting** still saves the one from your latest win, until the page is reloaded or closed.
 
+A note that can't sound when it's due is dropped. On a touch screen, that's every note until the first finger lifts.
+
 If the browser's graphics restart, a finished painting is unharmed. In a briefing or a flight, the paper and the planet come back by themselves and the painting goes on, but **the washes from before the restart are lost**, and so are those of the moment that it takes. If the browser can't make the picture when you ask for it, the chalkboard says so, no file is saved, and you can ask again.
 
 ### Passing the brush
@@ -125,7 +127,7 @@ While a launch is on show, the address ends like `?day=01-08`, and anyone who op
 
 Most of the proofs say what happens if a call returns, and don't rule out a panic. Indexes, and that a mission starts with sixty beads, are checked at run time. The proofs about passing and using the brush, which launch is dealt, records and the winning painting rely on Stet's experimental model of a page.
 
-The forecast, the seating and the controls are only tested. The forecast allows for neither slips nor meetings with other strays. Nothing is proved about the drawing. Tests read the first mission back from the canvases: its beads, wet and dry, the desks, the sharpeners, the cake going along each table, the flock's ring, the solid and dashed green ones, the flying paper and the painting that's left. No test looks at the women's faces. The look of the page was checked in screenshots, and nobody has listened to its sound.
+The forecast, the seating and the controls are only tested. The forecast allows for neither slips nor meetings with other strays. Nothing is proved about the drawing. Tests read the first mission back from the canvases: its beads, wet and dry, the desks, the sharpeners, the cake going along each table, the flock's ring, the solid and dashed green ones, the flying paper and the painting that's left. No test looks at the women's faces. The look of the page was checked in screenshots, and nobody has listened to its sound, though a test counts its notes while the browser holds sound back.
 
 ## The code
 

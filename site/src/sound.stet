@@ -7,8 +7,27 @@ import ./rules/news { News }
 live saved_muting = storage.slot("is_muted", false)
 pub live is_on = not @saved_muting.value
 
-// A browser allows sound only after a click or a key press, so this is made for the first note.
 var audio: AudioContext? = none
+
+// A browser allows sound only after a gesture, which for a finger is its lift. It may also silence
+// the page later, until the next one.
+task wake_at_each_gesture {
+  loop {
+    await Window.wait_for(["pointerdown", "pointerup", "click", "keydown"])
+    if @is_on { wake() }
+  }
+}
+
+// The browser doesn't answer until it allows sound, so a later gesture has to ask again.
+action wake() {
+  restart if running
+
+  if @audio is none and window.supports("AudioContext") { @audio = AudioContext() }
+  context = @audio else return
+  if context.state != :running {
+    await context.resume() catch _ { return }
+  }
+}
 
 pub fn toggle() { @saved_muting.set(@is_on) }
 
@@ -39,8 +58,10 @@ expect frequency_of(4).is_near(440.0, 0.1) and frequency_of(-1).is_near(220.0, 0
 
 fn play(steps: [Int], loudness: F64) {
   if not @is_on { return }
-  if @audio is none and window.supports("AudioContext") { @audio = AudioContext() }
   context = @audio else return
+
+  // Its clock stands still while it's silenced, so the notes would pile up and all sound at once.
+  if context.state != :running { return }
   for index, step in steps {
     start = context.current_time + F64(index) * 0.13
     tone = OscillatorNode(context, frequency: frequency_of(step), type: :triangle)

@@ -69,3 +69,14 @@ for (const launch of [
     assert(later.length > 0 && later.every(note => note.canSound));
   });
 }
+
+// A page that opens muted is heard as soon as Sound is pressed, with no other gesture.
+await withPage({ flags, prepare: `() => { localStorage.is_muted = "true"; (${prepare})(); }` }, async page => {
+  await page.click("Launch");
+  await page.frames(17);
+  assert.deepEqual(await takeNotes(page), []);
+  await page.click("Sound");
+  await sleep(3000);
+  await page.frames(16);
+  assert.deepEqual(await takeNotes(page), tapped.late);
+});
