@@ -196,6 +196,6 @@ button.open-calendar { flex-basis: 100%; }
   main > footer .buttons button { flex: none; width: 2.3rem; padding: 0; }
   #stage { position: relative; height: auto; }
 
-  /* The offer goes above the other buttons, which then stay under the thumb as it comes and goes. */
-  .keepsake { order: -1; }
+  /* These go above the other buttons, which then stay under the thumb as they come and go. */
+  .keepsake, .not-saved { order: -1; }
 }
