@@ -55,6 +55,7 @@ pub fn hold(tab: BrowserTab, arrow: Str, frames: Int) {
 test "the arrows move the brush during a pause, so that another stray's note can be read" {
   set_time_limit(120s)
   tab = launched()
+  wait(4s)
   tab.press("p")
   before = tab.texts(css(".nearest b"))
   hold(tab, "right", 4)

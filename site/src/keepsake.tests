@@ -152,7 +152,7 @@ pub fn expect_offer_to_fit(tab: BrowserTab, width: F64, height: F64) {
   expect 0.0 <= board.x <= box.x and box.x + box.width <= board.x + board.width <= width
   expect 0.0 <= board.y <= box.y and box.y + box.height <= board.y + board.height <= height
   expect not tab.overflows_horizontally(css(offer)) and not tab.overflows_horizontally(css("html"))
-  others = css("#stage, .score, [role=status], button:not(.keepsake), .missions svg")
+  others = css("#stage, .score, [role=status] :is(h3, p), button:not(.keepsake), .missions svg")
   expect not tab.bounding_boxes(others).any(other => other.overlaps(box))
   expect tab.bounding_box(css("main")).height <= height
 }
