@@ -95,10 +95,15 @@ fn found_out(tab: BrowserTab, flight: Flight, place: Vector) -> (List<Text>, Lis
 
 test "whatever a mouse finds out by pointing, on any side of the room, the arrows do too" {
   set_time_limit(240s)
+
+  // At launch every desk is at home, and after four seconds there are notes to read.
+  is_at_launch = each(true, false)
   tab = open_room()
-  flight = launch(tab)
+  var flight = launch(tab)
+  if not is_at_launch { fly_along(edit flight, 16, Brush {}) }
   tab.press("p")
-  var at = (0, 0), threads = 0
+  if not is_at_launch { wait(5s) }
+  var at = (0, 0), threads = 0, notes = Set<Text>()
   for (x, y) in [(3, 2), (8, 1), (5, 7), (-2, 7), (-9, 0), (-3, -3), (-7, -4), (0, -7), (8, -3)] {
     hold(tab, if x > at.0 { "right" } else { "left" }, (x - at.0).abs())
     hold(tab, if y > at.1 { "down" } else { "up" }, (y - at.1).abs())
@@ -108,9 +113,10 @@ test "whatever a mouse finds out by pointing, on any side of the room, the arrow
     point_at(tab, place)
     expect by_keys == found_out(tab, flight, place)
     threads += by_keys.1.size
+    if by_keys.0.first() is some(owners) { notes.add(owners) }
   }
 
-  expect threads >= 5
+  expect if is_at_launch { threads >= 5 } else { notes.size >= 3 }
 }
 
 test "going to another tab in mid-stroke pauses, and lifts the brush" {
