@@ -133,6 +133,6 @@ The forecast, the seating and the controls are only tested. The forecast allows 
 
 In site/src, rules/ has the game, with no vars, views or drawing, and paint/ has the drawings. game.stet and hand.stet hold the state, keepsake.stet has the winning painting, stage.stet runs the canvases, scene.stet puts a picture together, board.stet is the chalkboard, calendar.stet the calendar, and link.stet the address. The scripts in site/test drive the built page in Chromium, for what a page test can't do.
 
-A flight is flown to its orders, which come from rules/mission.stet or, for a day, from rules/almanac.stet. That drafts a launch from the day's trouble and a number in rules/drafts.txt, which slow/choose_drafts.stet found by putting drafts through rules/trials.stet. Records and links rely on a day's launch never changing, so don't run that again: the trials read the pencil, and would now choose other drafts.
+A flight is flown to its orders, which come from rules/mission.stet or, for a day, from rules/almanac.stet. That drafts a launch from the day's trouble and a number in rules/drafts.txt, which slow/choose_drafts.stet found by putting drafts through testing/trials.stet. Records and links rely on a day's launch never changing, so don't run that again: the trials read the pencil, and would now choose other drafts.
 
 It uses Stet's look, icons, dialog, shortcuts and list_keys. The calendar isn't an extra/data_table, since it's a grid of buttons with no rows to sort or filter. The keys that move the brush are handled by hand, since they're held, and widgets/shortcuts hears only presses.

@@ -10,12 +10,15 @@ import /site/src/rules/almanac { drafted, trouble_of }
 import /site/src/rules/day { Day, all_days }
 import /site/src/rules/mission { Mission }
 import /site/src/rules/orders { Orders }
-import /site/src/rules/trials { are_alike, beginner_wins, chaser_wins, flaw_in, rests }
 import /site/src/rules/trouble { Trouble }
+import /site/src/testing/players { Player }
+import /site/src/testing/trials { are_alike, flaw_in, rests }
 
 fn is_good(launch: Orders) -> Bool {
-  rests.all(rest => not chaser_wins(launch, rest) and beginner_wins(launch, rest))
-    and flaw_in(launch) is none
+  rests.all(
+    rest => not Player.chaser.wins(launch, rest_ticks: rest)
+      and Player.beginner.wins(launch, rest_ticks: rest)
+  ) and flaw_in(launch) is none
 }
 
 // The first good draft of each day that has this trouble, unless it's like an earlier day's.

@@ -5,13 +5,19 @@
 import parallel
 import /site/src/rules/assignment { Assignment }
 import /site/src/rules/day { all_days }
-import /site/src/rules/trials { beginner_wins, chaser_wins, flaw_in, rests }
+import /site/src/rules/orders { Orders }
+import /site/src/testing/players { Player }
+import /site/src/testing/trials { flaw_in, rests }
 
 const fewest_beginner_wins = 275
 const most_chaser_wins = 146
 
 // The drafts were chosen by how the players did at `rests`, so these others are the sterner test.
 const other_rests = [150, 210, 270, 330]
+
+fn days_won(player: Player, launches: [Orders], rest_ticks: Int) -> Int {
+  parallel.map(launches, launch => player.wins(launch, rest_ticks: rest_ticks)).count(it => it)
+}
 
 fn main() -> u8 {
   launches = all_days.map(day => Assignment.day(day).orders())
@@ -24,8 +30,7 @@ fn main() -> u8 {
   Console.print("{fair} of {launches.size} launches are fair.")
   var has_passed = fair == launches.size
   for rest in rests[..] + other_rests {
-    wins = parallel.map(launches, it => (beginner_wins(it, rest), chaser_wins(it, rest)))
-    (beginner, chaser) = (wins.count(it => it.0), wins.count(it => it.1))
+    (beginner, chaser) = (days_won(:beginner, launches, rest), days_won(:chaser, launches, rest))
     Console.print(
       "Resting {F64(rest) / 60.0} s, the beginner wins {beginner} and the chaser {chaser}."
     )

@@ -1,7 +1,8 @@
-import ./day { all_days, day }
+import ../testing/players { Player }
+import ../testing/trials { are_alike, flaw_in }
 import ./brush { Brush }
+import ./day { all_days, day }
 import ./flight { Flight }
-import ./trials { are_alike, beginner_wins, chaser_wins, flaw_in }
 
 pub fn all_launches() -> List<Orders> { all_days.map(launch_of) }
 
@@ -55,7 +56,7 @@ test "the first week's launches are fair, and the lesson counts in them" {
   set_time_limit(120s)
   launch = launch_of(day(1, each(1..=7)))
   expect flaw_in(launch) is none
-  expect beginner_wins(launch, 240) and not chaser_wins(launch, 240)
+  expect Player.beginner.wins(launch) and not Player.chaser.wins(launch)
 }
 
 // A sum of all that a launch asks for, where its beads start, and who slips first and how.

@@ -1,12 +1,10 @@
-// What a day's launch has to pass. The programs in slow/ and the tests use this, and the page
-// doesn't.
-import ./beginner { played }
-import ./brush { Brush }
-import ./flight { Flight }
-import ./knot { Knot }
-import ./orbit { ticks_per_second }
-import ./orders { Orders }
-import ./supervisor { Supervisor }
+// What a day's launch has to pass.
+import ../rules/brush { Brush }
+import ../rules/flight { Flight }
+import ../rules/knot { Knot }
+import ../rules/orbit { ticks_per_second }
+import ../rules/orders { Orders }
+import ../rules/supervisor { Supervisor }
 
 // The supervisor takes the brush after `idle_seconds`, and flies to the end.
 fn supervised(launch: Orders, idle_seconds: Int) -> Flight {
@@ -43,14 +41,6 @@ pub fn flaw_in(launch: Orders) -> Flaw? {
 
 // The ticket's rests between strokes, of 2 to 6 seconds.
 pub const rests = [120, 180, 240, 300, 360]
-
-pub fn beginner_wins(launch: Orders, rest_ticks: Int) -> Bool {
-  played(launch, 1.0, rest_ticks: rest_ticks).outcome() == :home
-}
-
-pub fn chaser_wins(launch: Orders, rest_ticks: Int) -> Bool {
-  played(launch, -1.0, rest_ticks: rest_ticks).outcome() == :home
-}
 
 // Whether two launches have nearly the same knots, however they're turned and scattered.
 pub fn are_alike(one: Orders, other: Orders) -> Bool {

@@ -1,5 +1,5 @@
 // The trials would be no use if they passed everything.
-import ./mission { Mission }
+import ../rules/mission { Mission }
 
 const stragglers: Orders = Mission.earth.orders()
 

@@ -1,13 +1,15 @@
-// The supervisor is far better than a person. These players only do as the pencil notes say, to one
-// stray at a time, and are a third of a second slow to notice when a note changes. They read the
-// notes that the page shows, which end at splashdown. The page never uses them.
-import ./brush { Brush }
-import ./flight { Flight }
-import ./notes { Note, notes_on }
-import ./orders { Orders }
-import ./rehearsal { Rehearsal }
-import ./roster { Woman }
-import ./vector { Vector }
+// Two simulated people, since the supervisor is far better than one. They go by the pencil notes
+// that the page shows, one stray at a time, and are a third of a second slow to notice a change.
+import ../rules/brush { Brush }
+import ../rules/flight { Flight }
+import ../rules/notes { Note, notes_on }
+import ../rules/orders { Orders }
+import ../rules/rehearsal { Rehearsal }
+import ../rules/roster { Woman }
+import ../rules/vector { Vector }
+
+// The beginner does as the notes say. The chaser trusts instinct, and does the opposite.
+pub type Player = beginner | chaser
 
 const reaction_ticks = 20
 
@@ -35,9 +37,8 @@ fn hold_brush(edit flight: Flight, woman: Woman, lead: F64) {
   }
 }
 
-// With a `sense` of -1, the player trusts instinct, and does the opposite of what the notes say.
-// She rests for `rest_ticks` before each stroke.
-pub fn played(orders: Orders, sense: F64, shuffle: Int = 0, rest_ticks: Int = 240) -> Flight {
+// Plays a whole flight, with a rest of `rest_ticks` before each stroke.
+pub fn Player.wins(self, orders: Orders, shuffle: Int = 0, rest_ticks: Int = 240) -> Bool {
   var flight = Flight(orders, shuffle: shuffle)
   while flight.outcome() == :in_flight {
     for _ in 0..rest_ticks { flight.advance(Brush {}) }
@@ -46,9 +47,9 @@ pub fn played(orders: Orders, sense: F64, shuffle: Int = 0, rest_ticks: Int = 24
     for _ in 0..3 {
       note = copy notes_shown(flight).first_where(it => it.flock.members.has(woman)) else break
       lead = advised_lead(note) else break
-      hold_brush(edit flight, woman, lead * sense)
+      hold_brush(edit flight, woman, if self == :beginner { lead } else { -lead })
     }
   }
 
-  flight
+  flight.outcome() == :home
 }
