@@ -5,8 +5,8 @@ import ./rules/brush { Brush }
 import ./rules/flight { Flight }
 import ./rules/mission { Mission }
 import ./rules/notes { fresh_notes }
-import ./rules/supervisor { Supervisor }
 import ./rules/vector { Vector, polar }
+import ./testing/flights { supervised }
 
 with test_tabs
 
@@ -31,12 +31,7 @@ pub fn painted_sides(tab: BrowserTab) -> Int {
 
 test "the supervisor brings the first mission home, just as she does without a page" {
   set_time_limit(240s)
-  var flight = Flight(Mission.earth.orders()), supervisor = Supervisor()
-  while flight.outcome() == :in_flight {
-    supervisor.guide(flight)
-    flight.advance(supervisor.brush)
-  }
-
+  flight = supervised(Flight(Mission.earth.orders()))
   tab = open_room()
   expect painted_sides(tab) == 0
   tab.click("Show me")

@@ -9,9 +9,9 @@ import ./player {
 import ./rules/almanac { launch_of }
 import ./rules/day { day }
 import ./rules/flight { Flight }
-import ./rules/supervisor { Supervisor }
 import ./rules/vector { polar }
 import ./stories { clock_time }
+import ./testing/flights { supervised }
 
 with test_tabs
 
@@ -147,12 +147,7 @@ test "two days' wins are kept beside an old best, and nothing but a better win c
 test "Show me wins a day on the page just as it does in the trials" {
   set_time_limit(240s)
   launch = launch_of(day(1, 3))
-  var flight = Flight(launch), supervisor = Supervisor()
-  while flight.outcome() == :in_flight {
-    supervisor.guide(flight)
-    flight.advance(supervisor.brush)
-  }
-
+  flight = supervised(Flight(launch))
   tab = open_room(address: "/?day=01-03")
   watch(tab, "Show me", shown)
   expect score(tab) == ["{flight.agreed()} need {launch.goal}", clock_time(flight.seconds_left())]

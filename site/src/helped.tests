@@ -7,6 +7,7 @@ import ./player {
 }
 import ./rules/brush { Brush }
 import ./rules/flight { Flight }
+import ./testing/flights { leave_alone }
 
 with test_tabs
 
@@ -64,7 +65,7 @@ test "a win is still her own if the supervisor had the brush, but never pressed 
 
 // The supervisor thinks for half a second before she presses.
 fn coasts_home_before_she_presses(take flight: Flight) -> Bool {
-  for _ in 0..25 { flight.advance(Brush {}) }
+  leave_alone(edit flight, 25)
   flight.outcome() == :home
 }
 

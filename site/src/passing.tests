@@ -10,9 +10,9 @@ import ./player {
 import ./rules/brush { Brush }
 import ./rules/flight { Flight }
 import ./rules/mission { Mission }
-import ./rules/supervisor { Supervisor }
 import ./rules/vector { Vector }
 import ./stories { clock_time }
+import ./testing/flights { supervise }
 
 with test_tabs
 
@@ -32,17 +32,18 @@ fn wait_for_landing(tab: BrowserTab) {
   while tab.is_visible("Pause") { wait(2s) }
 }
 
+// Lets some frames pass, in which a supervisor who is new to the flight has the copy of it. Returns
+// her brush.
+fn supervise_along(edit flight: Flight, frames: Int) -> Brush {
+  wait(250ms * frames)
+  supervise(edit flight, frames * 15)
+}
+
 // Starts Show me, and returns the supervisor's brush after `frames`.
 fn show_for(tab: BrowserTab, frames: Int) -> Brush {
   tab.click("Show me")
-  wait(250ms * frames)
-  var flight = Flight(Mission.earth.orders()), supervisor = Supervisor()
-  for _ in 0..frames * 15 {
-    supervisor.guide(flight)
-    flight.advance(supervisor.brush)
-  }
-
-  supervisor.brush
+  var flight = Flight(Mission.earth.orders())
+  supervise_along(edit flight, frames)
 }
 
 test "after twenty idle seconds, Help me keeps the clock and the washes, and she brings it home" {
@@ -194,19 +195,6 @@ test "a pointer that's still held and dragged through the flock pushes nothing, 
   expect is_same and notice(tab)[0] == shown
 }
 
-// A supervisor who is new to the flight has the copy of it for some frames. Returns whether her
-// brush is then down.
-fn supervise_along(edit flight: Flight, frames: Int) -> Bool {
-  wait(250ms * frames)
-  var supervisor = Supervisor()
-  for _ in 0..frames * 15 {
-    supervisor.guide(flight)
-    flight.advance(supervisor.brush)
-  }
-
-  supervisor.brush.is_down
-}
-
 test "however often the brush is passed, she starts afresh from the beads as she finds them" {
   set_time_limit(240s)
   tab = open_room()
@@ -214,7 +202,7 @@ test "however often the brush is passed, she starts afresh from the beads as she
   for (players_frames, supervisors_frames) in [(4, 14), (1, 9), (8, 1), (2, 12), (3, 10)] {
     fly_along(edit flight, players_frames, Brush {})
     tab.press("b")
-    if supervise_along(edit flight, supervisors_frames) { cut_strokes += 1 }
+    if supervise_along(edit flight, supervisors_frames).is_down { cut_strokes += 1 }
     tab.click("Take the brush")
     expect score(tab) == ["{flight.agreed()} need 53", clock_time(flight.seconds_left())]
   }

@@ -5,10 +5,10 @@ import ./rules/brush { Brush }
 import ./rules/day { Day }
 import ./rules/flight { Flight }
 import ./rules/mission { Mission }
-import ./rules/notes { notes_shown }
 import ./rules/orders { Orders }
 import ./rules/supervisor { Supervisor }
 import ./rules/vector { Vector }
+import ./testing/flights { notes_shown }
 
 // The page at four frames a second, each of which is then fifteen ticks.
 pub fn open_room(address: Str = "/", browser: Str = "tab") -> BrowserTab {

@@ -1,6 +1,6 @@
+import ../testing/flights { left_alone }
 import ../testing/players { Player }
 import ../testing/trials { are_alike, flaw_in }
-import ./brush { Brush }
 import ./day { all_days, day }
 import ./flight { Flight }
 
@@ -61,8 +61,7 @@ test "the first week's launches are fair, and the lesson counts in them" {
 
 // A sum of all that a launch asks for, where its beads start, and who slips first and how.
 fn fingerprint(launch: Orders) -> F64 {
-  var flight = Flight(Orders { ..launch, slip_seconds: 1 })
-  for _ in 0..60 { flight.advance(Brush {}) }
+  flight = left_alone(Orders { ..launch, slip_seconds: 1 }, 1)
   motions = flight.sky.beads.filter_map(bead => bead.motion())
   F64(launch.goal * launch.seconds * launch.slip_seconds)
     + launch.planet.radius

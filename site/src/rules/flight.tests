@@ -1,20 +1,14 @@
+import ../testing/flights { left_alone, supervised }
 import ./forecast { no_clock }
 import ./notes { fresh_notes }
 import ./orbit { Motion, tick_seconds }
 import ./roster { Woman, headcount }
 import ./sky { Placed, staged }
-import ./supervisor { Supervisor }
 import ./vector { Vector, polar }
-
-fn left_alone(mission: Mission, seconds: Int) -> Flight {
-  var flight = Flight(mission.orders())
-  for _ in 0..seconds * ticks_per_second { flight.advance(Brush {}) }
-  flight
-}
 
 test "no mission comes home by itself" {
   mission = each(Mission.all)
-  flight = left_alone(mission, mission.seconds + 1)
+  flight = left_alone(mission.orders(), mission.seconds + 1)
   expect flight.outcome() == :too_late and flight.seconds_left() == 0
 }
 
@@ -31,7 +25,8 @@ fn wet_count(flight: Flight) -> Int {
 }
 
 test "the first mission has a rounding slip every fourteen seconds" {
-  expect [13, 14, 27, 28].map(seconds => wet_count(left_alone(:earth, seconds))) == [0, 1, 0, 1]
+  expect [13, 14, 27, 28].map(seconds => wet_count(left_alone(Mission.earth.orders(), seconds)))
+    == [0, 1, 0, 1]
 }
 
 test "small slips keep their beat to the end of every mission" {
@@ -64,7 +59,7 @@ test "small slips keep their beat to the end of every mission" {
 }
 
 test "the countdown shows a second until all of it has gone" {
-  var flight = left_alone(:earth, 10)
+  var flight = left_alone(Mission.earth.orders(), 10)
   expect flight.seconds_left() == 70
   flight.advance(Brush {})
   expect flight.seconds_left() == 70 and flight.outcome() == :in_flight
@@ -102,16 +97,16 @@ fn unexplained(members: [Woman], before: Sky, after: Sky, brush: Brush) -> F64? 
 
 test "on the way to every mission's win, only gravity and the brush steer a flock" {
   set_time_limit(120s)
-  var flight = Flight(each(Mission.all).orders()), supervisor = Supervisor()
-  while flight.outcome() == :in_flight {
-    before = copy flight.sky
-    supervisor.guide(flight)
-    flight.advance(supervisor.brush)
+  launched = Flight(each(Mission.all).orders())
+  var before = launched.sky
+  _ = supervised(launched, watch: (flight, brush) => {
     for flock in before.flocks {
-      gain = unexplained(flock.members, before, flight.sky, supervisor.brush) else continue
+      gain = unexplained(flock.members, before, flight.sky, brush) else continue
       expect gain < 1e-9
     }
-  }
+
+    before = flight.sky
+  })
 }
 
 // Moments from the supervisor's flights, each with a stray that's about to reach a spinning flock.

@@ -1,5 +1,6 @@
 import math { tau }
 import random { Rng }
+import ../testing/flights { leave_alone, left_alone, notes_shown }
 import ./almanac { all_launches, launch_of }
 import ./brush { Brush }
 import ./day { day }
@@ -9,19 +10,10 @@ import ./orbit { circling, level_flight }
 import ./orders { Orders }
 import ./sky { Placed, Sky, any_spin, knot, staged }
 
-pub fn notes_shown(flight: Flight) -> List<Note> {
-  var rehearsal = Rehearsal()
-  notes_on(flight, Vector {}, edit rehearsal)
-}
-
 // The notes on a sky in mid-flight, with splashdown a long way off.
 pub fn fresh_notes(sky: Sky) -> List<Note> { notes_shown(well_under_way(sky)) }
 
-fn after_knots_form(mission: Mission) -> Sky {
-  var flight = Flight(mission.orders())
-  for _ in 0..420 { flight.advance(Brush {}) }
-  flight.sky
-}
+fn after_knots_form(mission: Mission) -> Sky { left_alone(mission.orders(), 7).sky }
 
 fn note_beside(sky: Sky, woman: Int) -> Note {
   motion = sky.motion_of(woman) else panic("her bead has strayed")
@@ -138,7 +130,7 @@ test "the pencil waits three seconds, and its ring moves to the largest group af
       expect (notes[0].flock == flight.sky.flocks[0]) == (flight.tick > 1200)
     }
 
-    for _ in 0..10 { flight.advance(Brush {}) }
+    leave_alone(edit flight, 10)
   }
 }
 
@@ -168,7 +160,7 @@ fn first_fault(orders: Orders) -> Text? {
     }
 
     notes = notes_shown(flight)
-    for _ in 0..30 { flight.advance(Brush {}) }
+    leave_alone(edit flight, 30)
     if notes.is_empty() and half_seconds < 6 { continue }
     ringed = notes[0].flock.members
     when = "{orders.title}, after {F64(half_seconds) / 2.0} s"

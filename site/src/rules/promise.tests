@@ -1,12 +1,13 @@
 // When the pencil says that a stray joins within five seconds, and nothing disturbs it, it joins.
 import math { tau }
 import random { Rng }
+import ../testing/flights { leave_alone, notes_shown }
 import ./almanac { launch_of }
 import ./brush { Brush }
 import ./day { day }
 import ./flight { Flight }
 import ./mission { Mission }
-import ./notes { Note, fresh_notes, notes_shown }
+import ./notes { Note, fresh_notes }
 import ./orbit { Motion, level_flight }
 import ./orders { Orders }
 import ./roster { headcount }
@@ -83,7 +84,7 @@ test "the short countdowns come true while the ring is on a group that isn't the
   set_time_limit(120s)
   var flight = Flight(launch_of(day(7, 25))), promises = 0
   while flight.tick <= 20 * 60 {
-    for _ in 0..5 { flight.advance(Brush {}) }
+    leave_alone(edit flight, 5)
     notes = notes_shown(flight)
     if notes.first() is some(ringed) and ringed.flock != flight.sky.flocks[0] {
       promises += expect_promises_kept(flight.sky, notes)

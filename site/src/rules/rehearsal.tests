@@ -1,11 +1,11 @@
 import random
+import ../testing/flights { notes_shown, supervised }
 import ./flight { Flight }
 import ./mission { Mission }
-import ./notes { notes_on, notes_shown }
+import ./notes { notes_on }
 import ./orbit { circling }
 import ./promise { near_thing }
 import ./sky { coast, knot, staged }
-import ./supervisor { Supervisor }
 import ./vector { Vector }
 
 // What the sky itself does with its only two flocks.
@@ -40,14 +40,11 @@ test "a rehearsal that's kept through brushing, slips and meetings gives the sam
   set_time_limit(120s)
   var rehearsal = Rehearsal()
   for mission in [Mission.earth, :jupiter] {
-    var flight = Flight(mission.orders()), supervisor = Supervisor()
-    while flight.outcome() == :in_flight {
-      supervisor.guide(flight)
-      flight.advance(supervisor.brush)
+    _ = supervised(Flight(mission.orders()), watch: (flight, _) => {
       if flight.tick % 11 == 0 {
         kept = notes_on(flight, Vector {}, edit rehearsal)
         expect kept == notes_shown(flight)
       }
-    }
+    })
   }
 }

@@ -1,6 +1,6 @@
+import ../testing/flights { supervised }
 import ./flight { Flight }
 import ./mission { Mission }
-import ./supervisor { Supervisor }
 
 expect floor.plan_for(984.0, 800.0) == :wide
 expect floor.plan_for(1536.0, 950.0) == :broad
@@ -41,14 +41,9 @@ test "no two desks ever share a spot" (rounds: [[u8; 60]; 2], plan: Plan) {
 
 test "all through a mission, the owners of the largest flock are at one table" {
   var seating = Seating(each(Plan.wide, Plan.tall))
-  var flight = Flight(each(Mission.earth, Mission.neptune).orders()), supervisor = Supervisor()
-  while flight.outcome() == :in_flight {
-    for _ in 0..120 {
-      supervisor.guide(flight)
-      flight.advance(supervisor.brush)
-    }
-
+  _ = supervised(Flight(each(Mission.earth, Mission.neptune).orders()), watch: (flight, _) => {
+    if flight.tick % 120 != 0 and flight.outcome() == :in_flight { return }
     seating.rearrange(flight.sky.flocks.map(flock => flock.members).filter(party => party.size > 1))
     expect is_one_table(flight.sky.flocks[0].members.map(woman => seating.desks[woman]))
-  }
+  })
 }

@@ -1,17 +1,14 @@
+import ../testing/flights { left_alone, supervised }
 import ./flight { Flight }
 import ./mission { Mission }
 
-// She takes over after `late_by` seconds, and flies to the end.
+// She takes over after `late_by` seconds, and her brush never jumps on the way to the end.
 fn flown(mission: Mission, shuffle: Int = 0, late_by: Int = 0) -> Flight {
-  var flight = Flight(mission.orders(), shuffle: shuffle), supervisor = Supervisor()
-  while flight.outcome() == :in_flight {
-    tip = supervisor.brush.tip
-    if flight.tick >= late_by * 60 { supervisor.guide(flight) }
-    expect tip.distance_to(supervisor.brush.tip) < 10.0
-    flight.advance(supervisor.brush)
-  }
-
-  flight
+  var tip = Vector {}
+  supervised(left_alone(mission.orders(), late_by, shuffle: shuffle), watch: (_, brush) => {
+    expect tip.distance_to(brush.tip) < 10.0
+    tip = brush.tip
+  })
 }
 
 test "every mission can be brought home with the brush, with a third of its time to spare" {

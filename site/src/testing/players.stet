@@ -2,21 +2,15 @@
 // that the page shows, one stray at a time, and are a third of a second slow to notice a change.
 import ../rules/brush { Brush }
 import ../rules/flight { Flight }
-import ../rules/notes { Note, notes_on }
+import ../rules/notes { Note }
 import ../rules/orders { Orders }
-import ../rules/rehearsal { Rehearsal }
 import ../rules/roster { Woman }
-import ../rules/vector { Vector }
+import ./flights { leave_alone, notes_shown }
 
 // The beginner does as the notes say. The chaser trusts instinct, and does the opposite.
 pub type Player = beginner | chaser
 
 const reaction_ticks = 20
-
-fn notes_shown(flight: Flight) -> List<Note> {
-  var rehearsal = Rehearsal()
-  notes_on(flight, Vector {}, edit rehearsal)
-}
 
 // How far in front of a stray the notes say to put the brush. They push until it's due to join.
 fn advised_lead(note: Note) -> F64? {
@@ -41,7 +35,7 @@ fn hold_brush(edit flight: Flight, woman: Woman, lead: F64) {
 pub fn Player.wins(self, orders: Orders, shuffle: Int = 0, rest_ticks: Int = 240) -> Bool {
   var flight = Flight(orders, shuffle: shuffle)
   while flight.outcome() == :in_flight {
-    for _ in 0..rest_ticks { flight.advance(Brush {}) }
+    leave_alone(edit flight, rest_ticks)
     stray = copy notes_shown(flight).first_where(note => advised_lead(note) is not none)
     woman = stray?.flock.members[0] else continue
     for _ in 0..3 {

@@ -4,18 +4,7 @@ import ../rules/flight { Flight }
 import ../rules/knot { Knot }
 import ../rules/orbit { ticks_per_second }
 import ../rules/orders { Orders }
-import ../rules/supervisor { Supervisor }
-
-// The supervisor takes the brush after `idle_seconds`, and flies to the end.
-fn supervised(launch: Orders, idle_seconds: Int) -> Flight {
-  var flight = Flight(launch), supervisor = Supervisor()
-  while flight.outcome() == :in_flight {
-    if flight.tick >= idle_seconds * ticks_per_second { supervisor.guide(flight) }
-    flight.advance(supervisor.brush)
-  }
-
-  flight
-}
+import ./flights { left_alone, supervised }
 
 pub type Flaw = strays_at_once | slow_to_show | lost_after_idling | comes_home_alone
 
@@ -31,12 +20,12 @@ pub fn flaw_in(launch: Orders) -> Flaw? {
   }
 
   if alone.outcome() == :home { return :comes_home_alone }
-  shown = supervised(launch, 0)
+  shown = supervised(Flight(launch))
   if shown.outcome() != :home or shown.ticks_left() * 3 < launch.seconds * ticks_per_second {
     return :slow_to_show
   }
 
-  if supervised(launch, 20).outcome() != :home { :lost_after_idling } else { none }
+  if supervised(left_alone(launch, 20)).outcome() != :home { :lost_after_idling } else { none }
 }
 
 // The ticket's rests between strokes, of 2 to 6 seconds.
