@@ -4,9 +4,9 @@ import ./player { color_at, fly_along, launch, notice, open_room, point_at, scor
 import ./rules/brush { Brush }
 import ./rules/flight { Flight }
 import ./rules/mission { Mission }
-import ./rules/notes { fresh_notes }
 import ./rules/vector { Vector, polar }
 import ./testing/flights { supervised }
+import ./testing/skies { fresh_notes }
 
 with test_tabs
 

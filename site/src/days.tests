@@ -7,11 +7,11 @@ import ./player {
   choose, days_home, lost, notice, open_room, point_at, score, shown, title, watch, win_as_shown,
 }
 import ./rules/almanac { launch_of }
-import ./rules/day { day }
 import ./rules/flight { Flight }
 import ./rules/vector { polar }
 import ./stories { clock_time }
 import ./testing/flights { supervised }
+import ./testing/launches { day_of }
 
 with test_tabs
 
@@ -40,11 +40,11 @@ fn painting_after_strokes(tab: BrowserTab) -> TestFile {
 test "8 January is the same by the calendar, by R after other flights, and by a link in 2028" {
   set_time_limit(600s)
   tab = open_room()
-  choose(tab, day(1, 8))
+  choose(tab, day_of(1, 8))
   tab.click("Launch")
   by_calendar = painting_after_strokes(tab)
 
-  for (flown, seconds) in [(day(5, 5), 8), (day(11, 30), 8), (day(1, 8), 35)] {
+  for (flown, seconds) in [(day_of(5, 5), 8), (day_of(11, 30), 8), (day_of(1, 8), 35)] {
     choose(tab, flown)
     tab.click("Launch")
     point_at(tab, polar(1.0, 250.0))
@@ -87,7 +87,7 @@ test "a flight over midnight isn't disturbed, and its star goes on the day that 
   tab.click("Calendar")
   expect marked_today(tab) == "28 February"
   tab.click("28 February")
-  win_as_shown(tab, launch_of(day(2, 28)), idle_frames: 8)
+  win_as_shown(tab, launch_of(day_of(2, 28)), idle_frames: 8)
   expect title(tab) == "Launch of 28 February" and tab.address() == "/?day=02-28"
   tab.click("Calendar")
   expect tab.texts(css(".calendar h2")) == ["March"] and marked_today(tab) == "1 March"
@@ -114,7 +114,7 @@ test "two days' wins are kept beside an old best, and nothing but a better win c
   tab.store(:local, "logbook", `{"spare_seconds":{"earth":50}}`)
   tab.reload()
   var spares = List<Text>()
-  for won in [day(2, 29), day(3, 1)] {
+  for won in [day_of(2, 29), day_of(3, 1)] {
     choose(tab, won)
     win_as_shown(tab, launch_of(won))
     spares.push(score(tab)[1])
@@ -129,14 +129,14 @@ test "two days' wins are kept beside an old best, and nothing but a better win c
   expect title(tab) == "Launch of 28 February" and tab.is_visible("Launch")
   saved = tab.stored(:local, "logbook")
   watch(tab, "Show me", shown)
-  choose(tab, day(3, 1))
+  choose(tab, day_of(3, 1))
   watch(tab, "Launch", lost)
-  choose(tab, day(3, 1))
-  win_as_shown(tab, launch_of(day(3, 1)), idle_frames: 60)
+  choose(tab, day_of(3, 1))
+  win_as_shown(tab, launch_of(day_of(3, 1)), idle_frames: 60)
   expect score(tab)[1] < spares[1] and tab.stored(:local, "logbook") == saved
 
   expect notice(tab).has("Your best is {spares[1]} to spare.")
-  choose(tab, day(2, 29))
+  choose(tab, day_of(2, 29))
   expect notice(tab).has("Your best is {spares[0]} to spare.")
   tab.click("Mission 1: The Stragglers, brought home")
   expect notice(tab).has("Your best is 0:50 to spare.") and tab.count(css(".missions svg")) == 1
@@ -146,7 +146,7 @@ test "two days' wins are kept beside an old best, and nothing but a better win c
 
 test "Show me wins a day on the page just as it does in the trials" {
   set_time_limit(240s)
-  launch = launch_of(day(1, 3))
+  launch = launch_of(day_of(1, 3))
   flight = supervised(Flight(launch))
   tab = open_room(address: "/?day=01-03")
   watch(tab, "Show me", shown)

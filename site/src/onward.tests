@@ -2,8 +2,9 @@
 import test_tabs { BrowserTab, css }
 import ./player { days_home, open_room, title, win_as_shown }
 import ./rules/almanac { launch_of }
-import ./rules/day { all_days, day }
+import ./rules/day { all_days }
 import ./rules/mission { Mission }
+import ./testing/launches { day_of }
 
 with test_tabs
 
@@ -18,7 +19,7 @@ fn buttons(tab: BrowserTab) -> List<Text> { tab.texts(css(".notice-board button"
 test "after a win of 1 January, Another launch opens 31 December" {
   set_time_limit(240s)
   tab = open_room(address: "/?day=01-01")
-  win_as_shown(tab, launch_of(day(1, 1)))
+  win_as_shown(tab, launch_of(day_of(1, 1)))
   expect buttons(tab) == ["Another launch", "Fly it again", "Keep the painting"]
   tab.click("Another launch")
   expect title(tab) == "Launch of 31 December" and tab.address() == "/?day=12-31"
@@ -26,7 +27,7 @@ test "after a win of 1 January, Another launch opens 31 December" {
 
 test "after a win of the last day without a star, all 366 are home and there's no other launch" {
   set_time_limit(240s)
-  last = day(7, 20)
+  last = day_of(7, 20)
   tab = open_room(address: "/?day=07-20")
   save(tab, all_days.filter(it => it != last).map(it => it.code()))
   win_as_shown(tab, launch_of(last))

@@ -4,10 +4,10 @@ import test_tabs { BrowserTab, css, wait }
 import ./player { color_at, fly_along, launch, open_room, point_at, score }
 import ./rules/almanac { launch_of }
 import ./rules/brush { Brush }
-import ./rules/day { day }
 import ./rules/flight { Flight }
 import ./rules/flock { Flock }
 import ./rules/vector { Vector, polar }
+import ./testing/launches { day_of }
 
 with test_tabs
 
@@ -127,7 +127,7 @@ test "25 July's ring stays on the hindmost knot, and no leader is said to be beh
   set_time_limit(240s)
   tab = open_room(address: "/?day=07-25")
   tab.click("Launch")
-  var flight = Flight(launch_of(day(7, 25)))
+  var flight = Flight(launch_of(day_of(7, 25)))
   expect flight.orders.knots[0].count == 19
   for second in [6, 10, 16] {
     fly_along(edit flight, (second * 60 - flight.tick) / 15, Brush {})

@@ -1,8 +1,8 @@
-import ./rules/almanac { shape_of }
 import ./rules/day { all_days }
 import ./rules/flight { Flight }
 import ./rules/flock { mean }
 import ./rules/orbit { Motion }
+import ./testing/launches { shape_of }
 
 // How many twentieths of a second one takes to reach the other's side of the planet.
 fn time_to_reach(one: Motion, other: Motion) -> Int {

@@ -1,10 +1,8 @@
 import ../testing/flights { left_alone }
+import ../testing/launches { Shape, all_launches, day_of, shape_of }
 import ../testing/players { Player }
 import ../testing/trials { are_alike, flaw_in }
-import ./day { all_days, day }
 import ./flight { Flight }
-
-pub fn all_launches() -> List<Orders> { all_days.map(launch_of) }
 
 test "every day has sixty beads, and none starts in the planet or off the page" {
   set_time_limit(120s)
@@ -22,18 +20,7 @@ test "the six planets all appear, and never on two days running, in a leap year 
   planets = all_launches().map(launch => launch.planet)
   expect Planet.all.all(planet => planets.has(planet))
   for index in 0..366 { expect planets[index] != planets[(index + 1) % 366] }
-  expect launch_of(day(2, 28)).planet != launch_of(day(3, 1)).planet
-}
-
-pub type Shape = one_circle | different_heights | long_ellipses | other
-
-// Different heights are four beads' widths apart, and a long ellipse rises and falls twice as far.
-pub fn shape_of(launch: Orders) -> Shape {
-  if launch.knots.all(knot => knot.high - knot.low >= 120.0) { return :long_ellipses }
-  if launch.knots.any(knot => knot.high != knot.low) { return :other }
-  heights = launch.knots.map(knot => knot.low).sorted()
-  spread = heights[heights.size - 1] - heights[0]
-  if spread == 0.0 { :one_circle } else if spread >= 60.0 { :different_heights } else { :other }
+  expect launch_of(day_of(2, 28)).planet != launch_of(day_of(3, 1)).planet
 }
 
 test "well over forty days each have one circle, different heights and long ellipses" {
@@ -41,7 +28,7 @@ test "well over forty days each have one circle, different heights and long elli
   expect Shape.all.map(shape => shapes.count(it => it == shape)) == [157, 105, 104, 0]
 }
 
-expect launch_of(day(1, 8)).title == "Launch of 8 January"
+expect launch_of(day_of(1, 8)).title == "Launch of 8 January"
 
 test "no day's knots are another's or a mission's, turned round or scattered afresh" {
   set_time_limit(120s)
@@ -54,7 +41,7 @@ test "no day's knots are another's or a mission's, turned round or scattered afr
 // A week has every trouble and every planet. slow/every_day.stet flies all 366.
 test "the first week's launches are fair, and the lesson counts in them" {
   set_time_limit(120s)
-  launch = launch_of(day(1, each(1..=7)))
+  launch = launch_of(day_of(1, each(1..=7)))
   expect flaw_in(launch) is none
   expect Player.beginner.wins(launch) and not Player.chaser.wins(launch)
 }

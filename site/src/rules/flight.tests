@@ -1,6 +1,5 @@
 import ../testing/flights { left_alone, supervised }
-import ./forecast { no_clock }
-import ./notes { fresh_notes }
+import ../testing/skies { fresh_notes }
 import ./orbit { Motion, tick_seconds }
 import ./roster { Woman, headcount }
 import ./sky { Placed, staged }
@@ -130,12 +129,6 @@ fn resumed(mission: Mission, tick: Size, recording: Str) -> Flight {
   })
 
   Flight { ..Flight(mission.orders()), tick, sky: staged(mission.planet.radius, placed) }
-}
-
-// A flight that's well past its opening, and has this sky and no clock to speak of.
-pub fn well_under_way(sky: Sky) -> Flight {
-  orders = Orders { ..Mission.earth.orders(), seconds: 600 }
-  Flight { orders, sky, tick: 600 * 60 - no_clock, rng: random.new(0) }
 }
 
 // Expects the stray's note to say `words`, and flies on until it joins, which it has to by the

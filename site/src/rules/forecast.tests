@@ -1,11 +1,9 @@
+import ../testing/skies { no_clock }
 import ./brush { Brush }
 import ./orbit { circling }
 import ./roster { headcount }
 import ./sky { Sky }
 import ./vector { polar }
-
-// More ticks than any forecast looks ahead.
-pub const no_clock = 10_000
 
 // A bead that's `lead` radians ahead of angle 0, and has been pushed forward by `push`.
 fn pushed(lead: F64, push: F64) -> Motion {

@@ -1,18 +1,19 @@
-import ./day { all_days, day }
+import ../testing/launches { day_of }
+import ./day { all_days }
 
 test "the page opens at the first mission that isn't home yet, and then at today's launch" {
   var logbook = Logbook {}
   logbook.record(:mission(:earth), 0)
   logbook.record(:mission(:mars), 20)
   for it in all_days { logbook.record(:day(it), 1) }
-  expect logbook.opening(day(1, 8)) == :mission(:moon)
+  expect logbook.opening(day_of(1, 8)) == :mission(:moon)
   for mission in Mission.all { logbook.record(:mission(mission), 1) }
-  expect logbook.opening(day(1, 8)) == :day(day(1, 8))
+  expect logbook.opening(day_of(1, 8)) == :day(day_of(1, 8))
 }
 
 test "another launch is the nearest earlier day without a star, going round, until there's none" {
-  var logbook = Logbook {}, at = day(3, 1), visited = List<Day>()
-  logbook.record(:day(day(2, 29)), 1)
+  var logbook = Logbook {}, at = day_of(3, 1), visited = List<Day>()
+  logbook.record(:day(day_of(2, 29)), 1)
   for _ in 0..366 {
     logbook.record(:day(at), 1)
     at = logbook.unflown_before(at) else break
@@ -38,7 +39,7 @@ test "every day and every mission keeps a best time of its own" {
 test "a day's best gets better, and never worse" {
   var logbook = Logbook {}
   for (spare, best) in [(u16(20), u16(20)), (12, 20), (31, 31)] {
-    logbook.record(:day(day(3, 1)), spare)
-    expect logbook.best(:day(day(3, 1))) == best
+    logbook.record(:day(day_of(3, 1)), spare)
+    expect logbook.best(:day(day_of(3, 1))) == best
   }
 }

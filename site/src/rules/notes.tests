@@ -1,17 +1,15 @@
 import math { tau }
 import random { Rng }
 import ../testing/flights { leave_alone, left_alone, notes_shown }
-import ./almanac { all_launches, launch_of }
+import ../testing/launches { all_launches, day_of }
+import ../testing/skies { any_spin, fresh_notes, knot }
+import ./almanac { launch_of }
 import ./brush { Brush }
-import ./day { day }
-import ./flight { Flight, well_under_way }
+import ./flight { Flight }
 import ./mission { Mission }
 import ./orbit { circling, level_flight }
 import ./orders { Orders }
-import ./sky { Placed, Sky, any_spin, knot, staged }
-
-// The notes on a sky in mid-flight, with splashdown a long way off.
-pub fn fresh_notes(sky: Sky) -> List<Note> { notes_shown(well_under_way(sky)) }
+import ./sky { Placed, Sky, staged }
 
 fn after_knots_form(mission: Mission) -> Sky { left_alone(mission.orders(), 7).sky }
 
@@ -122,7 +120,7 @@ test "a meeting is never put past the end of a stray's dashed line, where it cou
 
 // The largest knot of 16 December is still in pieces after twenty seconds.
 test "the pencil waits three seconds, and its ring moves to the largest group after twenty" {
-  var flight = Flight(launch_of(day(12, 16)))
+  var flight = Flight(launch_of(day_of(12, 16)))
   while flight.tick < 25 * 60 {
     notes = notes_shown(flight)
     expect notes.size == (if flight.tick < 180 { 0 } else { flight.sky.flocks.size })

@@ -1,17 +1,17 @@
 // When the pencil says that a stray joins within five seconds, and nothing disturbs it, it joins.
-import math { tau }
-import random { Rng }
+import random
 import ../testing/flights { leave_alone, notes_shown }
+import ../testing/launches { day_of }
+import ../testing/skies { fresh_notes, near_thing }
 import ./almanac { launch_of }
 import ./brush { Brush }
-import ./day { day }
 import ./flight { Flight }
+import ./flock { Flock }
 import ./mission { Mission }
-import ./notes { Note, fresh_notes }
-import ./orbit { Motion, level_flight }
+import ./notes { Note }
 import ./orders { Orders }
 import ./roster { headcount }
-import ./sky { Placed, Sky, any_spin, coast, knot, staged, with_only }
+import ./sky { Placed, Sky, coast, staged }
 import ./supervisor { Supervisor }
 import ./vector { Vector, polar }
 
@@ -19,6 +19,19 @@ import ./vector { Vector, polar }
 fn countdown(note: Note) -> Int? {
   words = note.words().replace("about ", "")
   (try (try words.strip_prefix("joins the flock in ")).strip_suffix(" s")).to_int()
+}
+
+// A copy with only these flocks in it.
+fn with_only(sky: Sky, flocks: [Flock]) -> Sky {
+  var placed = List<Placed>()
+  for flock, kept in flocks {
+    for woman in kept.members {
+      motion = sky.motion_of(woman) else panic("her bead has strayed")
+      placed.push(Placed { flock, motion, wet_ticks: sky.wet_ticks[woman] })
+    }
+  }
+
+  staged(sky.planet_radius, placed)
 }
 
 // Leaves each stray that's due within five seconds alone with the flock, and expects them to become
@@ -77,12 +90,12 @@ test "the short countdowns come true while someone meddles" {
 
 test "the short countdowns come true in a week of days' launches, which has every trouble" {
   set_time_limit(120s)
-  expect promises_in_flight(launch_of(day(1, each(1..=7))), 0, each(0, 30)) >= 10
+  expect promises_in_flight(launch_of(day_of(1, each(1..=7))), 0, each(0, 30)) >= 10
 }
 
 test "the short countdowns come true while the ring is on a group that isn't the largest" {
   set_time_limit(120s)
-  var flight = Flight(launch_of(day(7, 25))), promises = 0
+  var flight = Flight(launch_of(day_of(7, 25))), promises = 0
   while flight.tick <= 20 * 60 {
     leave_alone(edit flight, 5)
     notes = notes_shown(flight)
@@ -92,44 +105,6 @@ test "the short countdowns come true while the ring is on a group that isn't the
   }
 
   expect promises >= 10
-}
-
-// Where something was, `seconds` before it has this motion.
-fn earlier(motion: Motion, seconds: F64) -> Motion {
-  var start = motion
-  for _ in 0..100 { start = start.fallen(-seconds / 100.0) }
-  start
-}
-
-// A flock that's either round, or two knots that have only just stuck.
-fn any_flock(edit rng: Rng, count: Int, middle: Motion) -> List<Placed> {
-  if count % 2 == 1 { return knot(0, count, middle, any_spin(edit rng)) }
-  half = polar(rng.float() * tau, F64(count / 2).sqrt() * 7.7)
-  one = knot(
-    0,
-    count / 2,
-    Motion { ..middle, position: middle.position + half },
-    any_spin(edit rng),
-  )
-  one
-    + knot(0, count / 2, Motion { ..middle, position: middle.position - half }, any_spin(edit rng))
-}
-
-// A stray that will graze a flock within five seconds, anywhere from the planet to the page's edge.
-pub fn near_thing(edit rng: Rng) -> Sky {
-  count = 1 + rng.below(headcount - 1)
-  stray_count = if rng.chance(0.5) { 1 } else { 1 + rng.below(min(count, headcount - count)) }
-  turning_point = level_flight(0.0, 150.0 + rng.float() * 230.0, 230.0 + rng.float() * 60.0)
-  flock = earlier(turning_point, -rng.float() * 5.0)
-  distance = (F64(count).sqrt() + F64(stray_count).sqrt()) * 7.0 + rng.float() * 40.0 - 25.0
-  stray = Motion {
-    position: flock.position + polar(rng.float() * tau, distance),
-    velocity: flock.velocity + polar(rng.float() * tau, rng.float() * 40.0),
-  }
-
-  seconds = rng.float().powi(2) * 5.0
-  strays = knot(1, stray_count, earlier(stray, seconds), any_spin(edit rng))
-  staged(100.0, any_flock(edit rng, count, earlier(flock, seconds)) + strays)
 }
 
 test "a stray that only grazes the flock is either not promised, or joins" (seed: u32) {

@@ -1,11 +1,11 @@
 import random
 import ../testing/flights { notes_shown, supervised }
+import ../testing/skies { knot, near_thing }
 import ./flight { Flight }
 import ./mission { Mission }
 import ./notes { notes_on }
 import ./orbit { circling }
-import ./promise { near_thing }
-import ./sky { coast, knot, staged }
+import ./sky { coast, staged }
 import ./vector { Vector }
 
 // What the sky itself does with its only two flocks.

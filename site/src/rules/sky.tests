@@ -1,64 +1,12 @@
 import math { tau }
 import random { Rng }
+import ../testing/skies { any_spin, knot }
 import ./orbit { circling, level_flight }
 import ./vector { polar }
 
 fn run(edit sky: Sky, ticks: Int, brush: Brush = Brush {}) {
   for _ in 0..ticks { sky.advance(brush) }
 }
-
-// Beads with the same `flock` are already stuck together.
-pub data Placed { flock: Int, motion: Motion, wet_ticks: Size = 0 }
-
-// A sky with just these beads, which belong to the first women. The rest are sharpening.
-pub fn staged(planet_radius: F64, placed: [Placed]) -> Sky {
-  motions = List.filled_by(headcount, woman => placed.get(woman)?.motion)
-  Sky {
-    planet_radius,
-    beads: motions.map(it => if it is some(motion) {
-      Bead.flying(motion)
-    } else {
-      :sharpening(180)
-    }),
-    wet_ticks: List.filled_by(headcount, woman => placed.get(woman)?.wet_ticks else 0),
-    flocks: find_flocks(
-      motions,
-      (one, other) => placed.get(one)?.flock == placed.get(other)?.flock,
-    ),
-  }
-}
-
-// A copy with only these flocks in it.
-pub fn with_only(sky: Sky, flocks: [Flock]) -> Sky {
-  var placed = List<Placed>()
-  for flock, kept in flocks {
-    for woman in kept.members {
-      motion = sky.motion_of(woman) else panic("her bead has strayed")
-      placed.push(Placed { flock, motion, wet_ticks: sky.wet_ticks[woman] })
-    }
-  }
-
-  staged(sky.planet_radius, placed)
-}
-
-// A tick with no brush, in which nobody starts again.
-pub fn coast(edit sky: Sky) {
-  sky.beads = sky.beads.map(bead => if bead is :flying(_) { bead } else { :sharpening(180) })
-  sky.advance(Brush {})
-}
-
-// A round flock, which turns at `spin` radians a second.
-pub fn knot(flock: Int, count: Int, middle: Motion, spin: F64) -> List<Placed> {
-  offsets = List.filled_by(count, index => polar(F64(index) * 2.4, (F64(index) + 0.5).sqrt() * 7.7))
-  mean = Vector { x: offsets.sum(it => it.x), y: offsets.sum(it => it.y) } / F64(count)
-  offsets.map(it => it - mean).map(offset => {
-    velocity = middle.velocity + Vector { x: -offset.y, y: offset.x } * spin
-    Placed { flock, motion: Motion { position: middle.position + offset, velocity } }
-  })
-}
-
-// Flocks in play turn at anything from -1 to 3 radians a second, by how they were gathered.
-pub fn any_spin(edit rng: Rng) -> F64 { rng.float() * 4.0 - 1.0 }
 
 // Sixty beads in single file, 39 apart, which is too far to stick. The first `close` are 15 apart.
 fn single_file(close: Int) -> Sky {
