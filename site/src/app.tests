@@ -1,8 +1,10 @@
 import test_tabs { BrowserTab, TestColor, css, wait }
-import ./player { color_at, fly_along, launch, notice, open_room, point_at, score }
 import ./rules/brush { Brush }
 import ./rules/flight { Flight }
 import ./rules/vector { Vector }
+import ./testing/canvas { color_at, point_at }
+import ./testing/page { nearest, notice, open_room, score }
+import ./testing/playing { beside, fly_along, launch }
 
 with test_tabs
 
@@ -73,22 +75,17 @@ fn brush_adas_knot(lead: F64) -> List<Text> {
   tab = open_room()
   var flight = launch(tab)
   fly_along(edit flight, 28, Brush {})
-  point_at(tab, beside_ada(flight, 0.0))
-  expect tab.texts(css(".nearest :is(b, i)")) == ["Ada and 7 others", "behind: head it off"]
+  point_at(tab, beside(flight, 0, 0.0))
+  expect nearest(tab) == ["Ada and 7 others", "behind: head it off"]
   tab.pointer_down()
   for _ in 0..4 {
-    tip = beside_ada(flight, lead)
+    tip = beside(flight, 0, lead)
     point_at(tab, tip)
     fly_along(edit flight, 1, Brush { tip, is_down: true })
   }
 
   tab.pointer_up()
-  tab.texts(css(".nearest :is(b, i)"))
-}
-
-pub fn beside_ada(flight: Flight, lead: F64) -> Vector {
-  motion = flight.sky.flock_of(0)?.motion else panic("her bead has strayed")
-  motion.position + motion.velocity.with_length(lead)
+  nearest(tab)
 }
 
 test "a straggler that's chased falls further behind" {
@@ -107,10 +104,10 @@ test "a straggler that's headed off until it's due is ringed in green, counts do
   var flight = launch(tab)
   fly_along(edit flight, 48, Brush {})
   expect not is_ada_ringed_in_green(tab, flight)
-  point_at(tab, beside_ada(flight, 60.0))
+  point_at(tab, beside(flight, 0, 60.0))
   tab.pointer_down()
   while not nearest_words(tab).starts_with("joins") {
-    tip = beside_ada(flight, 60.0)
+    tip = beside(flight, 0, 60.0)
     point_at(tab, tip)
     fly_along(edit flight, 1, Brush { tip, is_down: true })
   }
@@ -118,7 +115,7 @@ test "a straggler that's headed off until it's due is ringed in green, counts do
   tab.pointer_up()
   while nearest_words(tab) != "joins the flock in 3 s" {
     fly_along(edit flight, 1, Brush {})
-    point_at(tab, beside_ada(flight, 0.0))
+    point_at(tab, beside(flight, 0, 0.0))
   }
 
   expect is_ada_ringed_in_green(tab, flight)
@@ -135,7 +132,7 @@ fn is_ada_ringed_in_green(tab: BrowserTab, flight: Flight) -> Bool {
     == TestColor { r: 18, g: 104, b: 60, a: 255 }
 }
 
-fn nearest_words(tab: BrowserTab) -> Text { tab.texts(css(".nearest i"))[0] }
+fn nearest_words(tab: BrowserTab) -> Text { nearest(tab)[1] }
 
 test "each bead is drawn where the rules put it, in its owner's pigment, and the flock is counted" {
   set_time_limit(120s)

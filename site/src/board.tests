@@ -1,11 +1,13 @@
 // Whole missions, played through the page.
 import test_tabs { BrowserTab, css, wait }
-import ./player { color_at, fly_along, launch, notice, open_room, point_at, score, win }
 import ./rules/brush { Brush }
 import ./rules/flight { Flight }
 import ./rules/mission { Mission }
 import ./rules/vector { Vector, polar }
+import ./testing/canvas { color_at, painted_sides, point_at }
 import ./testing/flights { supervised }
+import ./testing/page { lost, notice, open_room, save_bests, saved_logbook, score, shown }
+import ./testing/playing { fly_along, launch, win }
 import ./testing/skies { fresh_notes }
 
 with test_tabs
@@ -18,17 +20,6 @@ fn covered_places(tab: BrowserTab) -> Int {
   places.map(place => color_at(tab, "#room", place)).count(color => color.a > 0)
 }
 
-fn is_painted(tab: BrowserTab, place: Vector) -> Bool {
-  color = color_at(tab, "#painting", place)
-  min(color.r, min(color.g, color.b)) < 200
-}
-
-// On how many of twelve sides of the planet there's paint, at about the first mission's height.
-pub fn painted_sides(tab: BrowserTab) -> Int {
-  sides = List.filled_by(12, index => polar(F64(index) / 2.0, 1.0))
-  sides.filter(side => is_painted(tab, side * 265.0) or is_painted(tab, side * 245.0)).size
-}
-
 test "the supervisor brings the first mission home, just as she does without a page" {
   set_time_limit(240s)
   flight = supervised(Flight(Mission.earth.orders()))
@@ -37,14 +28,13 @@ test "the supervisor brings the first mission home, just as she does without a p
   tab.click("Show me")
   wait(250ms * (flight.tick / 15 + 1))
   spare = clock_time(80 - flight.tick / 60)
-  expect notice(tab)
-    == ["That's how it's done.", "{flight.agreed()} answers agreed, with {spare} to spare."]
+  expect notice(tab) == [shown, "{flight.agreed()} answers agreed, with {spare} to spare."]
   wait(3s)
   expect covered_places(tab) > 0
   wait(6s)
   expect covered_places(tab) == 0 and painted_sides(tab) == 12
   expect is_capsule_down(tab) and score(tab) == ["{flight.agreed()} need 53", spare]
-  expect tab.stored(:local, "logbook") is none
+  expect saved_logbook(tab) is none
   tab.click("My turn")
   wait(250ms)
   expect not is_capsule_down(tab) and score(tab) == ["1 need 53", "1:20"]
@@ -58,12 +48,9 @@ test "a mission that's left alone is too late, and gets no party" {
   fly_along(edit flight, 319, Brush {})
   expect score(tab)[1] == "0:01" and tab.is_visible("Pause")
   fly_along(edit flight, 20, Brush {})
-  expect notice(tab) == [
-    "Too late. The capsule is waved off.",
-    "The largest flock had {flight.agreed()}, and it needed 53.",
-  ]
+  expect notice(tab) == [lost, "The largest flock had {flight.agreed()}, and it needed 53."]
   expect score(tab)[1] == "0:00" and not is_capsule_down(tab)
-  expect covered_places(tab) == 0 and tab.stored(:local, "logbook") is none
+  expect covered_places(tab) == 0 and saved_logbook(tab) is none
   tab.click("Try again")
   expect score(tab) == ["1 need 53", "1:20"]
 }
@@ -107,7 +94,7 @@ test "a player who presses where the pencil says wins, keeps the painting, and i
 
 test "a best time from before the first mission was rearranged still shows, with its star" {
   tab = open_room()
-  tab.store(:local, "logbook", `{"spare_seconds":{"earth":50}}`)
+  save_bests(tab, [("earth", 50)])
   tab.reload()
   tab.click("Mission 1: The Stragglers, brought home")
   expect notice(tab).has("Your best is 0:50 to spare.") and tab.count(css(".missions svg")) == 1

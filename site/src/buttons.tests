@@ -1,8 +1,8 @@
 // A second click on the chalkboard does what the first led the player to expect.
 import test_tabs { BoundingBox, BrowserTab, css, wait }
-import ./keepsake { offered }
-import ./passing { buttons }
-import ./player { open_room, score, win }
+import ./testing/page { buttons, open_room, score }
+import ./testing/paintings { offered }
+import ./testing/playing { win }
 
 with test_tabs
 

@@ -1,10 +1,11 @@
 import test_tabs { BrowserTab, css, open_blank_tab, wait }
-import ./player { choose, days_home, notice, open_room, score, title }
+import ./testing/page {
+  choose, days_home, marked_today, notice, open_room, save_bests, score, tab_to, title,
+}
 
 with test_tabs
 
 fn month(tab: BrowserTab) -> Text { tab.texts(css(".calendar h2"))[0] }
-pub fn marked_today(tab: BrowserTab) -> Text { tab.name_of(css(".days [aria-current=date]")) }
 fn focused(tab: BrowserTab) -> Text { tab.name_of(css(":focus")) }
 
 test "at 09:00 UTC on 1 March, it opens at 1 March in London, and 28 February in Honolulu" {
@@ -24,7 +25,7 @@ test "it goes round the year a month at a time, with a star on just the days tha
   tab = open_room()
   tab.click("Calendar")
   expect days_home(tab) == "0 of 366 home"
-  tab.store(:local, "logbook", `{"spare_seconds":{"earth":5,"02-29":0,"03-02":9,"02-30":1}}`)
+  save_bests(tab, [("earth", 5), ("02-29", 0), ("03-02", 9), ("02-30", 1)])
   var sizes = List<Int>(), starred = List<Text>()
   for _ in 0..12 {
     sizes.push(tab.count(css(".days button")))
@@ -67,10 +68,7 @@ test "the keys alone choose a day in another month, and launch it" {
   set_time_limit(120s)
   tab = open_room()
   tab.resize(390, 800)
-  for _ in 0..20 {
-    if not tab.is_focused("Calendar") { tab.press("tab") }
-  }
-
+  tab_to(tab, "Calendar")
   tab.press("enter")
   for (key, reached) in [
     ("left", "29 February"),

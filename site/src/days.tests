@@ -1,17 +1,19 @@
 // Whole days' launches, played through the page.
 import test_tabs { BrowserTab, TestFile, css, open_blank_tab, wait }
 import time
-import ./calendar { marked_today }
-import ./keepsake { expect_offer, sheet_on_show }
-import ./player {
-  choose, days_home, lost, notice, open_room, point_at, score, shown, title, watch, win_as_shown,
-}
 import ./rules/almanac { launch_of }
 import ./rules/flight { Flight }
 import ./rules/vector { polar }
 import ./stories { clock_time }
+import ./testing/canvas { point_at }
 import ./testing/flights { supervised }
 import ./testing/launches { day_of }
+import ./testing/page {
+  choose, days_home, lost, marked_today, notice, open_room, save_bests, saved_logbook, score, shown,
+  title,
+}
+import ./testing/paintings { expect_offer, final_painting, sheet_on_show }
+import ./testing/playing { watch, win_as_shown }
 
 with test_tabs
 
@@ -21,8 +23,7 @@ fn load(tab: BrowserTab, address: Str) {
   wait(500ms)
 }
 
-// Makes three strokes, and watches to the end. Every bead paints at every tick, so two flights only
-// leave the same painting if they went the same way throughout.
+// Makes three strokes, and watches to the end.
 fn painting_after_strokes(tab: BrowserTab) -> TestFile {
   expect title(tab) == "Launch of 8 January"
   for stroke in 0..3 {
@@ -33,8 +34,7 @@ fn painting_after_strokes(tab: BrowserTab) -> TestFile {
     tab.pointer_up()
   }
 
-  while tab.is_visible("Pause") { wait(2s) }
-  sheet_on_show(tab)
+  final_painting(tab)
 }
 
 test "8 January is the same by the calendar, by R after other flights, and by a link in 2028" {
@@ -111,12 +111,12 @@ test "a calendar that's open at midnight moves its mark, and leaves the month an
 test "two days' wins are kept beside an old best, and nothing but a better win changes them" {
   set_time_limit(900s)
   tab = open_room()
-  tab.store(:local, "logbook", `{"spare_seconds":{"earth":50}}`)
+  save_bests(tab, [("earth", 50)])
   tab.reload()
   var spares = List<Text>()
-  for won in [day_of(2, 29), day_of(3, 1)] {
-    choose(tab, won)
-    win_as_shown(tab, launch_of(won))
+  for day in [day_of(2, 29), day_of(3, 1)] {
+    choose(tab, day)
+    win_as_shown(tab, launch_of(day))
     spares.push(score(tab)[1])
   }
 
@@ -127,13 +127,13 @@ test "two days' wins are kept beside an old best, and nothing but a better win c
 
   tab.reload()
   expect title(tab) == "Launch of 28 February" and tab.is_visible("Launch")
-  saved = tab.stored(:local, "logbook")
+  saved = saved_logbook(tab)
   watch(tab, "Show me", shown)
   choose(tab, day_of(3, 1))
   watch(tab, "Launch", lost)
   choose(tab, day_of(3, 1))
   win_as_shown(tab, launch_of(day_of(3, 1)), idle_frames: 60)
-  expect score(tab)[1] < spares[1] and tab.stored(:local, "logbook") == saved
+  expect score(tab)[1] < spares[1] and saved_logbook(tab) == saved
 
   expect notice(tab).has("Your best is {spares[1]} to spare.")
   choose(tab, day_of(2, 29))
@@ -151,5 +151,5 @@ test "Show me wins a day on the page just as it does in the trials" {
   tab = open_room(address: "/?day=01-03")
   watch(tab, "Show me", shown)
   expect score(tab) == ["{flight.agreed()} need {launch.goal}", clock_time(flight.seconds_left())]
-  expect tab.stored(:local, "logbook") is none
+  expect saved_logbook(tab) is none
 }

@@ -1,8 +1,10 @@
 import test_tabs { BrowserTab, css, wait }
-import ./player { color_at, fly_along, is_brush_down_at, launch, open_room, pixel_of, point_at }
 import ./rules/flight { Flight }
 import ./rules/floor { Plan }
 import ./rules/roster { Woman, headcount }
+import ./testing/canvas { color_at, is_brush_down_at, pixel_of, point_at }
+import ./testing/page { nearest, open_room }
+import ./testing/playing { fly_along, hold, launch }
 
 with test_tabs
 
@@ -45,13 +47,6 @@ test "the arrows move the brush and Space presses it, until the focus leaves" {
   expect not is_brush_down_at(tab, Vector { x: 140.0 })
 }
 
-// An arrow takes the brush 70 across the room in each frame.
-pub fn hold(tab: BrowserTab, arrow: Str, frames: Int) {
-  tab.key_down(arrow)
-  wait(250ms * frames)
-  tab.key_up(arrow)
-}
-
 test "the arrows move the brush during a pause, so that another stray's note can be read" {
   set_time_limit(120s)
   tab = launched()
@@ -90,7 +85,7 @@ fn found_out(tab: BrowserTab, flight: Flight, place: Vector) -> (List<Text>, Lis
   neighbors = List
     .filled_by(headcount, woman => Woman(woman))
     .filter(woman => home_of(woman).distance_to(place) < 31.0)
-  (tab.texts(css(".nearest :is(b, i)")), neighbors.filter(woman => has_thread(tab, flight, woman)))
+  (nearest(tab), neighbors.filter(woman => has_thread(tab, flight, woman)))
 }
 
 test "whatever a mouse finds out by pointing, on any side of the room, the arrows do too" {

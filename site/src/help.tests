@@ -1,5 +1,5 @@
 import test_tabs { css, wait }
-import ./player { open_room, score }
+import ./testing/page { open_room, score }
 
 with test_tabs
 

@@ -1,13 +1,11 @@
 // Only the player's own win counts, however the brush was passed.
 import test_tabs { BrowserTab, css, wait }
-import ./keepsake { expect_offer, expect_offer_to_fit, offered, sheet_on_show }
-import ./passing { buttons }
-import ./player {
-  finish_by_hand, fly_along, launch, notice, open_room, press_on_targets, score, watch, win,
-}
 import ./rules/brush { Brush }
 import ./rules/flight { Flight }
 import ./testing/flights { leave_alone }
+import ./testing/page { buttons, notice, open_room, saved_logbook, score, won }
+import ./testing/paintings { expect_offer, expect_offer_to_fit, offered, sheet_on_show }
+import ./testing/playing { finish_by_hand, fly_along, launch, press_on_targets, watch, win }
 
 with test_tabs
 
@@ -18,7 +16,7 @@ fn take_the_brush_at_the_last(tab: BrowserTab) {
   tab.click("Take the brush")
   wait(1s)
   expect notice(tab) == [
-    "Splashdown! It's home.",
+    won,
     "58 answers agreed, with 0:51 to spare.",
     "The supervisor helped, so it sets no record.",
   ]
@@ -30,19 +28,19 @@ test "taking the brush just before her win earns nothing, and the next flight co
   tab.resize(390, 800)
   take_the_brush_at_the_last(tab)
   expect buttons(tab) == ["Next mission", "Fly it again", "Keep the painting"]
-  expect tab.stored(:local, "logbook") is none and tab.count(css(".missions svg")) == 0
+  expect saved_logbook(tab) is none and tab.count(css(".missions svg")) == 0
   tab.click("Mission 1: The Stragglers")
   expect offered(tab).is_empty()
 
   win(tab, :earth)
-  (saved, own) = (tab.stored(:local, "logbook"), sheet_on_show(tab))
+  (saved, own) = (saved_logbook(tab), sheet_on_show(tab))
   expect saved is not none and score(tab)[1] < "0:51"
 
   // A quicker win that she helped with takes the place of neither the best time nor the painting.
   tab.click("Mission 1: The Stragglers, brought home")
   take_the_brush_at_the_last(tab)
   is_new_sheet = sheet_on_show(tab) != own
-  expect is_new_sheet and tab.stored(:local, "logbook") == saved
+  expect is_new_sheet and saved_logbook(tab) == saved
   expect_offer(tab, "The Stragglers", own)
   expect_offer_to_fit(tab, 390.0, 800.0)
 }
@@ -87,7 +85,7 @@ test "a win is her own if the supervisor has the brush at the end, but never pre
   tab.click("Help me")
   expect buttons(tab)[2] == "Take the brush"
   wait(500ms)
-  expect notice(tab)[0] == "Splashdown! It's home."
+  expect notice(tab)[0] == won
   expect notice(tab)[2] == "Your best is {score(tab)[1]} to spare."
   expect tab.is_visible("Mission 1: The Stragglers, brought home")
   expect buttons(tab) == ["Next mission", "Fly it again", "Keep the painting"]
@@ -106,10 +104,10 @@ test "her help outlasts pauses, whether they come by a button, the handbook or t
   for button in ["Take the brush", "Carry on", pausing] { tab.click(button) }
   if pausing != "Pause" { tab.click("Close") }
   wait(500ms)
-  watch(tab, "Carry on", "Splashdown! It's home.")
+  watch(tab, "Carry on", won)
   expect notice(tab)[1..]
     == ["58 answers agreed, with 0:51 to spare.", "The supervisor helped, so it sets no record."]
-  expect tab.stored(:local, "logbook") is none and tab.count(css(".missions svg")) == 0
+  expect saved_logbook(tab) is none and tab.count(css(".missions svg")) == 0
   tab.click("Next mission")
   expect offered(tab).is_empty()
 }

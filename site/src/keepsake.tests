@@ -1,35 +1,14 @@
 // The painting from the player's latest win can still be kept, just as she left it.
 import random { Rng }
 import test_tabs { BrowserTab, TestFile, becomes_true, css, wait }
-import ./player { lost, open_room, score, shown, watch, win }
 import ./rules/mission { Mission }
+import ./testing/page { lost, open_room, save_bests, score, shown, tab_to }
+import ./testing/paintings {
+  downloaded, expect_offer, expect_offer_to_fit, offer, offered, sheet_on_show,
+}
+import ./testing/playing { watch, win }
 
 with test_tabs
-
-const offer = ".notice-board .keepsake"
-
-// The mission that the chalkboard's offer names, if there's an offer.
-pub fn offered(tab: BrowserTab) -> List<Text> { tab.texts(css("{offer} i")) }
-
-// The one file that `press` downloads.
-fn downloaded(tab: BrowserTab, press: fn()) -> TestFile {
-  before = tab.downloads().size
-  press()
-  expect becomes_true(5s, () => tab.downloads().size == before + 1)
-  tab.downloads()[before]
-}
-
-pub fn sheet_on_show(tab: BrowserTab) -> TestFile {
-  downloaded(tab, () => tab.click("Keep the painting"))
-}
-
-// The files are too long to print when they differ.
-pub fn expect_offer(tab: BrowserTab, title: Str, painting: TestFile) {
-  expect offered(tab) == [title]
-  taken = downloaded(tab, () => tab.click(css(offer)))
-  is_same_picture = taken.body == painting.body
-  expect taken.name == "{title}.png" and is_same_picture
-}
 
 test "the next mission's briefing opens at once, and offers the won painting again and again" {
   set_time_limit(240s)
@@ -92,7 +71,7 @@ test "only another win of her own replaces the offer, and Keep the painting save
 test "nothing is offered before her first win, whatever best times are saved" {
   set_time_limit(480s)
   tab = open_room()
-  tab.store(:local, "logbook", each(none, some(`{"spare_seconds":{"earth":50}}`)))
+  if each(false, true) { save_bests(tab, [("earth", 50)]) }
   tab.reload()
   expect tab.is_visible("Launch") and offered(tab).is_empty()
   for (button, verdict) in [("Show me", shown), ("My turn", lost)] {
@@ -107,12 +86,12 @@ test "nothing is offered before her first win, whatever best times are saved" {
 
 // Presses any of the chalkboard's buttons, a mission's or a shortcut.
 fn press_anything(tab: BrowserTab, edit rng: Rng) {
-  buttons = tab.texts(css(".notice-board button:not(.keepsake)"))
+  labels = tab.texts(css(".notice-board button:not(.keepsake)"))
   match rng.below(6) {
     0 => tab.click(css(".missions button", text: "{1 + rng.below(Mission.all.size)}"))
     1 => tab.press("r")
     2 => tab.press("p")
-    else => tab.click(buttons[rng.below(buttons.size)])
+    else => tab.click(labels[rng.below(labels.size)])
   }
 }
 
@@ -143,27 +122,6 @@ test "however she leaves a won sheet, and whatever she presses next, its paintin
   }
 
   expect times_taken >= 2
-}
-
-// The offer is whole, on the screen, on the chalkboard, and clear of everything else.
-pub fn expect_offer_to_fit(tab: BrowserTab, width: F64, height: F64) {
-  wait(250ms)
-  (box, board) = (tab.bounding_box(css(offer)), tab.bounding_box(css(".notice-board")))
-  expect 0.0 <= board.x <= box.x and box.x + box.width <= board.x + board.width <= width
-  expect 0.0 <= board.y <= box.y and box.y + box.height <= board.y + board.height <= height
-  expect not tab.overflows_horizontally(css(offer)) and not tab.overflows_horizontally(css("html"))
-  others = css("#stage, .score, [role=status] :is(h3, p), button:not(.keepsake), .missions svg")
-  expect not tab.bounding_boxes(others).any(other => other.overlaps(box))
-  expect tab.bounding_box(css("main")).height <= height
-}
-
-// Presses Tab until the target has the focus.
-fn tab_to(tab: BrowserTab, target: Str) {
-  for _ in 0..20 {
-    if not tab.is_focused(target) { tab.press("tab") }
-  }
-
-  expect tab.is_focused(target)
 }
 
 fn taken_by_keys(tab: BrowserTab, target: Str, key: Str) -> TestFile {

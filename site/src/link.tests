@@ -1,6 +1,6 @@
 import test_tabs { css, wait }
-import ./player { notice, open_room, score, title }
 import ./stories { clock_time }
+import ./testing/page { notice, open_room, save_bests, score, title }
 
 with test_tabs
 
@@ -10,7 +10,7 @@ test "a link gives its day's briefing whatever is saved, and 29 February's in 20
   set_time_limit(120s)
   launch = Assignment.day(Day { month: 2, date: 29 }).orders()
   tab = open_room()
-  tab.store(:local, "logbook", each(none, some(`{"spare_seconds":{"earth":50,"03-01":9}}`)))
+  if each(false, true) { save_bests(tab, [("earth", 50), ("03-01", 9)]) }
   tab.visit("/?day=02-29")
   expect tab.texts(css("hgroup > *")) == ["Daily launch, around Neptune", "Launch of 29 February"]
   expect score(tab) == ["{launch.goal} of 60", clock_time(launch.seconds)]
@@ -43,7 +43,7 @@ test "any other value opens the first mission in a fresh browser, and says there
 test "a bad link opens the mission that's due, and is forgotten once something is launched" {
   set_time_limit(120s)
   tab = open_room()
-  tab.store(:local, "logbook", `{"spare_seconds":{"earth":50}}`)
+  save_bests(tab, [("earth", 50)])
   tab.reload()
   expect not notice(tab).has(no_launch)
   tab.visit("/?day=tomorrow")

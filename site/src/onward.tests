@@ -1,20 +1,13 @@
 // Where the page opens, and where it leads after a win.
-import test_tabs { BrowserTab, css }
-import ./player { days_home, open_room, title, win_as_shown }
+import test_tabs { css }
 import ./rules/almanac { launch_of }
 import ./rules/day { all_days }
 import ./rules/mission { Mission }
 import ./testing/launches { day_of }
+import ./testing/page { buttons, days_home, open_room, save_bests, title }
+import ./testing/playing { win_as_shown }
 
 with test_tabs
-
-// Saves a best time under each of these keys.
-fn save(tab: BrowserTab, keys: [Text]) {
-  bests = keys.map(key => "\"{key}\":7").join(",")
-  tab.store(:local, "logbook", "\{\"spare_seconds\":\{{bests}}}")
-}
-
-fn buttons(tab: BrowserTab) -> List<Text> { tab.texts(css(".notice-board button")) }
 
 test "after a win of 1 January, Another launch opens 31 December" {
   set_time_limit(240s)
@@ -29,7 +22,7 @@ test "after a win of the last day without a star, all 366 are home and there's n
   set_time_limit(240s)
   last = day_of(7, 20)
   tab = open_room(address: "/?day=07-20")
-  save(tab, all_days.filter(it => it != last).map(it => it.code()))
+  save_bests(tab, all_days.filter(it => it != last).map(it => (it.code(), 7)))
   win_as_shown(tab, launch_of(last))
   expect buttons(tab) == ["Fly it again", "Keep the painting"]
   tab.click("Calendar")
@@ -51,7 +44,7 @@ test "after a win of mission 6, the first button opens today's launch" {
 test "with all six missions home the page opens at today's launch, unless a link names another" {
   set_time_limit(120s)
   tab = open_room()
-  save(tab, Mission.all.map(mission => Text(mission.name)))
+  save_bests(tab, Mission.all.map(mission => (Text(mission.name), 7)))
   for (address, opened, ending) in [
     ("/", "Launch of 1 March", "/?day=03-01"),
     ("/?day=02-30", "Launch of 1 March", "/?day=03-01"),
@@ -66,7 +59,8 @@ test "with all six missions home the page opens at today's launch, unless a link
 test "with mission 3 the first that isn't home it opens there, however many days are starred" {
   set_time_limit(120s)
   tab = open_room()
-  save(tab, all_days.map(it => it.code()) + ["earth", "moon", "venus", "jupiter", "neptune"])
+  flown = all_days.map(it => it.code()) + ["earth", "moon", "venus", "jupiter", "neptune"]
+  save_bests(tab, flown.map(name => (name, 7)))
   tab.reload()
   expect title(tab) == "Two Schools of Thought" and tab.address() == "/"
 }

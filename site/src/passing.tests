@@ -1,22 +1,18 @@
 // The player and the supervisor pass the brush in mid-flight.
-import test_tabs { BrowserTab, css, wait }
-import ./app { beside_ada }
-import ./board { painted_sides }
-import ./hand { hold }
-import ./keepsake { sheet_on_show }
-import ./player {
-  fly_along, is_brush_down_at, launch, lost, notice, open_room, point_at, score, shown, watch,
-}
+import test_tabs { BrowserTab, TestFile, css, wait }
 import ./rules/brush { Brush }
 import ./rules/flight { Flight }
 import ./rules/mission { Mission }
 import ./rules/vector { Vector }
 import ./stories { clock_time }
-import ./testing/flights { supervise }
+import ./testing/canvas { is_brush_down_at, painted_sides, point_at }
+import ./testing/page { buttons, lost, notice, open_room, saved_logbook, score, shown }
+import ./testing/paintings { final_painting }
+import ./testing/playing {
+  beside, fly_along, hold, launch, supervise_along, wait_for_landing, watch,
+}
 
 with test_tabs
-
-pub fn buttons(tab: BrowserTab) -> List<Text> { tab.texts(css(".notice-board button")) }
 
 // Who has the brush, on which the chalkboard's words and its button have to agree.
 fn holder(tab: BrowserTab) -> Text {
@@ -26,17 +22,6 @@ fn holder(tab: BrowserTab) -> Text {
     ("The supervisor has the brush", "Take the brush") => "supervisor"
     else => panic("the chalkboard says {words}, over a button that says {buttons(tab)[2]}")
   }
-}
-
-fn wait_for_landing(tab: BrowserTab) {
-  while tab.is_visible("Pause") { wait(2s) }
-}
-
-// Lets some frames pass, in which a supervisor who is new to the flight has the copy of it. Returns
-// her brush.
-fn supervise_along(edit flight: Flight, frames: Int) -> Brush {
-  wait(250ms * frames)
-  supervise(edit flight, frames * 15)
 }
 
 // Starts Show me, and returns the supervisor's brush after `frames`.
@@ -60,7 +45,7 @@ test "after twenty idle seconds, Help me keeps the clock and the washes, and she
   expect holder(tab) == "supervisor" and score(tab)[1] == later and painted_sides(tab) >= painted
   wait_for_landing(tab)
   expect notice(tab)[0] == shown and buttons(tab)[0] == "My turn"
-  expect tab.stored(:local, "logbook") is none
+  expect saved_logbook(tab) is none
 }
 
 test "with five seconds left she runs out of time, and then it's my turn" {
@@ -126,13 +111,6 @@ test "the player's brush is where she has pointed meanwhile, and is down only wh
   expect not is_brush_down_at(tab, place) and holder(tab) == "player"
 }
 
-// Every bead paints at every tick, so two flights only leave the same painting if they went the
-// same way throughout. The files are too long to print when they differ.
-fn final_painting(tab: BrowserTab) -> List<u8> {
-  wait_for_landing(tab)
-  sheet_on_show(tab).body
-}
-
 test "a brush that's taken in the first second and left up gives the flight that's left alone" {
   set_time_limit(480s)
   tab = open_room()
@@ -165,11 +143,11 @@ test "passing the brush there and back within a pause changes nothing, even in m
 }
 
 // Heads Ada off, and presses B in mid-stroke.
-fn painting_after_b(tab: BrowserTab, keeps_holding: Bool) -> List<u8> {
+fn painting_after_b(tab: BrowserTab, keeps_holding: Bool) -> TestFile {
   tab.click("Mission 1: The Stragglers")
   var flight = launch(tab)
   fly_along(edit flight, 28, Brush {})
-  tip = beside_ada(flight, 60.0)
+  tip = beside(flight, 0, 60.0)
   point_at(tab, tip)
   tab.pointer_down()
   fly_along(edit flight, 2, Brush { tip, is_down: true })

@@ -1,13 +1,15 @@
 // The pencil's rings, as they look on a phone.
 import math { tau }
 import test_tabs { BrowserTab, css, wait }
-import ./player { color_at, fly_along, launch, open_room, point_at, score }
 import ./rules/almanac { launch_of }
 import ./rules/brush { Brush }
 import ./rules/flight { Flight }
 import ./rules/flock { Flock }
 import ./rules/vector { Vector, polar }
+import ./testing/canvas { color_at, point_at }
 import ./testing/launches { day_of }
+import ./testing/page { open_room, score }
+import ./testing/playing { beside, fly_along, launch }
 
 with test_tabs
 
@@ -17,8 +19,7 @@ fn flock_of(flight: Flight, woman: Int) -> Flock {
 
 fn head_off(tab: BrowserTab, edit flight: Flight, woman: Int, frames: Int) {
   for _ in 0..frames {
-    motion = flock_of(flight, woman).motion
-    tip = motion.position + motion.velocity.with_length(60.0)
+    tip = beside(flight, woman, 60.0)
     point_at(tab, tip)
     tab.pointer_down()
     fly_along(edit flight, 1, Brush { tip, is_down: true })

@@ -1,7 +1,9 @@
 import test_tabs { BrowserTab, TestColor, css, wait }
-import ./player { color_at, fly_along, launch, open_room, point_at }
 import ./rules/floor { Spot }
 import ./rules/roster { headcount, profile }
+import ./testing/canvas { color_at, point_at }
+import ./testing/page { open_room }
+import ./testing/playing { fly_along, launch }
 
 // Who sits at each place, going by her pot of pigment, or by her sleeve if a cake is in the way.
 fn sitters(tab: BrowserTab, places: [Vector]) -> List<Int?> {
