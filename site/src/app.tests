@@ -3,8 +3,8 @@ import ./rules/brush { Brush }
 import ./rules/flight { Flight }
 import ./rules/vector { Vector }
 import ./testing/canvas { color_at, point_at }
-import ./testing/page { nearest, notice, open_room, score }
-import ./testing/playing { beside, fly_along, launch }
+import ./testing/page { buttons, click_on_the_spot, nearest, notice, open_room, score, shown }
+import ./testing/playing { beside, fly_along, launch, wait_for_landing }
 
 with test_tabs
 
@@ -41,11 +41,45 @@ test "pressing the paper launches, and pressing the floor doesn't" {
   for x in [500.0, 200.0] {
     expect tab.is_visible("Launch")
     point_at(tab, Vector { x })
-    tab.pointer_down()
-    tab.pointer_up()
+    click_on_the_spot(tab)
   }
 
   expect tab.is_visible("Pause")
+}
+
+test "pressing the paper with the right button launches nothing" {
+  tab = open_room()
+  point_at(tab, Vector { x: 200.0 })
+  tab.right_click(css("#room"))
+  wait(2s)
+  expect buttons(tab) == ["Launch", "Show me"] and score(tab) == ["53 of 60", "1:20"]
+}
+
+test "pressing the paper carries on with Show me, and pressing the floor doesn't" {
+  set_time_limit(240s)
+  tab = open_room()
+  tab.click("Show me")
+  wait(10s)
+  tab.click("Pause")
+  for x in [500.0, 200.0] {
+    wait(1s)
+    expect buttons(tab)[0] == "Carry on" and score(tab)[1] == "1:10"
+    point_at(tab, Vector { x })
+    click_on_the_spot(tab)
+  }
+
+  expect buttons(tab) == ["Pause", "Start over", "Take the brush"]
+  wait_for_landing(tab)
+  expect notice(tab) == [shown, "58 answers agreed, with 0:51 to spare."]
+}
+
+test "at one frame a second the game slows down, and forty frames take ten seconds off the clock" {
+  set_time_limit(120s)
+  tab = open_room()
+  tab.set_frame_rate(1)
+  tab.click("Launch")
+  wait(40s)
+  expect score(tab)[1] == "1:10"
 }
 
 test "choosing another mission in mid-flight gives its briefing" {

@@ -1,13 +1,13 @@
 // Whole missions, played through the page.
-import test_tabs { BrowserTab, css, wait }
+import test_tabs { BrowserTab, TestColor, css, wait }
 import ./rules/brush { Brush }
 import ./rules/flight { Flight }
 import ./rules/mission { Mission }
 import ./rules/vector { Vector, polar }
 import ./testing/canvas { color_at, painted_sides, point_at }
 import ./testing/flights { supervised }
-import ./testing/page { lost, notice, open_room, save_bests, saved_logbook, score, shown }
-import ./testing/playing { fly_along, launch, win }
+import ./testing/page { buttons, lost, notice, open_room, save_bests, saved_logbook, score, shown }
+import ./testing/playing { fly_along, launch, watch, win }
 import ./testing/skies { fresh_notes }
 
 with test_tabs
@@ -39,6 +39,38 @@ test "the supervisor brings the first mission home, just as she does without a p
   wait(250ms)
   expect not is_capsule_down(tab) and score(tab) == ["1 need 53", "1:20"]
   expect painted_sides(tab) == 0
+}
+
+test "the supervisor's quicker win shows the player's best, and leaves it as it was" {
+  set_time_limit(240s)
+  tab = open_room()
+  save_bests(tab, [("earth", 40)])
+  before = saved_logbook(tab)
+  watch(tab, "Show me", shown)
+  expect notice(tab)
+    == [shown, "58 answers agreed, with 0:51 to spare.", "Your best is 0:40 to spare."]
+  expect buttons(tab) == ["My turn", "Keep the painting"] and saved_logbook(tab) == before
+}
+
+// How many of eighty places on the floor, just off the painting, have a worksheet on them.
+fn littered_places(tab: BrowserTab) -> Int {
+  places = List.filled_by(80, index => polar(F64(index), 450.0))
+  places
+    .map(place => color_at(tab, "#room", place))
+    .count(color => color == TestColor { r: 255, g: 254, b: 250, a: 255 })
+}
+
+test "with reduced motion, the paper and the capsule are down a second after the win" {
+  set_time_limit(240s)
+  is_reduced = each(true, false)
+  tab = open_room()
+  tab.set_reduced_motion(is_reduced)
+  tab.click("Show me")
+  wait(29500ms)
+  expect tab.is_visible("Pause") and littered_places(tab) == 0
+  wait(1250ms)
+  expect notice(tab)[0] == shown and (covered_places(tab) == 0) == is_reduced
+  if is_reduced { expect is_capsule_down(tab) and littered_places(tab) > 0 }
 }
 
 test "a mission that's left alone is too late, and gets no party" {

@@ -1,17 +1,12 @@
 // A second click on the chalkboard does what the first led the player to expect.
 import test_tabs { BoundingBox, BrowserTab, css, wait }
-import ./testing/page { buttons, open_room, score }
+import ./testing/page { buttons, click_on_the_spot, open_room, score }
 import ./testing/paintings { offered }
 import ./testing/playing { win }
 
 with test_tabs
 
 const windows = [(1280, 800), (1366, 768), (1920, 1080), (800, 390), (390, 800)]
-
-fn click_on_the_spot(tab: BrowserTab) {
-  tab.pointer_down()
-  tab.pointer_up()
-}
 
 test "a click where Pause was carries on, with or without a winning painting on offer" {
   set_time_limit(480s)

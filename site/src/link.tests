@@ -1,6 +1,10 @@
-import test_tabs { css, wait }
+import test_tabs { TestColor, css, wait }
+import ./rules/flight { Flight }
+import ./rules/mission { Mission }
 import ./stories { clock_time }
-import ./testing/page { notice, open_room, save_bests, score, title }
+import ./testing/canvas { color_at, painted_sides }
+import ./testing/flights { leave_alone }
+import ./testing/page { buttons, notice, open_room, save_bests, saved_logbook, score, title }
 
 with test_tabs
 
@@ -52,4 +56,24 @@ test "a bad link opens the mission that's due, and is forgotten once something i
   tab.click("Launch")
   tab.click("Mission 2: Jumping the Gun")
   expect not notice(tab).has(no_launch)
+}
+
+test "a briefing that runs out of time begins again on a fresh sheet, and nothing counts" {
+  set_time_limit(240s)
+  tab = open_room(address: "/?day=13-01")
+  board = notice(tab)
+  wait(78500ms)
+  expect painted_sides(tab) == 12
+  wait(2s)
+  expect painted_sides(tab) == 0
+
+  // Beginning again took one tick of the last three frames. Most beads are still hollow with wet
+  // ink.
+  var begun_again = Flight(Mission.earth.orders())
+  leave_alone(edit begun_again, 3 * 15 - 1)
+  places = begun_again.sky.beads.filter_map(bead => bead.motion()?.position)
+  colors = places.map(place => color_at(tab, "#room", place))
+  expect colors.count(color => color == TestColor { r: 253, g: 249, b: 238, a: 255 }) > 30
+  expect score(tab) == ["53 of 60", "1:20"] and buttons(tab) == ["Launch", "Show me"]
+  expect notice(tab) == board and board[0] == no_launch and saved_logbook(tab) is none
 }

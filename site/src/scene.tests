@@ -1,9 +1,10 @@
 import test_tabs { BrowserTab, TestColor, css, wait }
 import ./rules/floor { Spot }
+import ./rules/mission { Mission }
 import ./rules/roster { headcount, profile }
 import ./testing/canvas { color_at, point_at }
-import ./testing/page { open_room }
-import ./testing/playing { fly_along, launch }
+import ./testing/page { nearest, open_room, score }
+import ./testing/playing { fly_along, launch, supervise_along }
 
 // Who sits at each place, going by her pot of pigment, or by her sleeve if a cake is in the way.
 fn sitters(tab: BrowserTab, places: [Vector]) -> List<Int?> {
@@ -134,6 +135,34 @@ test "the cake is passed to all who sit beside a flockmate, and to nobody else" 
   }
 
   expect waiting == women_where(woman => not in_company.has(woman))
+}
+
+// It looks at the hem, where two of the gingham's stripes cross.
+fn has_red_cloth(tab: BrowserTab, desk: Spot) -> Bool {
+  color = color_at(tab, "#room", desk.place() + Vector { x: -28.0, y: 28.5 })
+  [color.r - 233, color.g - 138, color.b - 133].all(error => error.abs() <= 2)
+}
+
+test "the largest flock has the score and the red cloth, while another has the ring"
+    with test_tabs {
+  set_time_limit(240s)
+  tab = open_room()
+  tab.click("Show me")
+  var flight = Flight(Mission.earth.orders())
+  _ = supervise_along(edit flight, 56)
+  desks = settled_desks(tab)
+  tab.click("Take the brush")
+  expect score(tab) == ["27 need 53", "1:06"]
+  (largest, ringed) = (flight.sky.flocks[0], flight.sky.flocks[1])
+  point_at(tab, ringed.motion.position)
+  expect nearest(tab) == ["June and 21 others", "the flock"]
+  point_at(tab, largest.motion.position)
+  expect nearest(tab) == ["Ada and 26 others", "joins the flock in about 6 s"]
+
+  // The brush goes to the planet, where it hides no desk.
+  point_at(tab, Vector {})
+  wait(250ms)
+  expect women_where(woman => has_red_cloth(tab, desks[woman])) == largest.members
 }
 
 test "the page fits a phone, whichever way it's held" with test_tabs {

@@ -27,6 +27,12 @@ pub fn buttons(tab: BrowserTab) -> List<Text> { tab.texts(css(".notice-board but
 // Whose the beads nearest the brush are, and what the pencil says of them.
 pub fn nearest(tab: BrowserTab) -> List<Text> { tab.texts(css(".nearest :is(b, i)")) }
 
+// Clicks wherever the pointer is.
+pub fn click_on_the_spot(tab: BrowserTab) {
+  tab.pointer_down()
+  tab.pointer_up()
+}
+
 // Presses Tab until the target has the focus.
 pub fn tab_to(tab: BrowserTab, target: Str) {
   for _ in 0..20 {

@@ -1,5 +1,5 @@
 // Drives the built page in a real Chromium, for what a page test can't do: restart the browser's
-// graphics, or hold its sound back.
+// graphics, hold its sound back, or read the color of text.
 import { spawn } from "node:child_process";
 import { mkdtemp, readFile, rm } from "node:fs/promises";
 import { createServer } from "node:http";
@@ -94,7 +94,7 @@ class Page {
 }
 
 // Opens the page in a fresh browser, in which `prepare` runs first, and hands it to `play`.
-export async function withPage({ flags = [], prepare }, play) {
+export async function withPage({ flags = [], prepare = () => {} }, play) {
   const server = await serveSite(), profile = await mkdtemp(join(tmpdir(), "chromium-"));
 
   // Root can't have Chromium's sandbox, and only this site's own page is opened.
