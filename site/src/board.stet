@@ -23,7 +23,7 @@ live seconds_left = game.flight.seconds_left()
 // The supervisor finished the flight, and it isn't a win that was all the player's work.
 live is_supervisors = game.pilot == :supervisor and not game.is_players_win()
 
-live nearest = nearest_note(game.remarks, game.brush.tip).map(note => (note.owners(), note.words()))
+live nearest = nearest_note(game.notes, game.brush.tip).map(note => (note.owners(), note.words()))
 
 // The click that began the flight, whose buttons then came under the pointer.
 var launching_click: PointerEvent? = none

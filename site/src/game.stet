@@ -28,7 +28,7 @@ pub var pilot = Pilot.player
 pub var sheet_number = 1
 
 // The pencil's notes, for both the canvas and the chalkboard.
-pub var remarks = List<Note>()
+pub var notes = List<Note>()
 
 // The address named no launch, and nothing has been launched or chosen since.
 pub var was_link_broken = link.names_no_launch()
@@ -61,7 +61,7 @@ fn deal(next: Assignment) {
   claim @flight.tick == 0 and not credit.was_helped
 
   @flight = Flight(next.orders())
-  @remarks = []
+  @notes = []
   @sheet_number += 1
   @phase = :briefing
   @pilot = :player
@@ -163,7 +163,7 @@ fn fly(held: Brush) {
 }
 
 // Call this once a frame, after its ticks.
-pub fn update_remarks() { @remarks = notes_on(@flight, @brush.tip, edit @rehearsal) }
+pub fn update_notes() { @notes = notes_on(@flight, @brush.tip, edit @rehearsal) }
 
 fn land() {
   // No win that's all the player's work goes without its record, whoever has the brush.

@@ -90,24 +90,24 @@ fn Scene.finish(edit self, flight: Flight) {
 
 fn Scene.seconds(self) -> F64 { F64(@ticks) * tick_seconds }
 
-pub fn Scene.draw(edit self, pen: Pen, flight: Flight, remarks: [Note], viewer: Viewer) {
+pub fn Scene.draw(edit self, pen: Pen, flight: Flight, notes: [Note], viewer: Viewer) {
   if @party is some(celebration) { celebration.draw_floor(pen, @seconds()) }
   moods = List.filled_by(headcount, woman => @mood_of(woman, flight))
   @room.draw(pen, @seconds(), moods)
   @chatter.draw(pen, @room, viewer.text_size * 0.9)
-  if flight.outcome() == :in_flight { @draw_sky(pen, flight.sky, remarks, viewer) }
+  if flight.outcome() == :in_flight { @draw_sky(pen, flight.sky, notes, viewer) }
   if @party is some(celebration) { celebration.draw_air(pen, flight.sky, @seconds()) }
 }
 
-fn Scene.draw_sky(self, pen: Pen, sky: Sky, remarks: [Note], viewer: Viewer) {
+fn Scene.draw_sky(self, pen: Pen, sky: Sky, notes: [Note], viewer: Viewer) {
   @washes.draw_tails(pen)
   if viewer.pointer is some(place) { @room.introduce(pen, sky, place, viewer.text_size) }
   held = viewer.brush else return beads.draw(pen, sky, Brush {})
   paintbrush.draw_reach(pen, held, @seconds())
-  pencil.draw_courses(pen, remarks)
+  pencil.draw_courses(pen, notes)
   beads.draw(pen, sky, held)
   paintbrush.draw(pen, held)
-  pencil.draw_labels(pen, remarks, viewer.text_size)
+  pencil.draw_labels(pen, notes, viewer.text_size)
 }
 
 fn Scene.mood_of(self, woman: Woman, flight: Flight) -> Mood {

@@ -47,9 +47,9 @@ task animate {
   loop {
     wipe(pen)
     brush = if game.is_under_way { some(game.brush) } else { none }
-    if brush is not none { game.update_remarks() }
+    if brush is not none { game.update_notes() }
     viewer = Viewer { brush, pointer: hand.hovering, text_size: @text_size }
-    scene.draw(pen, game.flight, game.remarks, viewer)
+    scene.draw(pen, game.flight, game.notes, viewer)
 
     now = await Window.next_frame()
     scene.lay_missing_sheet(game.flight)

@@ -44,9 +44,10 @@ table mission_advice(mission: Mission) -> Str {
 const numbers = ["no", "one", "two", "three", "four", "five"]
 
 fn day_story(day: Day) -> Text {
-  knots = launch_of(day).knots
-  behind = numbers[knots.count(knot => knot.is_behind(knots[0]))]
-  ahead = numbers[knots.count(knot => knots[0].is_behind(knot))]
+  launch = launch_of(day)
+  largest_knot = launch.largest_knot()
+  behind = numbers[launch.knots.count(knot => knot.is_behind(largest_knot))]
+  ahead = numbers[launch.knots.count(knot => largest_knot.is_behind(knot))]
   match trouble_of(day) {
     :stragglers => "Somebody's clock is slow, and {behind} knots are strung out behind the flock, all on one circle."
     :leaders => "Everyone is in a hurry, and {ahead} knots have run far ahead of the flock, all on one circle."

@@ -15,7 +15,7 @@ fn time_to_reach(one: Motion, other: Motion) -> Int {
   steps
 }
 
-// How many knots start on each side of the flock, going by their beads. It goes by time, since a
+// How many knots start on each side of the largest, going by their beads. It goes by time, since a
 // third of a lap can be over half of the way round an ellipse.
 fn behind_and_ahead(day: Day) -> (Int, Int) {
   launch = launch_of(day)
@@ -25,8 +25,8 @@ fn behind_and_ahead(day: Day) -> (Int, Int) {
     mean(starts[first..first + launch.knots[index].count])
   })
 
-  (flock, strays) = (middles[0], middles[1..])
-  behind = strays.count(stray => time_to_reach(stray, flock) < time_to_reach(flock, stray))
+  (largest, strays) = (middles[0], middles[1..])
+  behind = strays.count(stray => time_to_reach(stray, largest) < time_to_reach(largest, stray))
   (behind, strays.size - behind)
 }
 

@@ -7,7 +7,7 @@ import ./shapes { Pen, box, disc, faded, fill, ink, line, oval, paper, placed, p
 pub const descent_seconds = 3.4
 pub const landing_place = Vector { y: 22.0 }
 
-// It spirals down from where the flock was.
+// It spirals down from where the largest flock was.
 pub fn place_at(start: Vector, seconds: F64) -> Vector {
   left = (1.0 - min(seconds / descent_seconds, 1.0)).pow(1.5)
   polar(start.angle() + 1.5 * (1.0 - left), start.length() * left) + landing_place * (1.0 - left)

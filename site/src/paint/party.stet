@@ -23,7 +23,7 @@ pub fn Party.draw_floor(self, pen: Pen, now: F64) {
   flying_paper.draw_fallen(pen, @worksheets, now - @began)
 }
 
-// The flock's beads run together, and become the capsule.
+// The largest flock's beads run together, and become the capsule.
 pub fn Party.draw_air(self, pen: Pen, sky: Sky, now: F64) {
   seconds = now - @began
   flock = sky.flocks.first() else return

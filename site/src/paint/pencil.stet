@@ -18,33 +18,38 @@ fn color_of(note: Note) -> Str {
   }
 }
 
-// These go under the beads. The first note is the flock's.
-pub fn draw_courses(pen: Pen, remarks: [Note]) {
-  // The pale backings come first, so that a stray's doesn't fade the flock's ring.
-  for index, note in remarks {
-    if index == 0 or is_ringed(note) {
+// These go under the beads.
+pub fn draw_courses(pen: Pen, notes: [Note]) {
+  // The pale backings come first, so that a stray's doesn't fade the ringed flock's.
+  for note in notes {
+    if note.is_ringed or has_thin_ring(note) {
       disc(pen, note.flock.motion.position, ring_radius(note), "#fdf9ee90")
     }
   }
 
-  for index, note in remarks {
+  for note in notes {
     if note.is_nearest { draw_course(pen, note) }
-    if index == 0 { ring_flock(pen, note) } else if is_ringed(note) { ring_stray(pen, note) }
+    if note.is_ringed { draw_double_ring(pen, note) }
+    if has_thin_ring(note) { draw_thin_ring(pen, note) }
   }
 }
 
-fn is_ringed(stray: Note) -> Bool { stray.prospect is some(:joins(_)) | some(:strays(_)) }
+// A stray has one if it's about to join, or to be lost.
+fn has_thin_ring(note: Note) -> Bool {
+  not note.is_ringed and note.prospect is some(:joins(_)) | some(:strays(_))
+}
+
 fn ring_radius(note: Note) -> F64 { note.flock.radius + 17.0 }
 
 // It's the only ring that's heavy or double, so it can be found without its color.
-fn ring_flock(pen: Pen, note: Note) {
+fn draw_double_ring(pen: Pen, note: Note) {
   (middle, radius) = (note.flock.motion.position, ring_radius(note))
   ring(pen, middle, radius + 5.0, paper, 22.0)
   ring(pen, middle, radius, color_of(note), 8.0)
   ring(pen, middle, radius + 11.0, color_of(note), 3.5)
 }
 
-fn ring_stray(pen: Pen, note: Note) {
+fn draw_thin_ring(pen: Pen, note: Note) {
   if note.prospect is some(prospect) and prospect.is_estimate() {
     // A whole number of dashes go round, and they're long enough to tell apart on a phone.
     circumference = tau * ring_radius(note)
@@ -88,8 +93,8 @@ fn draw_target(pen: Pen, center: Vector) {
 }
 
 // These go over everything else.
-pub fn draw_labels(pen: Pen, remarks: [Note], size: F64) {
-  for note in remarks {
+pub fn draw_labels(pen: Pen, notes: [Note], size: F64) {
+  for note in notes {
     if not note.is_nearest { continue }
     middle = note.flock.motion.position
 

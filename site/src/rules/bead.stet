@@ -17,7 +17,7 @@ pub fn is_in_sky(position: Vector, planet_radius: F64) -> Bool {
   planet_radius < position.length() < page_radius
 }
 
-// Each woman always starts again from her own mark on the page, wherever the flock may be.
+// Each woman always starts again from her own mark on the page, wherever the others may be.
 pub fn fresh_start(woman: Woman) -> Motion {
   circling(tau * F64(woman) / F64(headcount), restart_radius)
 }

@@ -1,5 +1,10 @@
 // Answers that agree. A flock is all the beads that are joined by a chain of stuck ones, and a bead
 // by itself is a flock of one.
+//
+// Two flocks are singled out, and the code always says which it means:
+// - The largest flock is the score. It has the red tablecloth, and the supervisor herds toward it.
+// - The ringed flock is the one that the pencil measures the rest against, and calls "the flock".
+// They can only differ in a flight's opening, as opening.stet says.
 import ./orbit { Motion }
 import ./roster { Woman, headcount }
 import ./vector { Vector }

@@ -1,5 +1,4 @@
 // Where a flock will go if it's left alone. This is only ever shown, and moves no bead.
-import math { tau }
 import ./bead { page_radius }
 import ./cling { bead_width, keep_pace }
 import ./flock { Flock }
@@ -21,7 +20,7 @@ const grace_steps = 2 * steps_per_second
 // Where a flock can be lost.
 pub type Danger = edge | planet
 
-// `path` has a motion for each step, and stops short if the flock runs into a `danger`. It can't
+// `path` has a motion for each step, and stops short if its flock runs into a `danger`. It can't
 // stick to anything for its first `wet_steps`.
 pub data Course { path: List<Motion>, danger: Danger?, radius: F64, wet_steps: Int }
 
@@ -66,7 +65,7 @@ pub fn Course.meeting(self, other: Course) -> Int? {
   none
 }
 
-// How a stray is doing against the flock.
+// How a stray is doing against the ringed flock.
 pub type Prospect =
   | joins(step: Int)
   | strays(Danger)
@@ -82,18 +81,10 @@ const least_drift = 0.003
 
 pub type Side = behind | ahead
 
-// A stray that's this far round from the flock may be seen on either side of it.
-const far_angle = 0.375 * tau
-
-// A promise is only made if `rehearse` finds the tick at which they stick, by the tick that it's
-// given. A stray on the far side of the planet keeps its `starting_side`, if it has one.
-pub fn Course.prospect(
-  self,
-  flock: Course,
-  starting_side: Side?,
-  rehearse: fn(Int) -> Int?,
-) -> Prospect {
-  if @meeting(flock) is some(step) {
+// A promise is only made if `rehearse` finds the tick at which they stick, by the last tick
+// allowed.
+pub fn Course.prospect(self, ringed: Course, side: Side, rehearse: fn(Int) -> Int?) -> Prospect {
+  if @meeting(ringed) is some(step) {
     if step > promised_steps { return :joins(step) }
     last_step = min(step + grace_steps, @path.size - 1)
     if rehearse(last_step * ticks_per_second / steps_per_second) is some(tick) {
@@ -102,24 +93,17 @@ pub fn Course.prospect(
   }
 
   if @danger is some(danger) { return :strays(danger) }
-  lead = flock.path[0].position.angle_to(@path[0].position)
-  is_ahead = if starting_side is some(side) and lead.abs() > far_angle {
-    side == :ahead
-  } else {
-    lead > 0.0
-  }
-
-  gain = @path[0].laps_per_second() - flock.path[0].laps_per_second()
-  drift(is_ahead, gain > least_drift, gain < -least_drift)
+  gain = @path[0].laps_per_second() - ringed.path[0].laps_per_second()
+  drift(side, gain > least_drift, gain < -least_drift)
 }
 
-table drift(is_ahead: Bool, is_quicker: Bool, is_slower: Bool) -> Prospect {
-  false | true | _    => :catching_up
-  false | _    | true => :falling_behind
-  false | _    | _    => :behind
-  true  | true | _    => :pulling_ahead
-  true  | _    | true => :dropping_back
-  true  | _    | _    => :ahead
+table drift(side: Side, is_quicker: Bool, is_slower: Bool) -> Prospect {
+  :behind | true | _    => :catching_up
+  :behind | _    | true => :falling_behind
+  :behind | _    | _    => :behind
+  :ahead  | true | _    => :pulling_ahead
+  :ahead  | _    | true => :dropping_back
+  :ahead  | _    | _    => :ahead
 }
 
 pub fn Prospect.is_estimate(self) -> Bool { self is :joins(step) and step > promised_steps }

@@ -1,5 +1,6 @@
-import ../testing/skies { no_clock }
+import ../testing/skies { no_clock, well_under_way }
 import ./brush { Brush }
+import ./opening { side_of }
 import ./orbit { circling }
 import ./roster { headcount }
 import ./sky { Sky }
@@ -18,12 +19,14 @@ fn settled_sky() -> Sky {
   sky
 }
 
-fn course_from(motion: Motion) -> Course {
-  course_of(Flock { members: [0], motion, radius: 0.0, spin: 0.0 }, settled_sky(), no_clock)
-}
+fn lone_bead(motion: Motion) -> Flock { Flock { members: [0], motion, radius: 0.0, spin: 0.0 } }
 
 fn words_for(lead: F64, push: F64) -> Text {
-  course_from(pushed(lead, push)).prospect(course_from(pushed(0.0, 0.0)), none, _ => none).words()
+  (stray, ringed, sky) = (lone_bead(pushed(lead, push)), lone_bead(pushed(0.0, 0.0)), settled_sky())
+  side = side_of(stray, ringed, well_under_way(sky))
+  course_of(stray, sky, no_clock)
+    .prospect(course_of(ringed, sky, no_clock), side, _ => none)
+    .words()
 }
 
 expect words_for(-2.0, 0.0) == "behind: head it off"
@@ -62,8 +65,8 @@ test "when the forecast says that a stray will join, it has by then" {
   for push in -10..=10 {
     var sky = copy settled
     sky.slip(59, sky.flocks[1].motion.velocity.with_length(F64(push)))
-    home = course_of(sky.flocks[0], sky, no_clock)
-    step = course_of(sky.flocks[1], sky, no_clock).meeting(home) else continue
+    largest = course_of(sky.flocks[0], sky, no_clock)
+    step = course_of(sky.flocks[1], sky, no_clock).meeting(largest) else continue
     promises += 1
     for _ in 0..step * 15 / 2 + 30 { sky.advance(Brush {}) }
     expect sky.flocks.size == 1

@@ -33,7 +33,7 @@ fn knot(count: Int, lead: F64, low: F64 = 265.0, high: F64 = 265.0) -> Knot {
 
 fn Mission.knots(self) -> List<Knot> {
   match self {
-    // A chased knot may fall a whole lap behind and meet the flock by luck, but seldom do all four.
+    // A chased knot may fall a whole lap behind and meet the rest by luck, but seldom do all four.
     // So the goal needs every one of them, and can spare all five beads that slip.
     :earth => [knot(8, 0.41), knot(8, 0.5), knot(10, 0.59), knot(9, 0.68), knot(25, 0.8)]
     :moon => [

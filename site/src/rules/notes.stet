@@ -2,38 +2,47 @@
 import ./flight { Flight }
 import ./flock { Flock }
 import ./forecast { Course, Prospect, course_of }
-import ./opening { ringed_index, starting_side }
+import ./opening { ringed_index, side_of }
 import ./rehearsal { Rehearsal }
 import ./roster { profile }
 import ./vector { Vector }
 
 // The ringed flock has no `prospect` unless it's straying, since the rest are measured against it.
-pub data Note { flock: Flock, course: Course, prospect: Prospect?, is_nearest: Bool }
+pub data Note {
+  flock: Flock,
+  course: Course,
+  prospect: Prospect?,
+  is_ringed: Bool,
+  is_nearest: Bool,
+}
 
-// A note for each flock, or none yet. The ringed one comes first, and then the rest by size.
+// A note for each flock, or none yet. They're in the order that they're drawn, which is the ringed
+// one and then the rest by size.
 pub fn notes_on(flight: Flight, tip: Vector, edit rehearsal: Rehearsal) -> List<Note> {
-  ringed = ringed_index(flight) else return []
+  ringed_at = ringed_index(flight) else return []
   sky = flight.sky
-  nearest = nearest_index(sky.flocks, tip)
-  home = course_of(sky.flocks[ringed], sky, flight.ticks_left())
+  nearest_at = nearest_index(sky.flocks, tip)
+  ringed = sky.flocks[ringed_at]
+  ringed_course = course_of(ringed, sky, flight.ticks_left())
   var notes: List<Note> = [
     Note {
-      flock: sky.flocks[ringed],
-      course: home,
-      prospect: home.danger.map(danger => Prospect.strays(danger)),
-      is_nearest: nearest == ringed,
+      flock: ringed,
+      course: ringed_course,
+      prospect: ringed_course.danger.map(danger => Prospect.strays(danger)),
+      is_ringed: true,
+      is_nearest: nearest_at == ringed_at,
     },
   ]
 
   for index, flock in sky.flocks {
-    if index == ringed { continue }
+    if index == ringed_at { continue }
     course = course_of(flock, sky, flight.ticks_left())
     prospect = course.prospect(
-      home,
-      starting_side(flight, flock),
-      last_tick => rehearsal.meeting(flock, sky.flocks[ringed], sky, last_tick),
+      ringed_course,
+      side_of(flock, ringed, flight),
+      last_tick => rehearsal.meeting(flock, ringed, sky, last_tick),
     )
-    notes.push(Note { flock, prospect, course, is_nearest: nearest == index })
+    notes.push(Note { flock, prospect, course, is_ringed: false, is_nearest: nearest_at == index })
   }
 
   notes

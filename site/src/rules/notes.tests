@@ -1,6 +1,6 @@
 import math { tau }
 import random { Rng }
-import ../testing/flights { leave_alone, left_alone, notes_shown }
+import ../testing/flights { leave_alone, left_alone, notes_shown, ringed_note }
 import ../testing/launches { all_launches, day_of }
 import ../testing/skies { any_spin, fresh_notes, knot }
 import ./almanac { launch_of }
@@ -23,7 +23,7 @@ fn is_marked_in_front(note: Note) -> Bool? {
   (try note.place_to_press() - motion.position).dot(motion.velocity) > 0.0
 }
 
-test "a straggler is marked in front, a leader behind, and the flock not at all" {
+test "a straggler is marked in front, a leader behind, and the ringed flock not at all" {
   expect is_marked_in_front(note_beside(after_knots_form(:earth), 0)) == true
   expect is_marked_in_front(note_beside(after_knots_form(:moon), 59)) == false
   expect is_marked_in_front(note_beside(after_knots_form(:moon), 0)) is none
@@ -119,13 +119,14 @@ test "a meeting is never put past the end of a stray's dashed line, where it cou
 }
 
 // The largest knot of 16 December is still in pieces after twenty seconds.
-test "the pencil waits three seconds, and its ring moves to the largest group after twenty" {
+test "the pencil waits three seconds, and its ring moves to the largest flock after twenty" {
   var flight = Flight(launch_of(day_of(12, 16)))
   while flight.tick < 25 * 60 {
     notes = notes_shown(flight)
     expect notes.size == (if flight.tick < 180 { 0 } else { flight.sky.flocks.size })
+    for index, note in notes { expect note.is_ringed == (index == 0) }
     if flight.tick >= 1200 {
-      expect (notes[0].flock == flight.sky.flocks[0]) == (flight.tick > 1200)
+      expect (ringed_note(notes).flock == flight.sky.flocks[0]) == (flight.tick > 1200)
     }
 
     leave_alone(edit flight, 10)
@@ -160,13 +161,14 @@ fn first_fault(orders: Orders) -> Text? {
     notes = notes_shown(flight)
     leave_alone(edit flight, 30)
     if notes.is_empty() and half_seconds < 6 { continue }
-    ringed = notes[0].flock.members
+    ringed = ringed_note(notes).flock.members
     when = "{orders.title}, after {F64(half_seconds) / 2.0} s"
     if not ringed.any(woman => knots[woman] == largest) and ringed.size <= largest.count {
-      return "{when}: the ring is on {notes[0].owners()}"
+      return "{when}: the ring is on {ringed_note(notes).owners()}"
     }
 
-    for note in notes[1..] {
+    for note in notes {
+      if note.is_ringed { continue }
       members = note.flock.members
       dealt = knots[members[0]]
       if dealt == largest or members.any(it => knots[it] != dealt) { continue }
@@ -175,7 +177,8 @@ fn first_fault(orders: Orders) -> Text? {
       lead = members.sum(it => laps[it]) / F64(members.size)
         - ringed.sum(it => laps[it]) / F64(ringed.size)
 
-      // One that has passed the flock, or is well on its way round to it, may be sent either way.
+      // One that has passed the ringed flock, or is well on its way round to it, may be sent either
+      // way.
       is_straggler = dealt.is_behind(largest)
       if not (0.02 < (if is_straggler { -lead } else { lead }) < 0.6) { continue }
       if is_headed_off != is_straggler { return "{when}: {note.owners()}, {note.words()}" }

@@ -49,6 +49,7 @@ pub fn Orders.knot_of(self, woman: Woman) -> Knot {
   panic("there are too few beads")
 }
 
+// A briefing calls this "the flock", since it's the one that the pencil first rings.
 pub fn Orders.largest_knot(self) -> Knot {
   @knots.max_by(knot => knot.count) else panic("there are no knots")
 }

@@ -1,6 +1,6 @@
 // When the pencil says that a stray joins within five seconds, and nothing disturbs it, it joins.
 import random
-import ../testing/flights { leave_alone, notes_shown }
+import ../testing/flights { leave_alone, notes_shown, ringed_note }
 import ../testing/launches { day_of }
 import ../testing/skies { fresh_notes, near_thing }
 import ./almanac { launch_of }
@@ -34,8 +34,8 @@ fn with_only(sky: Sky, flocks: [Flock]) -> Sky {
   staged(sky.planet_radius, placed)
 }
 
-// Leaves each stray that's due within five seconds alone with the flock, and expects them to become
-// one, with no bead lost, at most two seconds late. Returns how many there were.
+// Leaves each stray that's due within five seconds alone with the ringed flock, and expects them to
+// become one, with no bead lost, at most two seconds late. Returns how many there were.
 fn expect_promises_kept(sky: Sky, notes: [Note]) -> Int {
   var promises = 0
   for note in notes {
@@ -43,12 +43,13 @@ fn expect_promises_kept(sky: Sky, notes: [Note]) -> Int {
     expect note.words().contains("about") == (seconds > 5)
     if seconds > 5 { continue }
     promises += 1
-    var pair = with_only(sky, [notes[0].flock, note.flock])
+    ringed = ringed_note(notes).flock
+    var pair = with_only(sky, [ringed, note.flock])
     for _ in 0..(seconds + 2) * 60 {
       if pair.flocks.size > 1 { coast(edit pair) }
     }
 
-    everyone = notes[0].flock.members.size + note.flock.members.size
+    everyone = ringed.members.size + note.flock.members.size
     expect pair.flocks.map(flock => flock.members.size) == [everyone]
   }
 
@@ -56,7 +57,7 @@ fn expect_promises_kept(sky: Sky, notes: [Note]) -> Int {
 }
 
 // The supervisor flies, but a meddler has the brush for the first `meddling_ticks` of every five
-// seconds. The promises are tried every so often, and whenever the flock has just grown.
+// seconds. The promises are tried every so often, and whenever the largest flock has just grown.
 fn promises_in_flight(orders: Orders, shuffle: Int, meddling_ticks: Int) -> Int {
   var flight = Flight(orders, shuffle: shuffle), supervisor = Supervisor(), promises = 0
   while flight.outcome() == :in_flight {
@@ -93,13 +94,13 @@ test "the short countdowns come true in a week of days' launches, which has ever
   expect promises_in_flight(launch_of(day_of(1, each(1..=7))), 0, each(0, 30)) >= 10
 }
 
-test "the short countdowns come true while the ring is on a group that isn't the largest" {
+test "the short countdowns come true while the ring is on a flock that isn't the largest" {
   set_time_limit(120s)
   var flight = Flight(launch_of(day_of(7, 25))), promises = 0
   while flight.tick <= 20 * 60 {
     leave_alone(edit flight, 5)
     notes = notes_shown(flight)
-    if notes.first() is some(ringed) and ringed.flock != flight.sky.flocks[0] {
+    if not notes.is_empty() and ringed_note(notes).flock != flight.sky.flocks[0] {
       promises += expect_promises_kept(flight.sky, notes)
     }
   }
@@ -107,7 +108,7 @@ test "the short countdowns come true while the ring is on a group that isn't the
   expect promises >= 10
 }
 
-test "a stray that only grazes the flock is either not promised, or joins" (seed: u32) {
+test "a stray that only grazes the ringed flock is either not promised, or joins" (seed: u32) {
   set_time_limit(120s)
   var rng = random.new(seed), promises = 0
   for _ in 0..40 {

@@ -14,14 +14,14 @@ pub type Rehearsal { poses: List<Pose> }
 
 pub fn Rehearsal.new() -> Rehearsal { Rehearsal { poses: [] } }
 
-// The tick at which a stray sticks to `home`, if that's by `last_tick` and before either loses a
-// bead.
-pub fn Rehearsal.meeting(edit self, stray: Flock, home: Flock, sky: Sky, last_tick: Int) -> Int? {
+// The tick at which a stray sticks to the ringed flock, if that's by `last_tick` and before either
+// loses a bead.
+pub fn Rehearsal.meeting(edit self, stray: Flock, ringed: Flock, sky: Sky, last_tick: Int) -> Int? {
   var other = Rehearsal()
-  @start_from(home, sky)
+  @start_from(ringed, sky)
   other.start_from(stray, sky)
 
-  wet_ticks = max(sky.wet_ticks[home.members[0]], sky.wet_ticks[stray.members[0]])
+  wet_ticks = max(sky.wet_ticks[ringed.members[0]], sky.wet_ticks[stray.members[0]])
   for tick in max(wet_ticks, 1)..=last_tick {
     if not other.fly_to(tick, sky) or not @fly_to(tick, sky) { return none }
     if @poses[tick].sticks_to(other.poses[tick]) { return tick }

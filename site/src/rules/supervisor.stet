@@ -36,7 +36,8 @@ pub fn Supervisor.guide(edit self, flight: Flight) {
   }
 }
 
-// Follows the flock on the side that it should shy from. Returns none when the stroke is done.
+// Follows the stroke's flock on the side that it should shy from. Returns none when the stroke is
+// done.
 fn carry_on(edit brush: Brush, stroke: Stroke, sky: Sky) -> Stroke? {
   flock = try sky.flock_of(stroke.woman)
   direction = stroke.change.with_length(1.0)
@@ -53,15 +54,15 @@ fn carry_on(edit brush: Brush, stroke: Stroke, sky: Sky) -> Stroke? {
 // She first keeps the largest flock safe, and then helps the largest stray that she can.
 fn next_stroke(sky: Sky, ticks_left: Int) -> Stroke? {
   largest = try sky.flocks.first()
-  home = course_of(largest, sky, ticks_left)
-  if home.strays() {
+  largest_course = course_of(largest, sky, ticks_left)
+  if largest_course.strays() {
     return best_stroke(largest, sky, ticks_left, course => risk(course))
   }
 
   for stray in sky.flocks[1..] {
     if sky.is_wet(stray.members[0]) { continue }
-    if course_of(stray, sky, ticks_left).meeting(home) is not none { continue }
-    if best_stroke(stray, sky, ticks_left, course => cost(course, home)) is some(stroke) {
+    if course_of(stray, sky, ticks_left).meeting(largest_course) is not none { continue }
+    if best_stroke(stray, sky, ticks_left, course => cost(course, largest_course)) is some(stroke) {
       return stroke
     }
   }
@@ -95,11 +96,12 @@ fn risk(course: Course) -> F64 {
   if course.strays() { 2000.0 - F64(course.path.size) } else { 0.0 }
 }
 
-// Any meeting is better than any miss, and a near miss is better than a wide one.
-fn cost(course: Course, home: Course) -> F64 {
-  if course.meeting(home) is some(step) { return F64(step) * step_seconds }
+// Any meeting with the largest flock is better than any miss, and a near miss is better than a wide
+// one.
+fn cost(course: Course, largest: Course) -> F64 {
+  if course.meeting(largest) is some(step) { return F64(step) * step_seconds }
   if course.strays() { return risk(course) }
   var nearest = F64.infinity()
-  for step in 0..course.path.size by 2 { nearest = min(nearest, course.gap_at(home, step)) }
+  for step in 0..course.path.size by 2 { nearest = min(nearest, course.gap_at(largest, step)) }
   150.0 + max(nearest, 0.0)
 }

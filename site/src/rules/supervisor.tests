@@ -26,8 +26,8 @@ test "that doesn't depend on where the beads began or on who slipped" {
   expect flown(each(Mission.all), shuffle: each(1..=4)).outcome() == :home
 }
 
-// The tick at which a flight ended, and exactly where its flock was. The least change to a start or
-// a slip would move that.
+// The tick at which a flight ended, and exactly where its largest flock was. The least change to a
+// start or a slip would move that.
 fn ending(flight: Flight) -> (Int, F64) { (flight.tick, flight.sky.flocks[0].motion.position.x) }
 
 test "the six missions fly exactly as they did before there was a calendar" {

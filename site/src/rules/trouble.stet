@@ -5,12 +5,12 @@ import ./knot { Knot }
 import ./orders { Planet }
 import ./roster { headcount }
 
-// At least `behind` and `ahead` knots are on each side of the flock, from `nearest` to `furthest`
-// laps away. The last one behind is about `rise` higher than the flock, and the last one ahead is
+// At least `behind` and `ahead` knots are on each side of the largest, from `nearest` to `furthest`
+// laps away. The last one behind is about `rise` higher than the largest, and the last one ahead is
 // as much lower, so that they drift away and the notes' advice is what brings them back. An orbit
 // goes about `swing` above and below its `size`.
 //
-// A knot that's pushed the wrong way may go right round and meet the flock by luck. These numbers
+// A knot that's pushed the wrong way may go right round and meet the rest by luck. These numbers
 // leave little time for that.
 pub table Trouble | behind: Int | ahead: Int | nearest: F64 | furthest: F64 | size: F64 | rise: F64
     | swing: F64 | seconds: Int {
@@ -23,20 +23,20 @@ pub table Trouble | behind: Int | ahead: Int | nearest: F64 | furthest: F64 | si
   split_ellipse  | 3 | 2 | 0.12 | 0.29 | 262.0 | 0.0  | 66.0 | 70
 }
 
-// The whole flock needs this much room between its middle and the planet.
+// A flock of all sixty needs this much room between its middle and the planet.
 const clearance = 72.0
 
 const fewest_in_knot = 5
 const most_in_knot = 14
 
-// The flock comes first, and is the largest.
+// The largest knot comes first.
 pub fn Trouble.knots(self, planet: Planet, edit rng: Rng) -> List<Knot> {
   swing = @swing * (1.0 + 0.1 * rng.float())
   rise = @rise * (1.0 + 0.2 * rng.float())
   size = max(@size + 20.0 * rng.float(), planet.radius + clearance + swing)
   (start, turn) = (rng.float(), tau * rng.float())
 
-  // Each place is how many laps ahead of the flock a knot is, and how much higher.
+  // Each place is how many laps ahead of the largest a knot is, and how much higher.
   var places: List<(F64, F64)> = [(0.0, 0.0)]
   extra = rng.below(2)
   (behind, ahead) = if @ahead == 0 { (@behind + extra, 0) } else { (@behind, @ahead + extra) }
@@ -60,8 +60,8 @@ pub fn Trouble.knots(self, planet: Planet, edit rng: Rng) -> List<Knot> {
   })
 }
 
-// How many laps from the flock each knot on one side is. None is more than a fifth of the way from
-// its even place to the next.
+// How many laps from the largest each knot on one side is. None is more than a fifth of the way
+// from its even place to the next.
 fn Trouble.spaced(self, count: Int, edit rng: Rng) -> List<F64> {
   List.filled_by(count, index => {
     gap = (@furthest - @nearest) / F64(count - 1)
@@ -69,15 +69,16 @@ fn Trouble.spaced(self, count: Int, edit rng: Rng) -> List<F64> {
   })
 }
 
-// Shares the sixty between the flock and this many other knots, in handfuls so that they're uneven.
+// Shares the sixty between the largest knot and this many others, in handfuls so that they're
+// uneven.
 fn dealt(strays: Int, edit rng: Rng) -> List<Int> {
-  flock = rng.between(19, 28)
+  largest = rng.between(19, 28)
   var counts = List.filled(strays, fewest_in_knot)
-  while flock + counts.sum() < headcount {
-    left = headcount - flock - counts.sum()
+  while largest + counts.sum() < headcount {
+    left = headcount - largest - counts.sum()
     edit count = counts[rng.below(strays)]
     count = min(count + min(rng.between(1, 4), left), most_in_knot)
   }
 
-  [flock] + counts
+  [largest] + counts
 }

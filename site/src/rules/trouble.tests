@@ -1,4 +1,4 @@
-test "the knots share all sixty, and the flock is plainly the largest" (
+test "the knots share all sixty, and the first is plainly the largest" (
   trouble: Trouble,
   planet: Planet,
   seed: u32,

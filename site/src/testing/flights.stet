@@ -14,6 +14,10 @@ pub fn notes_shown(flight: Flight) -> List<Note> {
   notes_on(flight, Vector {}, edit rehearsal)
 }
 
+pub fn ringed_note(notes: [Note]) -> read Note {
+  notes.first_where(note => note.is_ringed) else panic("no flock is ringed")
+}
+
 pub fn leave_alone(edit flight: Flight, ticks: Int) {
   for _ in 0..ticks { flight.advance(Brush {}) }
 }

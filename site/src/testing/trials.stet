@@ -33,15 +33,15 @@ pub const rests = [120, 180, 240, 300, 360]
 
 // Whether two launches have nearly the same knots, however they're turned and scattered.
 pub fn are_alike(one: Orders, other: Orders) -> Bool {
-  ours = from_the_flock(one.knots)
-  theirs = from_the_flock(other.knots)
+  ours = from_largest_knot(one)
+  theirs = from_largest_knot(other)
   ours.size == theirs.size and ours.all(knot => theirs.any(it => is_near(knot, it)))
 }
 
 // The knots, with their leads counted from the largest.
-fn from_the_flock(knots: [Knot]) -> List<Knot> {
-  flock = knots.max_by(knot => knot.count) else return []
-  knots.map(knot => Knot { ..knot, lead: knot.lead - flock.lead })
+fn from_largest_knot(launch: Orders) -> List<Knot> {
+  largest = launch.largest_knot()
+  launch.knots.map(knot => Knot { ..knot, lead: knot.lead - largest.lead })
 }
 
 fn is_near(one: Knot, other: Knot) -> Bool {
