@@ -2,12 +2,12 @@
 import icons { Icon }
 import ./credit
 import ./device
+import ./easel
 import ./game { Pilot }
 import ./keepsake
 import ./rules/mission { Mission }
 import ./rules/notes { nearest_note }
 import ./rules/roster { headcount }
-import ./stage
 import ./stories { clock_time }
 
 // The countdown turns red with this many seconds left.
@@ -174,7 +174,7 @@ view Buttons() {
     }
     :landed => {
       <AfterLanding/>
-      if stage.finished is some(painting) {
+      if easel.finished is some(painting) {
         <button on.click={await keepsake.download(painting)}>
           <Icon name={icons.download}/>"Keep the painting"
         </button>

@@ -8,7 +8,6 @@ import ./paint/pencil
 import ./paint/portrait { Mood }
 import ./paint/room { Room }
 import ./paint/shapes { Pen }
-import ./paint/sheet
 import ./paint/wash { Washes }
 import ./rules/brush { Brush }
 import ./rules/flight { Flight }
@@ -27,35 +26,22 @@ const reseating_ticks = 30
 pub data Viewer { brush: Brush?, pointer: Vector?, text_size: F64 }
 
 pub type Scene {
-  painting: Pen,
+  sheet_pen: Pen,
   washes: Washes,
   room: Room,
   chatter: Chatter,
-  pub readonly finished: Painting? = none,
   party: Party? = none,
   ticks: Int = 0,
 }
 
-pub fn Scene.new(painting: Pen, flight: Flight, plan: Plan) -> Scene {
-  sheet.wipe(painting)
-  scene = Scene { painting, washes: Washes(), room: Room(plan), chatter: Chatter() }
-  scene.lay_missing_sheet(flight)
-  scene
-}
-
-// Call this before each frame's ticks, in case the browser's graphics have restarted.
-pub fn Scene.lay_missing_sheet(self, flight: Flight) {
-  if not sheet.is_wanted_on(@painting) { return }
-  if @finished is some(done) {
-    done.lay(@painting)
-  } else {
-    sheet.lay_fresh(@painting, flight.orders)
-  }
+// `sheet_pen` paints on a fresh sheet.
+pub fn Scene.new(sheet_pen: Pen, plan: Plan) -> Scene {
+  Scene { sheet_pen, washes: Washes(), room: Room(plan), chatter: Chatter() }
 }
 
 // Call this after each tick in which the beads moved, with the sky as it was `before`.
 pub fn Scene.follow(edit self, before: Sky, flight: Flight, happenings: [News]) {
-  @washes.follow(flight.sky, @painting)
+  @washes.follow(flight.sky, @sheet_pen)
   for item in happenings {
     @chatter.hear(item)
     (woman, size) = match item {
@@ -65,11 +51,9 @@ pub fn Scene.follow(edit self, before: Sky, flight: Flight, happenings: [News]) 
     }
 
     if before.motion_of(woman) is some(motion) {
-      @washes.blot(@painting, woman, motion.position, size)
+      @washes.blot(@sheet_pen, woman, motion.position, size)
     }
   }
-
-  if flight.outcome() != :in_flight { @finish(flight) }
 }
 
 // Call this at every tick, since the room stays alive while the beads are still.
@@ -80,12 +64,14 @@ pub fn Scene.tick(edit self, flight: Flight, plan: Plan) {
   @chatter.tick()
 }
 
-fn Scene.finish(edit self, flight: Flight) {
-  @finished = Painting(@painting, flight, edit @washes)
+// Call this once, after following the flight's last tick.
+pub fn Scene.finish(edit self, flight: Flight) -> Painting {
   if flight.outcome() == :home {
     @party =
       Party(@room.places, @seconds(), Window.matches_media("(prefers-reduced-motion: reduce)"))
   }
+
+  Painting(@sheet_pen, flight, edit @washes)
 }
 
 fn Scene.seconds(self) -> F64 { F64(@ticks) * tick_seconds }

@@ -1,11 +1,10 @@
 // The two canvases, and the loop that moves everything on them.
 import browser
+import ./easel { Easel }
 import ./game
 import ./hand
 import ./keepsake
-import ./paint/painting { Painting }
 import ./paint/shapes { Pen }
-import ./paint/sheet
 import ./rules/bead { page_radius }
 import ./rules/floor { plan_for }
 import ./rules/news { news_between }
@@ -28,31 +27,26 @@ live scale = @plan.scale_to_fit(@size.0, @size.1)
 // Labels stay large enough to read when the room is small.
 live text_size = max(20.0, 13.0 / @scale)
 
-// The sheet that's on show, once its flight is over.
-pub var finished: Painting? = none
-
 task animate {
   restart on game.sheet_number
 
-  @finished = none
   await next_draw()
-  pen = document.element("canvas#room").get_context("2d") else return
-  painting = document.element("canvas#painting").get_context("2d") else return
-  wipe(pen)
-  var scene = Scene(painting, game.flight, @plan)
+  room_pen = document.element("canvas#room").get_context("2d") else return
+  sheet_pen = easel.lay_fresh_sheet() else return
+  clear_room(room_pen)
+  var scene = Scene(sheet_pen, @plan)
 
   // Starting half a tick in keeps a 60 Hz screen's jitter from giving some frames two ticks.
   var unspent_seconds = tick_seconds / 2.0
   var last_frame = await Window.next_frame()
   loop {
-    wipe(pen)
+    clear_room(room_pen)
     brush = if game.is_under_way { some(game.brush) } else { none }
     if brush is not none { game.update_notes() }
     viewer = Viewer { brush, pointer: hand.hovering, text_size: @text_size }
-    scene.draw(pen, game.flight, game.notes, viewer)
+    scene.draw(room_pen, game.flight, game.notes, viewer)
 
     now = await Window.next_frame()
-    scene.lay_missing_sheet(game.flight)
     unspent_seconds += min((now - last_frame) / 1000.0, longest_frame_seconds)
     last_frame = now
     while unspent_seconds >= tick_seconds {
@@ -73,15 +67,17 @@ fn tick(edit scene: Scene) {
     if game.phase == :flying and happenings.first() is some(item) { sound.announce(item) }
     if game.phase == :landed { sound.conclude(game.flight.outcome()) }
 
-    @finished = scene.finished
-    if game.is_players_win() and @finished is some(won) { keepsake.set_aside(won) }
+    if game.flight.outcome() != :in_flight {
+      painting = easel.finish_sheet(edit scene)
+      if game.is_players_win() { keepsake.set_aside(painting) }
+    }
   }
 
   scene.tick(game.flight, @plan)
 }
 
-// Sizes the canvas to its box, and puts the planet at its middle.
-fn wipe(pen: Pen) {
+// Clears the room's canvas, sizes it to its box, and puts the planet at its middle.
+fn clear_room(pen: Pen) {
   canvas = pen.canvas
   density = min(window.device_pixel_ratio, 2.0)
   @size = (F64(max(canvas.client_width, 1)), F64(max(canvas.client_height, 1)))
@@ -125,12 +121,7 @@ pub view Stage() {
       hand.leave()
     }
   >
-    <canvas
-      id="painting"
-      role="img"
-      aria-label="A watercolor of a planet, ringed by the beads' washes"
-      style.width="{@scale * sheet.width}px"
-    ></canvas>
+    <Easel scale={@scale}/>
     <canvas id="room" role="img" aria-label="Sixty women at their desks, and their beads"></canvas>
   </div>
 }

@@ -19,24 +19,8 @@ await withPaintings(async page => {
     if (notice.includes(offer)) assert(won.equals(await keep(page, offer)), notice);
   }
 
-  // Each step is taken while the graphics are down.
-  for (const [step, planet] of [
-    [async () => {}, "Earth"],
-    [() => page.click("Mission 2"), "Moon"],
-    [() => page.click("Launch"), "Moon"],
-    [() => page.click("Mission 1"), "Earth"],
-    [nearlyWin, null],
-    [flyToTheEnd, "Earth"],
-    [async () => {}, "Earth"],
-    [() => page.click("Next mission"), "Moon"],
-    [() => page.click("Show me"), "Moon"],
-    [() => page.click("Pause"), "Moon"],
-    [() => page.click("Carry on"), "Moon"],
-    [flyToTheEnd, "Moon"],
-    [async () => {}, "Moon"],
-  ]) {
-    // This one only brings the flight to its last frame, so that it's won on a lost sheet.
-    if (!planet) { await step(page); continue; }
+  // Restarts the graphics, and takes a step while they're down.
+  async function restartDuring(step, planet) {
     await restartGraphics(page, async () => {
       await step(page);
       await page.frames(1);
@@ -45,6 +29,25 @@ await withPaintings(async page => {
     assert.equal(await planetOf(page), planet, await page.notice());
     await expectWholePaintings(planet);
   }
+
+  const nothing = async () => {};
+  const click = label => () => page.click(label);
+
+  await restartDuring(nothing, "Earth");
+  await restartDuring(click("Mission 2"), "Moon");
+  await restartDuring(click("Launch"), "Moon");
+  await restartDuring(click("Mission 1"), "Earth");
+
+  // Only the last frame is left for the restart, so the flight is won on a lost sheet.
+  await nearlyWin(page);
+  await restartDuring(flyToTheEnd, "Earth");
+  await restartDuring(nothing, "Earth");
+  await restartDuring(click("Next mission"), "Moon");
+  await restartDuring(click("Show me"), "Moon");
+  await restartDuring(click("Pause"), "Moon");
+  await restartDuring(click("Carry on"), "Moon");
+  await restartDuring(flyToTheEnd, "Moon");
+  await restartDuring(nothing, "Moon");
   assert(won);
 
   // If the graphics stay down, every canvas is blank. Then nothing is saved, and nothing is lost.

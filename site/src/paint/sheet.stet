@@ -15,24 +15,13 @@ import ./watercolor { anywhere_within, blob, bloom, glaze, grain }
 pub const pixels = 1700
 pub const width = 2.0 * page_radius + 10.0
 
-// Setting its size wipes the canvas, and resets its pen.
-pub fn wipe(pen: Pen) {
+// Clears a canvas and readies it for a sheet, with the planet's place at its middle.
+pub fn stretch(pen: Pen) {
   pen.canvas.width = pixels
   pen.canvas.height = pixels
-}
-
-// Readies a canvas for a sheet, with the planet's place at its middle.
-pub fn stretch(pen: Pen) {
-  wipe(pen)
   pen.translate(pixels / 2, pixels / 2)
   pen.scale(F64(pixels) / width, F64(pixels) / width)
   pen.line_join = :round
-}
-
-// Whether a canvas is wiped, and ready to be painted. A restart of the browser's graphics wipes it
-// too, and it then takes no paint for a moment. Not every browser can be asked about that.
-pub fn is_wanted_on(pen: Pen) -> Bool {
-  pen.get_transform().is_identity and not (pen.is_context_lost() catch _ { false })
 }
 
 pub fn lay_fresh(pen: Pen, orders: Orders) {
