@@ -32,14 +32,14 @@ claim before game.fly(held) {
   if game.phase == :flying and game.pilot == :player { identical(held, hand.brush) }
 }
 
-// While the supervisor has the brush, the player's pushes nothing, and hers never goes unnoticed.
+// While the supervisor has the brush, the player's pushes nothing, and no help goes unnoticed.
 claim before game.fly(held) {
   if game.phase == :flying and game.pilot == :supervisor {
     identical(held, game.supervisor.brush) and (credit.was_helped or not held.is_down)
   }
 }
 
-// Nothing else counts as her help, and only a new flight forgets it.
+// Nothing else counts as the supervisor's help, and only a new flight forgets it.
 claim before credit.note_help() { game.pilot == :supervisor and game.supervisor.brush.is_down }
 claim before credit.forget_help() { game.flight.tick == 0 }
 
@@ -49,6 +49,9 @@ claim before Flight.new(orders, shuffle) {
   shuffle == 0 and identical(orders, orders.assignment.orders())
 }
 
+// No flight lands but by the function that credits a win.
+claim never uses game.land except [stage.land]
+
 // Only the player's own wins go in the logbook.
 claim never uses Logbook.record except [game.record_win]
 claim before game.record_win(_, _) { game.flight.outcome() == :home and not credit.was_helped }
@@ -56,7 +59,7 @@ claim before game.record_win(_, _) { game.flight.outcome() == :home and not cred
 // A win goes under what was flown, whatever the date or the address is by then.
 claim before game.record_win(credited, _) { credited == game.flight.orders.assignment }
 
-// No other flight's painting takes the place of her latest win's.
+// No other flight's painting takes the place of the player's latest win's.
 claim before keepsake.set_aside(_) { game.flight.outcome() == :home and not credit.was_helped }
 
 // A file is only saved by way of the check that its painting isn't blank.

@@ -1,10 +1,10 @@
 // The chalkboard, which has the mission, the score and the buttons.
 import icons { Icon }
-import ./credit
 import ./device
 import ./easel
-import ./game { Pilot }
+import ./game
 import ./keepsake
+import ./rules/ending { Ending, Pilot }
 import ./rules/mission { Mission }
 import ./rules/notes { nearest_note }
 import ./rules/roster { headcount }
@@ -19,9 +19,6 @@ const second_click_pixels = 16.0
 
 live agreed = game.flight.agreed()
 live seconds_left = game.flight.seconds_left()
-
-// The supervisor finished the flight, and it isn't a win that was all the player's work.
-live is_supervisors = game.pilot == :supervisor and not game.is_players_win()
 
 live nearest = nearest_note(game.notes, game.brush.tip).map(note => (note.owners(), note.words()))
 
@@ -82,7 +79,7 @@ pub view Notice() {
       match game.phase {
         :briefing => <Briefing/>
         :flying | :paused => <UnderWay/>
-        :landed => <Verdict/>
+        :landed => if game.ending() is some(ending) { <Verdict ending={ending}/> }
       }
     </div>
     <div class="buttons" class.in-flight={game.is_under_way}><Buttons/><Keepsake/></div>
@@ -116,11 +113,11 @@ view Best() {
 // takes the same room, and the buttons don't move.
 view UnderWay() {
   for pilot in Pilot.all {
-    is_hers = game.pilot == pilot
-    <div class="overlaid" class.seen={is_hers and game.phase == :flying}>
+    has_brush = game.pilot == pilot
+    <div class="overlaid" class.seen={has_brush and game.phase == :flying}>
       <Advice pilot={pilot}/>
     </div>
-    <div class="overlaid paused" class.seen={is_hers and game.phase == :paused}>
+    <div class="overlaid paused" class.seen={has_brush and game.phase == :paused}>
       <Paused pilot={pilot}/>
     </div>
   }
@@ -142,21 +139,24 @@ view Paused(pilot: Pilot) {
   }
 }
 
-view Verdict() {
-  if game.flight.outcome() == :home {
-    <h3>
-      if @is_supervisors { "That's how it's done." } else { "Splashdown! It's home." }
-    </h3>
-    <p>"{@agreed} answers agreed, with {clock_time(@seconds_left)} to spare."</p>
-    if game.pilot == :player and credit.was_helped {
+view Verdict(ending: Ending) {
+  match ending {
+    :own_win => <Win words="Splashdown! It's home."><Best/></Win>
+    :helped_win => <Win words="Splashdown! It's home.">
       <p>"The supervisor helped, so it sets no record."</p>
-    } else {
-      <Best/>
+    </Win>
+    :supervisors_win => <Win words="That's how it's done."><Best/></Win>
+    :players_loss | :supervisors_loss => {
+      <h3>"Too late. The capsule is waved off."</h3>
+      <p>"The largest flock had {@agreed}, and it needed {game.orders.goal}."</p>
     }
-  } else {
-    <h3>"Too late. The capsule is waved off."</h3>
-    <p>"The largest flock had {@agreed}, and it needed {game.orders.goal}."</p>
   }
+}
+
+view Win(words: Str, children: view()) {
+  <h3>{words}</h3>
+  <p>"{@agreed} answers agreed, with {clock_time(@seconds_left)} to spare."</p>
+  children()
 }
 
 view Buttons() {
@@ -173,7 +173,7 @@ view Buttons() {
       <PassBrush/>
     }
     :landed => {
-      <AfterLanding/>
+      if game.ending() is some(ending) { <AfterLanding ending={ending}/> }
       if easel.finished is some(painting) {
         <button on.click={await keepsake.download(painting)}>
           <Icon name={icons.download}/>"Keep the painting"
@@ -183,9 +183,9 @@ view Buttons() {
   }
 }
 
-// Just after her own win, that painting is still the one on show.
+// Just after the player's own win, that painting is still the one on show.
 view Keepsake() {
-  if game.phase == :flying or game.is_players_win() { return }
+  if game.phase == :flying or game.ending() == :own_win { return }
 
   painting = keepsake.latest_win else return
 
@@ -195,15 +195,22 @@ view Keepsake() {
   </button>
 }
 
-view AfterLanding() {
-  if @is_supervisors {
-    <button class="primary" on.click={launch_by(event, :player)}>"My turn"</button>
-  } else if game.flight.outcome() == :too_late {
-    <button class="primary" on.click={launch_by(event, :player)}>"Try again"</button>
-    <ShowMe/>
-  } else {
-    <Onward/>
-    <button on.click={launch_by(event, :player)}>"Fly it again"</button>
+view AfterLanding(ending: Ending) {
+  match ending {
+    :own_win | :helped_win => {
+      <Onward/>
+      <button on.click={launch_by(event, :player)}>"Fly it again"</button>
+    }
+    :players_loss => {
+      <button class="primary" on.click={launch_by(event, :player)}>"Try again"</button>
+      <ShowMe/>
+    }
+    :supervisors_win | :supervisors_loss => <button
+      class="primary"
+      on.click={launch_by(event, :player)}
+    >
+      "My turn"
+    </button>
   }
 }
 

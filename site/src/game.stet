@@ -6,6 +6,7 @@ import ./hand
 import ./link
 import ./rules/assignment { Assignment }
 import ./rules/brush { Brush }
+import ./rules/ending { Ending, Pilot, ending_of }
 import ./rules/flight { Flight }
 import ./rules/logbook { Logbook }
 import ./rules/notes { Note, notes_on }
@@ -14,8 +15,6 @@ import ./rules/supervisor { Supervisor }
 
 // During a briefing the beads circle by themselves, and nothing counts.
 pub type Phase = briefing | flying | paused | landed
-
-pub type Pilot = player | supervisor
 
 live saved = storage.slot("logbook", Logbook {})
 pub live records = @saved.value
@@ -106,13 +105,13 @@ fn change_pilot() {
   claim identical(@flight, old @flight) and @phase == old @phase
   claim @sheet_number == old @sheet_number
 
-  // So passing it there and back changes nothing, and can't hide her help.
+  // So passing it there and back changes nothing, and can't hide the supervisor's help.
   claim identical(@supervisor, old @supervisor) and credit.was_helped == old credit.was_helped
 
   @pilot = if @pilot == :player { :supervisor } else { :player }
 }
 
-// Returns whether the beads moved.
+// Returns whether the beads moved. If that ends a flight, the stage has to land it.
 pub fn tick() -> Bool {
   claim if old @phase == :paused {
     identical(@flight, old @flight) and identical(@supervisor, old @supervisor)
@@ -128,7 +127,6 @@ pub fn tick() -> Bool {
     :flying => {
       ready_supervisor()
       fly(@brush)
-      if @flight.outcome() != :in_flight { land() }
     }
   }
 
@@ -139,7 +137,7 @@ pub fn tick() -> Bool {
 fn ready_supervisor() {
   claim identical(@flight, old @flight) and @phase == old @phase and @pilot == old @pilot
 
-  // Her help is never forgotten, and nothing else is taken for it.
+  // The supervisor's help is never forgotten, and nothing else is taken for it.
   claim credit.was_helped
     == (old credit.was_helped or (@pilot == :supervisor and @supervisor.brush.is_down))
 
@@ -149,7 +147,7 @@ fn ready_supervisor() {
       if @supervisor.brush.is_down { credit.note_help() }
     }
 
-    // Her plans go stale once the beads move without her, and not when the brush is passed.
+    // The supervisor's plans go stale once the beads move without her, and not at a pass.
     :player => @supervisor = Supervisor()
   }
 }
@@ -165,22 +163,14 @@ fn fly(held: Brush) {
 // Call this once a frame, after its ticks.
 pub fn update_notes() { @notes = notes_on(@flight, @brush.tip, edit @rehearsal) }
 
-fn land() {
-  // No win that's all the player's work goes without its record, whoever has the brush.
-  claim if old @flight.outcome() == :home and not old credit.was_helped { record_win called }
+pub fn land() { @phase = :landed }
 
-  @phase = :landed
-  if is_players_win() {
-    record_win(@flight.orders.assignment, u16(@flight.seconds_left()))
-  }
+// How the flight ended, once it has landed.
+pub fn ending() -> Ending? {
+  if @phase == :landed { ending_of(@flight.outcome(), credit.was_helped, @pilot) } else { none }
 }
 
-// It doesn't matter who has the brush at the end.
-pub fn is_players_win() -> Bool {
-  @phase == :landed and not credit.was_helped and @flight.outcome() == :home
-}
-
-fn record_win(flown: Assignment, spare: u16) { @saved.change(it => it.record(flown, spare)) }
+pub fn record_win(flown: Assignment, spare: u16) { @saved.change(it => it.record(flown, spare)) }
 
 // A key or a button that's let go in another window is never reported.
 task pause_when_away {

@@ -9,7 +9,7 @@ import ./testing/playing { finish_by_hand, fly_along, launch, press_on_targets, 
 
 with test_tabs
 
-// She wins Show me at 29.5 seconds, so the beads are about to coast home.
+// The supervisor wins Show me at 29.5 seconds, so the beads are about to coast home.
 fn take_the_brush_at_the_last(tab: BrowserTab) {
   tab.click("Show me")
   wait(29s)
@@ -22,7 +22,7 @@ fn take_the_brush_at_the_last(tab: BrowserTab) {
   ]
 }
 
-test "taking the brush just before her win earns nothing, and the next flight counts again" {
+test "taking the brush just before the supervisor's win earns nothing, and the next flight counts again" {
   set_time_limit(480s)
   tab = open_room()
   tab.resize(390, 800)
@@ -36,7 +36,8 @@ test "taking the brush just before her win earns nothing, and the next flight co
   (saved, own) = (saved_logbook(tab), sheet_on_show(tab))
   expect saved is not none and score(tab)[1] < "0:51"
 
-  // A quicker win that she helped with takes the place of neither the best time nor the painting.
+  // A quicker win that the supervisor helped with takes the place of neither the best time nor the
+  // painting.
   tab.click("Mission 1: The Stragglers, brought home")
   take_the_brush_at_the_last(tab)
   is_new_sheet = sheet_on_show(tab) != own
@@ -45,7 +46,7 @@ test "taking the brush just before her win earns nothing, and the next flight co
   expect_offer_to_fit(tab, 390.0, 800.0)
 }
 
-test "a win is still her own if the supervisor had the brush, but never pressed it down" {
+test "a win is still the player's own if the supervisor had the brush, but never pressed it down" {
   set_time_limit(240s)
   tab = open_room()
   var flight = launch(tab)
@@ -67,7 +68,7 @@ fn coasts_home_before_she_presses(take flight: Flight) -> Bool {
   flight.outcome() == :home
 }
 
-test "a win is her own if the supervisor has the brush at the end, but never pressed it down" {
+test "a win is the player's own if the supervisor has the brush at the end, but never pressed it down" {
   set_time_limit(600s)
   tab = open_room()
   var flight = launch(tab), rested = -12
@@ -94,7 +95,7 @@ test "a win is her own if the supervisor has the brush at the end, but never pre
   expect_offer(tab, "The Stragglers", own)
 }
 
-test "her help outlasts pauses, whether they come by a button, the handbook or the calendar" {
+test "the supervisor's help outlasts pauses, whether they come by a button, the handbook or the calendar" {
   set_time_limit(240s)
   pausing = each("Pause", "Handbook", "Calendar")
   tab = open_room()

@@ -1,5 +1,6 @@
 // The two canvases, and the loop that moves everything on them.
 import browser
+import ./credit
 import ./easel { Easel }
 import ./game
 import ./hand
@@ -62,18 +63,37 @@ fn tick(edit scene: Scene) {
   if game.tick() {
     happenings = news_between(before, game.flight.sky)
     scene.follow(before, game.flight, happenings)
-
-    // A briefing is silent, and a whole flock that strays at once is a single note.
-    if game.phase == :flying and happenings.first() is some(item) { sound.announce(item) }
-    if game.phase == :landed { sound.conclude(game.flight.outcome()) }
-
-    if game.flight.outcome() != :in_flight {
-      painting = easel.finish_sheet(edit scene)
-      if game.is_players_win() { keepsake.set_aside(painting) }
+    is_over = game.flight.outcome() != :in_flight
+    if game.phase == :briefing {
+      // A briefing is silent, and nothing counts when its time is up.
+      if is_over { _ = easel.finish_sheet(edit scene) }
+    } else if is_over {
+      land(edit scene)
+    } else if happenings.first() is some(item) {
+      // A whole flock that strays at once is a single note.
+      sound.announce(item)
     }
   }
 
   scene.tick(game.flight, @plan)
+}
+
+// Ends a flight. This is the one place where a win is credited.
+fn land(edit scene: Scene) {
+  // No win that's all the player's work goes without its record, whoever has the brush.
+  claim if old game.flight.outcome() == :home and not old credit.was_helped {
+    game.record_win called
+  }
+
+  // The time is recorded first, so that it's safe even if the browser can't make the painting.
+  game.land()
+  if game.ending() == :own_win {
+    game.record_win(game.flight.orders.assignment, u16(game.flight.seconds_left()))
+  }
+
+  painting = easel.finish_sheet(edit scene)
+  if game.ending() == :own_win { keepsake.set_aside(painting) }
+  sound.conclude(game.flight.outcome())
 }
 
 // Clears the room's canvas, sizes it to its box, and puts the planet at its middle.
