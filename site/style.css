@@ -10,6 +10,7 @@
   --pink-chalk: #ffab9e;
   --faint-chalk: #f4f0e238;
   --oak: #8a5a31;
+  --button-height: 2.6rem;
   --font-sans: "Iowan Old Style", "Palatino Linotype", Palatino, Georgia, "Liberation Serif", serif;
   --font-heading: var(--font-sans);
 }
@@ -45,7 +46,7 @@ h2 { font-size: 1.4rem; }
 h3 { color: var(--yellow-chalk); font-size: 1.3rem; line-height: 1.2; }
 
 button {
-  min-height: 2.6rem;
+  min-height: var(--button-height);
   border: 1px solid var(--faint-chalk);
   background: transparent;
   color: var(--chalk);
@@ -69,27 +70,11 @@ button.primary:hover { background: #ffeab0; }
 
 .notice-board { grid-area: notice; display: grid; align-content: start; gap: 1.1rem; }
 .notice-board [role="status"] { display: grid; gap: 0.6rem; }
-.overlaid { grid-area: 1 / 1; display: grid; align-content: start; gap: inherit; }
-.overlaid:not(.seen) { visibility: hidden; }
 .advice, .best { color: var(--yellow-chalk); }
 .no-launch, .not-saved { color: var(--pink-chalk); }
 .buttons { display: flex; flex-wrap: wrap; gap: 0.5rem; }
 .buttons button { flex: 1 1 auto; }
-
-/* Either label fits these widths, so no button moves in a pause or as the brush is passed. */
-.buttons .pause { flex-basis: 6.25rem; min-width: 0; }
-.buttons .pass-brush { flex-basis: 7.5rem; min-width: 0; }
-
-/* The three buttons of a flight share a row on a phone, where a second would be taken from the paper. */
-.in-flight button { padding-inline: 0.3rem; }
-
 .buttons .keepsake { flex-basis: 100%; height: auto; padding-block: 0.15rem; line-height: 1.2; white-space: normal; }
-
-/* In a pause the offer lies above the buttons, in room that's always kept for it. */
-.overlaid.paused { padding-bottom: 3rem; }
-.in-flight { position: relative; }
-.in-flight .keepsake { position: absolute; inset: auto 0 calc(100% + 0.4rem); }
-
 .keepsake i { display: block; color: var(--yellow-chalk); }
 .nearest { display: grid; }
 .nearest small { color: var(--dusty-chalk); font-size: 0.95rem; }
@@ -186,7 +171,7 @@ button.open-calendar { flex-basis: 100%; }
   .score hgroup p, .score dt, .score small { font-size: 0.8rem; }
   .score dd { font-size: 1.5rem; }
   .score progress { grid-column: 1 / -1; }
-  .notice-board { align-content: space-between; gap: 0.4rem; padding-block: 0.7rem 0; }
+  .notice-board { gap: 0.4rem; padding-block: 0.7rem 0; }
   .notice-board [role="status"] { gap: 0.25rem; }
   .nearest, footer .buttons span { display: none; }
   main > footer { grid-template-columns: 1fr auto; gap: 0.3rem; }
@@ -195,7 +180,31 @@ button.open-calendar { flex-basis: 100%; }
   main > footer .buttons { flex-wrap: nowrap; gap: 0.3rem; }
   main > footer .buttons button { flex: none; width: 2.3rem; padding: 0; }
   #stage { position: relative; height: auto; }
+}
 
-  /* These go above the other buttons, which then stay under the thumb as they come and go. */
+/* Holding the buttons still. src/buttons.stet has the rules that this section keeps. */
+
+/* All that the chalkboard may say in a flight lies in one cell, which is as tall as the longest. */
+.overlaid { grid-area: 1 / 1; display: grid; align-content: start; gap: inherit; }
+.overlaid:not(.seen) { visibility: hidden; }
+
+/* In a pause the offer floats above the buttons, so a pause's words always keep room for it beneath
+   them, seen or not. That's a button's height and the gap, so raise it if the offer grows. */
+:root { --offer-gap: 0.4rem; --offer-room: calc(var(--button-height) + var(--offer-gap)); }
+.room-for-offer { padding-bottom: var(--offer-room); }
+.in-flight { position: relative; }
+.in-flight .keepsake { position: absolute; inset: auto 0 calc(100% + var(--offer-gap)); }
+
+/* Either label fits these widths, so no button moves in a pause or as the brush is passed. */
+.buttons .pause { flex-basis: 6.25rem; min-width: 0; }
+.buttons .pass-brush { flex-basis: 7.5rem; min-width: 0; }
+
+/* The three buttons of a flight share a row on a phone, where a second would be taken from the paper. */
+.in-flight button { padding-inline: 0.3rem; }
+
+/* On a tall screen the buttons keep to the foot of the notice board, under the thumb, and whatever
+   comes and goes is above them. */
+@media (max-aspect-ratio: 1 / 1) {
+  .notice-board { align-content: space-between; }
   .keepsake, .not-saved { order: -1; }
 }
