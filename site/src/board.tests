@@ -124,7 +124,7 @@ test "a player who presses where the pencil says wins, keeps the painting, and i
   expect notice(tab).has(best)
 }
 
-test "a best time from before the first mission was rearranged still shows, with its star" {
+test "a saved best time shows in its briefing, and gives its mission a star" {
   tab = open_room()
   save_bests(tab, [("earth", 50)])
   tab.reload()

@@ -94,7 +94,7 @@ test "the keys alone choose a day in another month, and launch it" {
   expect tab.is_visible("Pause") and tab.is_focused(css("#stage"))
 }
 
-// Before there was a calendar, the paper was 311 across in every mission.
+// The paper is 311 across in every mission.
 test "on a phone, the paper in flight is no smaller for a long title or for any day's advice" {
   set_time_limit(240s)
   tab = open_room()

@@ -108,7 +108,7 @@ test "a calendar that's open at midnight moves its mark, and leaves the month an
   expect marked_today(tab) == "1 March" and tab.is_focused("Next month")
 }
 
-test "two days' wins are kept beside an old best, and nothing but a better win changes them" {
+test "two days' wins are kept beside a mission's best, and nothing but a better win changes them" {
   set_time_limit(900s)
   tab = open_room()
   save_bests(tab, [("earth", 50)])

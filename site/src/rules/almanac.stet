@@ -11,14 +11,20 @@ import ./trouble { Trouble }
 fn planet_of(day: Day) -> Planet { Planet.all[day.index() % Planet.all.size] }
 pub fn trouble_of(day: Day) -> Trouble { Trouble.all[day.index() % Trouble.all.size] }
 
-// Each day's draft that passed the trials, a month to a line. slow/choose_drafts.stet found them.
+// Which draft each day has, a month to a line. These numbers are fixed, since players' records and
+// links rely on a day's launch never changing.
+//
+// A search took each day's first draft that passed ../testing/trials.stet, was unlike the earlier
+// launches, and was won by the beginner and lost by the chaser at rests of 2, 3, 4, 5 and 6
+// seconds. Those players read the pencil, which has changed since, so the search can't be repeated.
+// It was slow/choose_drafts.stet, in commit 2b70ab6.
 const chosen: Str = embed "drafts.txt"
 const drafts: List<Int> = chosen.words().list().map(word => word.to_int() else panic("bad draft"))
 
 pub fn launch_of(day: Day) -> Orders { drafted(day, drafts[day.index()]) }
 
 // One of the endless launches that a day might have.
-pub fn drafted(day: Day, draft: Int) -> Orders {
+fn drafted(day: Day, draft: Int) -> Orders {
   // No other day, draft or mission has this stream.
   stream = Mission.all.size + draft * day_count + day.index()
   var rng = random.stream(day_count, stream)

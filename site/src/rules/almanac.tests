@@ -55,8 +55,8 @@ fn fingerprint(launch: Orders) -> F64 {
     + motions.sum(motion => motion.position.x + motion.velocity.y)
 }
 
-// If this fails, players' records and links now mean other launches. Should that be intended, run
-// slow/every_day.stet before you change the number.
+// If this fails, players' records and links now mean other launches. Those are fixed, so mend the
+// code and leave the number.
 test "the 366 launches are still those that were flown and found fair" {
   set_time_limit(120s)
   expect all_launches().sum(fingerprint) == 22433535.813749067

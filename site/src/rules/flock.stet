@@ -109,7 +109,8 @@ pub fn find_flocks(motions: [Motion?], are_stuck: fn(Woman, Woman) -> Bool) -> L
 
     prove leaves_none_out(members, motions, are_stuck)
 
-    // A rehearsal adds them up in this order too, so that it rounds the same way.
+    // The sky and a rehearsal's `Pose.advanced` both add them up in this order, so they round
+    // alike.
     members.sort()
     prove leaves_none_out(members, motions, are_stuck)
     flocks.push(measured(members, members.filter_map(woman => motions[woman])))

@@ -48,6 +48,9 @@ fn Rehearsal.fly_to(edit self, tick: Int, sky: Sky) -> Bool {
 }
 
 // This can run hundreds of times a frame, so it takes each pair once, and only if they overlap.
+//
+// It has to add up each bead's push in the order that `Sky.push_on` does: the huddle, and then the
+// jostles by rising member. Any other order rounds differently, and the sky would part from it.
 fn Pose.advanced(self) -> Pose {
   var pushes = @beads.map(bead => cling.huddle(bead, @flock))
   for one, hers in @beads {

@@ -43,7 +43,7 @@ pub fn Sky.is_wet(self, woman: Woman) -> Bool { @wet_ticks[woman] > 0 }
 
 pub fn Sky.flock_of(self, woman: Woman) -> read Flock? { flock_with(@flocks, woman) }
 
-// All that acts on her bead, apart from gravity.
+// All that acts on her bead, apart from gravity. A rehearsal's `Pose.advanced` adds in this order.
 fn Sky.push_on(self, woman: Woman, brush: Brush) -> Vector {
   // That's the brush, and her own flock if she has company.
   claim if @beads[woman] is :flying(motion) {

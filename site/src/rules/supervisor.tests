@@ -30,7 +30,7 @@ test "that doesn't depend on where the beads began or on who slipped" {
 // start or a slip would move that.
 fn ending(flight: Flight) -> (Int, F64) { (flight.tick, flight.sky.flocks[0].motion.position.x) }
 
-test "the six missions fly exactly as they did before there was a calendar" {
+test "the six missions still fly exactly as they did when players' records were set" {
   set_time_limit(120s)
   expect Mission.all.map(mission => ending(flown(mission))) == [
     (1771, 214.15519127763912),

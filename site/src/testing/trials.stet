@@ -28,9 +28,6 @@ pub fn flaw_in(launch: Orders) -> Flaw? {
   if supervised(left_alone(launch, 20)).outcome() != :home { :lost_after_idling } else { none }
 }
 
-// The ticket's rests between strokes, of 2 to 6 seconds.
-pub const rests = [120, 180, 240, 300, 360]
-
 // Whether two launches have nearly the same knots, however they're turned and scattered.
 pub fn are_alike(one: Orders, other: Orders) -> Bool {
   ours = from_largest_knot(one)
