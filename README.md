@@ -33,7 +33,7 @@ The arrow keys move the brush too, and Space presses it down. P pauses, B passes
 
 A flight's three buttons keep their places until it's over. Start over and the button that passes the brush ignore a click that comes on the same spot within a second of the one that launched.
 
-**Wins and paintings.** A win is your own if the supervisor never pressed the brush down in that flight, whoever has it at the end. Only your own win earns a best time and a star, and becomes your winning painting. After any flight, **Keep the painting** saves the sheet on show, which the next flight or briefing wipes without asking. **Keep your winning painting** saves the one from your latest win, until the page is reloaded or closed. It's offered in a briefing, in a pause, and after any other ending. If the browser can't make a picture, the chalkboard says so, and you can ask again.
+**Wins and paintings.** A win is your own if the supervisor never pressed the brush down in that flight, whoever has it at the end. Only your own win earns a best time and a star, and becomes your winning painting. After any flight, **Keep the painting** saves the sheet on show, which the next flight or briefing wipes without asking. **Keep your winning painting** saves the one from your latest win, until the page is reloaded or closed. It's offered in a briefing, in a pause, and after any flight but your own win. If the browser can't make a picture, the chalkboard says so, and you can ask again.
 
 **The calendar.** All 366 launches are open, and each has its own best time and star. They belong to no year, and today is the device's own date. The arrow keys, Page Up, Page Down and Enter choose a day. After you win one, **Another launch** opens the nearest earlier day without a star, and after mission 6, **Today's launch** opens today's. The page opens at the first mission that isn't home, or at today's launch once all six are.
 
@@ -98,7 +98,7 @@ Most of the proofs say what happens if a call returns, and don't rule out a pani
 
 ## Working on it
 
-The tests need Chromium, and take about a quarter of an hour. The last command runs just the rules' tests, in under a minute.
+The tests need Chromium, and take about twenty minutes. The last command runs just the rules' tests, in under a minute.
 
     stet prove
     stet test --scripts
